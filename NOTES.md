@@ -1,0 +1,18 @@
+# Notes
+
+## Open questions
+- **Which reference words?** The spec names none. The built-in questionnaire uses Middle High German, as is usual for Swiss German. No dialectologist has checked it, and an atlas can supply its own.
+- **What is a pattern?** Decided: a reference sound, in one position in the word, comes out the same way in at least three words, and in at least twice as many as all its other outcomes together.
+- **Who says that an answer is an entirely different word?** Decided: the form guesses from how badly it aligns, and the fieldworker can overrule it either way. A different word that happens to sound like the reference needs her ruling.
+- **Is a prompted answer worth asking again?** Decided: yes, if it breaks a pattern. It's still no evidence.
+- **Which answer counts after asking again?** Decided: only the latest, even if it's prompted and an earlier one wasn't. The earlier ones are kept and exported.
+
+## Rules that must always hold
+1. An answer stays exactly as I typed it, however unusual it is, until I change it myself.
+2. A prompted answer is never evidence for a sound pattern, and neither is an entirely different word.
+3. An accent mark stays on the symbol that I put it on, through editing, saving and reopening.
+4. I'm told to ask again only where an answer breaks a pattern in this speaker's own words.
+5. An answer that I've recorded is on the disk, or else I'm told that it isn't. A crash never damages the book.
+6. The export has every recorded answer, and the same correspondences as the screen.
+
+## Other rules
