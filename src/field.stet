@@ -1,0 +1,144 @@
+// The field in which a spelling is typed. Its cursor moves by whole symbols.
+import unicode
+import ./symbols { Letter, Mark, Symbol }
+
+const cedilla = '\u{327}'
+
+pub type Field { pub readonly symbols: List<Symbol>, pub readonly cursor: Size }
+  where cursor <= symbols.size
+
+pub type BadKey = unknown(Char) | no_symbol(Char) | no_sequence(Char) | repeated(Char)
+
+pub fn BadKey.message(self) -> Text {
+  match self {
+    :unknown(key) => "“{key}” isn't a phonetic key"
+    :no_symbol(key) => "“{key}” needs a letter before it"
+    :no_sequence(key) => "“{key}” makes no symbol after that letter"
+    :repeated(key) => "“{key}” is already on that letter"
+  }
+}
+
+// The cursor starts at the end.
+pub fn Field.new(take symbols: List<Symbol> = []) -> Field {
+  Field { cursor: symbols.size, symbols }
+}
+
+// Reads a spelling that's written in key sequences, in phonetic characters, or in both.
+pub fn read(text: Str) -> List<Symbol> {
+  var field = Field.new()
+  field.type_text(text)
+  field.symbols
+}
+
+// A position outside the field moves the cursor to the nearer end.
+pub fn Field.move_to(edit self, position: Int) {
+  claim @symbols == old @symbols
+
+  @cursor = position.clamp(0, @symbols.size)
+}
+
+pub fn Field.erase_before(edit self) {
+  // A symbol goes with all of its marks, and leaves none to its neighbor.
+  claim @symbols
+    == if old @cursor == 0 {
+      old @symbols
+    } else {
+      (old @symbols)[..old @cursor - 1] + (old @symbols)[old @cursor..]
+    }
+
+  if @cursor == 0 { return }
+  @cursor -= 1
+  @symbols.remove(@cursor)
+}
+
+pub fn Field.erase_after(edit self) {
+  claim @symbols
+    == if old @cursor == old @symbols.size {
+      old @symbols
+    } else {
+      (old @symbols)[..old @cursor] + (old @symbols)[old @cursor + 1..]
+    }
+
+  if @cursor < @symbols.size { @symbols.remove(@cursor) }
+}
+
+// Types all of the text or none of it, since a paste with a symbol left out is another spelling.
+pub fn Field.type_text(edit self, text: Str) {
+  claim if fails { identical(self, old self) }
+
+  var typed = copy self
+  for key in unicode.nfd(text).chars { typed.type_key(key) }
+  self = typed
+}
+
+fn Field.type_key(edit self, key: Char) {
+  if letter_for(key) is some(letter) { return @insert(letter) }
+  if Mark.all.first_where(mark => mark.key == key) is some(mark) {
+    _ = @symbol_for(key)
+    return @toggle(mark)
+  }
+
+  if Mark.all.first_where(mark => mark.glyph == key) is some(mark) {
+    if @symbol_for(key).marks.has(mark) { fail BadKey.repeated(key) }
+    return @toggle(mark)
+  }
+
+  // Unicode takes ç apart, but to a phonetician it's a letter of its own.
+  if key == cedilla and @symbol_for(key).letter is :c { return @change_letter(:c_cedilla) }
+  if key is not '=' | '<' | '>' { fail BadKey.unknown(key) }
+  letter = @symbol_for(key).letter.followed_by(key) else fail BadKey.no_sequence(key)
+  @change_letter(letter)
+}
+
+fn letter_for(key: Char) -> Letter? {
+  if key == 'ɡ' { return :g }  // The IPA's own g, U+0261.
+  Letter.all.first_where(letter => letter.glyph == key or letter.keys == "{key}")
+}
+
+// Returns the symbol that a mark or the rest of a key sequence would go to.
+pub fn Field.last_sound(self) -> Symbol? {
+  claim if result is not none { @cursor > 0 }
+
+  if @cursor == 0 or @symbols[@cursor - 1].is_boundary() { return none }
+  @symbols[@cursor - 1]
+}
+
+fn Field.symbol_for(self, key: Char) -> Symbol { @last_sound() else fail BadKey.no_symbol(key) }
+
+fn Field.insert(edit self, letter: Letter) {
+  // The new letter has no marks, and the symbols on both sides keep theirs.
+  claim @symbols.size == old @symbols.size + 1 and @cursor == old @cursor + 1
+  claim @symbols[..old @cursor] + @symbols[@cursor..] == old @symbols
+  claim @symbols[old @cursor].letter == letter and @symbols[old @cursor].marks.is_empty()
+
+  @symbols.insert(@cursor, Symbol { letter })
+  @cursor += 1
+}
+
+fn Field.toggle(edit self, mark: Mark) {
+  require @cursor > 0
+
+  // Only this mark changes, and only on the symbol before the cursor.
+  claim @symbols.size == old @symbols.size
+  claim every at, was in old @symbols {
+    @symbols[at].letter == was.letter and every other: Mark {
+      (@symbols[at].marks.has(other) != was.marks.has(other))
+        == (at == old @cursor - 1 and other == mark)
+    }
+  }
+
+  edit marks = @symbols[@cursor - 1].marks
+  if marks.has(mark) { marks.swap_remove(mark) } else { marks.add(mark) }
+}
+
+fn Field.change_letter(edit self, letter: Letter) {
+  require @cursor > 0
+
+  // A symbol keeps its marks when its letter changes.
+  claim @symbols.size == old @symbols.size
+  claim every at, was in old @symbols {
+    @symbols[at] == if at == old @cursor - 1 { Symbol { ..was, letter } } else { was }
+  }
+
+  @symbols[@cursor - 1].letter = letter
+}
