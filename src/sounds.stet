@@ -1,0 +1,66 @@
+// Divides a reference word into its sounds, each of which has a position in the word.
+import ./symbols { Letter, Symbol, spelled }
+
+// A dialect may treat one sound differently in each position, as when k becomes x only at the start
+// of a word. Vowels are just `final` or `not_final`.
+pub table Position | label: Str {
+  initial          | "at the start"
+  before_vowel     | "before a vowel"
+  before_consonant | "before a consonant"
+  not_final        | "before the end"
+  final            | "at the end"
+}
+
+// A diphthong, an affricate or a doubled consonant is one sound of several symbols.
+pub data Sound { symbols: List<Symbol>, position: Position }
+
+table is_affricate(first: Letter, second: Letter) -> Bool {
+  :p | :f         => true
+  :t | :s or :esh => true
+  :d | :z or :ezh => true
+  :k | :x or :chi => true
+  _  | _          => false
+}
+
+// Returns whether these neighbors can be parts of one sound.
+pub fn can_join(first: Symbol, second: Symbol) -> Bool {
+  if first.is_boundary() { return false }
+  if first.is_vowel() { return second.is_vowel() }
+  first.letter == second.letter or is_affricate(first.letter, second.letter)
+}
+
+pub fn split(word: [Symbol]) -> List<Sound> {
+  var sounds = List<Sound>(), start = 0
+  for end in 1..=word.size {
+    if end < word.size and can_join(word[end - 1], word[end]) { continue }
+    if not word[start].is_boundary() {
+      position = position_between(word[..start], word[start], word[end..])
+      sounds.push(Sound { symbols: word[start..end], position })
+    }
+
+    start = end
+  }
+
+  sounds
+}
+
+fn position_between(before: [Symbol], sound: Symbol, after: [Symbol]) -> Position {
+  next = after.first_where(symbol => symbol.letter is not :syllable_break) else return :final
+  if next.letter is :word_break { return :final }
+  if sound.is_vowel() { return :not_final }
+
+  previous = before.last_where(symbol => symbol.letter is not :syllable_break) else return :initial
+  if previous.letter is :word_break { return :initial }
+  if next.is_vowel() { :before_vowel } else { :before_consonant }
+}
+
+// Returns the name by which sounds are compared. Stress belongs to the word and not to the sound,
+// so it's left out. Every other mark makes another sound.
+pub fn name(sound: [Symbol]) -> Text {
+  var unstressed = copy sound
+  for edit symbol in unstressed {
+    symbol.marks.retain(mark => mark is not :stress | :weak_stress)
+  }
+
+  spelled(unstressed)
+}
