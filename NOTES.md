@@ -3,7 +3,7 @@
 ## Open questions
 - **Which reference words?** The spec names none. The built-in questionnaire uses Middle High German, as is usual for Swiss German. No dialectologist has checked it, and an atlas can supply its own.
 - **What is a pattern?** Decided: a reference sound, in one position in the word, comes out the same way in at least three words, and in at least twice as many as all its other outcomes together.
-- **Who says that an answer is an entirely different word?** Decided: the form guesses from how badly it aligns, and the fieldworker can overrule it either way. A different word that happens to sound like the reference needs her ruling.
+- **Who says that an answer is an entirely different word?** Decided: the fieldworker. The form asks her unless the answer plainly matches the reference, sound for sound. If a different word happens to match that well, she has to mark it herself.
 - **Is a prompted answer worth asking again?** Decided: yes, if it breaks a pattern. It's still no evidence.
 - **Which answer counts after asking again?** Decided: only the latest, even if it's prompted and an earlier one wasn't. The earlier ones are kept and exported.
 

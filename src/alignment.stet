@@ -1,0 +1,153 @@
+// Lines an answer up with its reference word, and says when the two are plainly the same word.
+import ./sounds { Sound }
+import ./symbols { Family, Symbol }
+
+// A sound of the reference word, and what was heard for it. Nothing was heard if the speaker
+// dropped it, and there's no reference for a sound or a break that the speaker added.
+pub data Column { reference: Sound?, heard: List<Symbol> }
+
+// The costs are ordered so that a sound is rather paired with any of its kind than dropped while
+// another is added, and a vowel is never paired with an unrelated consonant.
+table Likeness | cost: Int {
+  same_letter  | 0
+  same_family  | 2
+  related      | 4
+  same_kind    | 7
+  unlike       | 9
+}
+
+const gap_cost = 4
+
+// These are the common changes from one family to another. Some go only one way: k becomes tʃ, but
+// tʃ doesn't become k.
+table can_become(from: Family, to: Family) -> Bool {
+  :front_vowel or :back_vowel or :labial | :glide                                 => true
+  :glide                                 | :front_vowel or :back_vowel or :labial => true
+  :lateral                               | :back_vowel or :glide or :rhotic       => true
+  :rhotic                                | :central_vowel or :lateral             => true
+  :dental or :guttural                   | :sibilant                              => true
+  :sibilant                              | :dental                                => true
+  _                                      | _                                      => false
+}
+
+fn likeness(from: Symbol, to: Symbol) -> Likeness {
+  if from.letter == to.letter { return :same_letter }
+  if from.letter.family == to.letter.family { return :same_family }
+  if from.is_vowel() and to.is_vowel() { return :related }
+  if can_become(from.letter.family, to.letter.family) { return :related }
+  if from.is_vowel() or to.is_vowel() { :unlike } else { :same_kind }
+}
+
+fn closest_cost(reference: [Symbol], heard: [Symbol]) -> Int {
+  var closest = Likeness.unlike.cost
+  for a in reference {
+    for b in heard { closest = min(closest, likeness(a, b).cost) }
+  }
+
+  closest
+}
+
+// Two sounds are as close as their closest symbols, and each symbol that only one has costs 1 more.
+fn pair_cost(reference: [Symbol], heard: [Symbol]) -> Int {
+  closest_cost(reference, heard) + (reference.size - heard.size).abs()
+}
+
+// The first column of the best way to align what's left of the two words, and that way's cost.
+data Move { cost: Int, takes_sound: Bool, heard_size: Size }
+
+// Returns the best move for each number of sounds and of heard symbols that are already aligned. At
+// a tie, a sound is paired as early as it can be, since it's the ends of words that wear away.
+fn best_moves(reference: [Sound], answer: [Symbol]) -> List<List<Move>> {
+  done = Move { cost: 0, takes_sound: false, heard_size: 0 }
+  var moves = List.filled(reference.size + 1, List.filled(answer.size + 1, done))
+  for i in reverse 0..=reference.size {
+    for j in reverse 0..=answer.size {
+      var choices = List<Move>()
+      if i < reference.size {
+        for heard_size in 1..=longest_sound(answer[j..], reference[i].symbols.size + 2) {
+          cost = pair_cost(reference[i].symbols, answer[j..j + heard_size])
+          rest = moves[i + 1][j + heard_size]
+          choices.push(Move { cost: cost + rest.cost, takes_sound: true, heard_size })
+        }
+
+        choices.push(Move {
+          cost: gap_cost + moves[i + 1][j].cost,
+          takes_sound: true,
+          heard_size: 0,
+        })
+      }
+
+      if j < answer.size {
+        choices.push(Move {
+          cost: gap_cost + moves[i][j + 1].cost,
+          takes_sound: false,
+          heard_size: 1,
+        })
+      }
+
+      if choices.min_by(move => move.cost) is some(best) { moves[i][j] = best }
+    }
+  }
+
+  moves
+}
+
+// Returns how many of the first symbols could be one sound, up to `limit`.
+fn longest_sound(heard: [Symbol], limit: Int) -> Size {
+  if heard.is_empty() or heard[0].is_boundary() { return 0 }
+  var size = 1
+  while size < min(heard.size, limit) and sounds.can_join(heard[size - 1], heard[size]) {
+    size += 1
+  }
+
+  size
+}
+
+pub fn align(reference_word: [Symbol], answer: [Symbol]) -> List<Column> {
+  // The columns show the whole answer as it was typed, and every sound of the reference, in order.
+  claim result.flat_map(column => column.heard) == answer
+  claim result.filter_map(column => column.reference) == sounds.split(reference_word)
+
+  reference = sounds.split(reference_word)
+  moves = best_moves(reference, answer)
+  var columns = List<Column>(), i = 0, j = 0
+  while i < reference.size or j < answer.size {
+    invariant columns.flat_map(column => column.heard) == answer[..j]
+    invariant columns.filter_map(column => column.reference) == reference[..i]
+
+    move = moves[i][j]
+    sound = if move.takes_sound { some(reference[i]) } else { none }
+    columns.push(Column { reference: sound, heard: answer[j..j + move.heard_size] })
+    if move.takes_sound { i += 1 }
+    j += move.heard_size
+  }
+
+  columns
+}
+
+// Returns whether the answer is plainly a form of the reference word: nothing is added, its first
+// sound and all of its consonants are recognizable, and it drops no more sounds than it keeps
+// consonants. This errs toward false, since the fieldworker is then asked.
+pub fn is_plainly_same_word(columns: [Column]) -> Bool {
+  var consonants = 0, dropped = 0
+  for column in columns {
+    sound = column.reference else {
+      if column.heard.all(symbol => symbol.is_boundary()) { continue }
+      return false
+    }
+
+    if column.heard.is_empty() {
+      dropped += 1
+    } else if not sound.symbols[0].is_vowel() {
+      if not column.is_recognizable() { return false }
+      if not column.heard[0].is_vowel() { consonants += 1 }
+    }
+  }
+
+  first = columns.first_where(column => column.reference is not none) else return false
+  first.is_recognizable() and dropped <= consonants
+}
+
+fn Column.is_recognizable(self) -> Bool {
+  @reference is some(sound) and closest_cost(sound.symbols, @heard) <= Likeness.related.cost
+}

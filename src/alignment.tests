@@ -1,0 +1,57 @@
+import ./field { read }
+import ./symbols { spelled }
+
+fn aligned(reference: Str, answer: Str) -> Text {
+  align(read(reference), read(answer))
+    .map(column => "{spelled(column.reference?.symbols else [])}>{spelled(column.heard)}")
+    .join(" ")
+}
+
+test "sounds that changed are paired" {
+  expect aligned("tak", "taːg") == "t>t a>aː k>g"
+  expect aligned("kuo", "xuə") == "k>x uo>uə"
+}
+
+test "one sound can become a diphthong or an affricate" {
+  expect aligned("sneː", "ʃnei") == "s>ʃ n>n eː>ei"
+  expect aligned("sak", "sakx") == "s>s a>a k>kx"
+}
+
+test "an l that has become u isn't taken for half of a diphthong" {
+  expect aligned("milx", "miux") == "m>m i>i l>u x>x"
+}
+
+test "sounds can be dropped and added" {
+  expect aligned("vɛnstər", "pfɛiʃtər") == "v>pf ɛ>ɛi n> s>ʃ t>t ə>ə r>r"
+  expect aligned("kint", "xiŋ") == "k>x i>i n>ŋ t>"
+  expect aligned("huːs", "s hyːsli") == ">s >  h>h uː>yː s>s >l >i"
+  expect aligned("ei", "") == "ei>" and aligned("", "a") == ">a"
+}
+
+fn is_plain(reference: Str, answer: Str) -> Bool {
+  is_plainly_same_word(align(read(reference), read(answer)))
+}
+
+test "ordinary dialect forms are plainly the same word" {
+  expect is_plain("kint", "xiŋ") and is_plain("milx", "miux") and is_plain("kæːzə", "xɛːs")
+  expect is_plain("stein", "ʃtaː") and is_plain("trinkən", "triːxə") and is_plain("man", "maː")
+  expect is_plain("vɛnstər", "pfɛiʃtər") and is_plain("kirxə", "xi.lə")
+}
+
+test "other words aren't, even if they share some sounds" {
+  expect not is_plain("butər", "aŋkxə") and not is_plain("pfɛrt", "rɔs")
+  expect not is_plain("kint", "goːf") and not is_plain("kopf", "houpt")
+  expect not is_plain("swiːn", "suː") and not is_plain("huːs", "hytːə")
+  expect not is_plain("munt", "muːl") and not is_plain("walt", "holts")
+  expect not is_plain("ei", "gakːi") and not is_plain("tsigə", "geis")
+}
+
+test "a word that's unchanged pairs each sound with itself" (word: List<Symbol>) {
+  for column in align(word, word) {
+    if column.reference is some(sound) { expect column.heard == sound.symbols }
+  }
+}
+
+test "any two words can be aligned, with no empty column" (one: List<Symbol>, other: List<Symbol>) {
+  expect align(one, other).all(column => column.reference is not none or column.heard.size == 1)
+}
