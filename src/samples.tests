@@ -1,0 +1,16 @@
+// Questions and answers for the other tests.
+import ./book { Answer, Elicitation, Kinship, Question }
+import ./field { read }
+
+pub fn answer(
+  keys: Str,
+  elicitation: Elicitation = :volunteered,
+  kinship: Kinship = :same_word,
+) -> Answer {
+  Answer { spelling: read(keys), elicitation, kinship }
+}
+
+// A question whose prompt is its reference word.
+pub fn asked(reference: Str, take answers: List<Answer> = []) -> Question {
+  Question { prompt: reference, reference: read(reference), answers }
+}
