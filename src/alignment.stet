@@ -6,6 +6,8 @@ import ./symbols { Family, Symbol }
 // dropped it, and there's no reference for a sound or a break that the speaker added.
 pub data Column { reference: Sound?, heard: List<Symbol> }
 
+pub fn Column.is_break(self) -> Bool { @heard.any(symbol => symbol.is_boundary()) }
+
 // The costs are ordered so that a sound is rather paired with any of its kind than dropped while
 // another is added, and a vowel is never paired with an unrelated consonant.
 table Likeness | cost: Int {
@@ -131,11 +133,8 @@ pub fn align(reference_word: [Symbol], answer: [Symbol]) -> List<Column> {
 pub fn is_plainly_same_word(columns: [Column]) -> Bool {
   var consonants = 0, dropped = 0
   for column in columns {
-    sound = column.reference else {
-      if column.heard.all(symbol => symbol.is_boundary()) { continue }
-      return false
-    }
-
+    if column.is_break() { continue }
+    sound = column.reference else return false
     if column.heard.is_empty() {
       dropped += 1
     } else if not sound.symbols[0].is_vowel() {

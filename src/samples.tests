@@ -14,3 +14,8 @@ pub fn answer(
 pub fn asked(reference: Str, take answers: List<Answer> = []) -> Question {
   Question { prompt: reference, reference: read(reference), answers }
 }
+
+// Three answers that make a pattern of keeping uː, and of keeping s at the end.
+pub fn long_u_words() -> List<Question> {
+  ["huːs", "luːs", "uːs"].map(word => asked(word, [answer(word)]))
+}

@@ -1,0 +1,123 @@
+// Collects how each reference sound comes out for one speaker, and finds the answers that depart
+// from that. Nothing here can change an answer.
+import ./alignment { Column, align }
+import ./book { Answer, Question }
+import ./sounds { Position }
+
+// A pattern takes this many words, and this many times as many as go against it.
+const min_words = 3
+const min_lead = 2
+
+// Where a heard sound comes from: a sound of the reference word, by its name, or nowhere.
+pub type Origin = sound(Text, Position) | added
+
+// One way in which a sound comes out, and the questions whose answers show it, by their index.
+// `heard` is empty if the sound is dropped.
+pub data Outcome { heard: Text, words: List<Size> }
+
+pub type Correspondences { pub readonly outcomes: Map<Origin, List<Outcome>> }
+
+// A column of an alignment in which the speaker's usual outcome wasn't heard.
+pub data Departure { column: Size, origin: Origin, heard: Text, usual: Outcome }
+
+pub fn is_evidence(answer: Answer) -> Bool {
+  answer.elicitation is :volunteered and answer.kinship is :same_word
+}
+
+pub fn origin_of(column: Column) -> Origin {
+  sound = column.reference else return :added
+  :sound(sounds.name(sound.symbols), sound.position)
+}
+
+// This says the rule again from the spec's side, so that it doesn't depend on `is_evidence`.
+spec fn may_count(questions: [Question], word: Int) -> Bool {
+  questions.get(word)?.answers.last() is some(answer)
+    and answer.elicitation is not :prompted
+    and answer.kinship is not :different_word
+}
+
+spec fn rests_on_fair_words(outcomes: Map<Origin, List<Outcome>>, questions: [Question]) -> Bool {
+  every _, ways in outcomes {
+    every outcome in ways {
+      every word in outcome.words { may_count(questions, word) }
+    }
+  }
+}
+
+pub fn collect(questions: [Question]) -> Correspondences {
+  // No prompted answer and no different word is counted anywhere in the table.
+  claim rests_on_fair_words(result.outcomes, questions)
+
+  var outcomes = Map<Origin, List<Outcome>>()
+  for word, question in questions {
+    invariant rests_on_fair_words(outcomes, questions)
+
+    answer = question.answers.last() else continue
+    if not is_evidence(answer) { continue }
+    for column in align(question.reference, answer.spelling) {
+      invariant rests_on_fair_words(outcomes, questions)
+
+      if column.is_break() { continue }
+      add_word(edit outcomes.get_or_insert(origin_of(column), []), sounds.name(column.heard), word)
+    }
+  }
+
+  Correspondences { outcomes }
+}
+
+// Words come in order, and one that shows the same thing twice is still one word.
+fn add_word(edit outcomes: List<Outcome>, heard: Str, word: Size) {
+  at = outcomes.find_where(outcome => outcome.heard == heard)
+    else return outcomes.push(Outcome { heard, words: [word] })
+
+  if outcomes[at].words.last() != word { outcomes[at].words.push(word) }
+}
+
+// Returns the speaker's usual outcome, if there is one. Added sounds have none, since the words in
+// which nothing was added aren't counted.
+pub fn Correspondences.pattern(self, origin: Origin) -> read Outcome? {
+  claim if result is some(usual) {
+    @outcomes.get(origin) is some(all)
+      and all.has(usual)
+      and usual.words.size >= 3
+      and 3 * usual.words.size >= 2 * all.sum(outcome => outcome.words.size)
+  }
+
+  if origin is :added { return none }
+  outcomes = try @outcomes.get(origin)
+  total = outcomes.sum(outcome => outcome.words.size)
+  outcomes.first_where(outcome => {
+    outcome.words.size >= max(min_words, min_lead * (total - outcome.words.size))
+  })
+}
+
+// A prompted answer is held against the patterns like any other, but a different word isn't.
+pub fn Correspondences.departures(self, question: Question) -> List<Departure> {
+  // Each departure is from a pattern that the speaker has.
+  claim every departure in result {
+    @pattern(departure.origin) == departure.usual and departure.heard != departure.usual.heard
+  }
+
+  var found = List<Departure>()
+  answer = question.answers.last() else return found
+  if answer.kinship is :different_word { return found }
+  for at, column in align(question.reference, answer.spelling) {
+    (origin, heard) = (origin_of(column), sounds.name(column.heard))
+    if @pattern(origin) is some(usual) and usual.heard != heard {
+      found.push(Departure { column: at, origin, heard, usual })
+    }
+  }
+
+  found
+}
+
+// `unusual` is an answer that breaks a pattern, and that the speaker has confirmed.
+pub type Verdict = unanswered | no_departure | ask_again | unusual
+
+pub fn Correspondences.verdict(self, question: Question) -> Verdict {
+  claim if result is :ask_again { not @departures(question).is_empty() }
+
+  if question.answers.is_empty() { return :unanswered }
+  if @departures(question).is_empty() { return :no_departure }
+  if question.is_confirmed() { :unusual } else { :ask_again }
+}
