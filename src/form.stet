@@ -1,0 +1,158 @@
+// The form that the fieldworker fills in: the question that she's at, and the answer that she's
+// typing. What she types reaches the book only when she records it.
+import ./alignment { align, is_plainly_same_word }
+import ./book { Answer, Book, Change, Elicitation, Kinship, Question, Spelling }
+import ./field { Field }
+import ./patterns { Correspondences, Verdict }
+
+pub data Draft {
+  field: Field = Field.new(),
+  elicitation: Elicitation = :volunteered,
+  // What the fieldworker has said that it is, if she has.
+  ruling: Kinship? = none,
+  // Whether it will replace the question's latest answer, instead of following it.
+  amends: Bool = false,
+}
+
+pub data Findings { correspondences: Correspondences, verdicts: List<Verdict> }
+
+// The form is copied at each key, so its large parts are shared.
+pub type Form {
+  pub readonly book: Frozen<Book>,
+  pub readonly findings: Frozen<Findings>,
+  pub readonly selected: Size,
+  pub readonly draft: Draft,
+} where selected < book.questions.size
+  // Nothing changes the book but recording an answer or withdrawing one.
+  claim every method except [record, withdraw, apply] { @book == old @book }
+
+pub type Refusal = no_spelling | needs_ruling | unrecorded_draft
+
+// A book opens at its first question that has no answer.
+pub fn Form.new(take book: Book) -> Form {
+  claim result.book.value == old book
+
+  selected = book.questions.find_where(question => question.answers.is_empty()) else 0
+  draft = draft_of(book.questions[selected])
+  Form { findings: Frozen.of(findings_of(book)), book: Frozen.of(book), selected, draft }
+}
+
+fn findings_of(book: Book) -> Findings {
+  correspondences = patterns.collect(book.questions)
+  verdicts = book.questions.map(question => correspondences.verdict(question))
+  Findings { correspondences, verdicts }
+}
+
+fn draft_of(question: Question) -> Draft {
+  answer = question.answers.last() else return Draft {}
+  Draft {
+    field: Field.new(answer.spelling),
+    elicitation: answer.elicitation,
+    ruling: answer.kinship,
+    amends: true,
+  }
+}
+
+pub fn Form.question(self) -> read Question { @book.questions[@selected] }
+
+pub fn Form.verdict(self) -> Verdict { @findings.verdicts[@selected] }
+
+// Returns what the draft would be recorded as, or none if the fieldworker has to say. Once she has
+// heard a different word here, she always has to, since it may be one that sounds like the
+// reference.
+pub fn Form.kinship(self) -> Kinship? {
+  if @draft.ruling is not none { return @draft.ruling }
+  if @question().answers.any(answer => answer.kinship is :different_word) { return none }
+  if is_plainly_same_word(align(@question().reference, @draft.field.symbols)) {
+    :same_word
+  } else {
+    none
+  }
+}
+
+pub fn Form.has_unrecorded_draft(self) -> Bool {
+  if not @draft.amends { return not @draft.field.symbols.is_empty() }
+  recorded = draft_of(@question())
+  @draft.field.symbols != recorded.field.symbols
+    or @draft.elicitation != recorded.elicitation
+    or @draft.ruling is not none and @draft.ruling != recorded.ruling
+}
+
+// A ruling that it's the same word was about one spelling, so it doesn't carry over to another.
+pub fn Form.edit_spelling<E>(edit self, change: fn(edit Field) fails E) {
+  before = @draft.field.symbols
+  change(edit @draft.field)
+  if @draft.field.symbols != before and @draft.ruling == :same_word { @draft.ruling = none }
+}
+
+pub fn Form.toggle_elicitation(edit self) {
+  @draft.elicitation = if @draft.elicitation is :prompted { :volunteered } else { :prompted }
+}
+
+pub fn Form.rule(edit self, kinship: Kinship) { @draft.ruling = kinship }
+
+pub fn Form.discard_draft(edit self) { @draft = draft_of(@question()) }
+
+pub fn Form.select(edit self, question: Size) {
+  require question < @book.questions.size
+
+  if question == @selected { return }
+  if @has_unrecorded_draft() { fail Refusal.unrecorded_draft }
+  @selected = question
+  @discard_draft()
+}
+
+// Starts another answer to this question. A speaker who has been prompted has heard the word, so
+// the new answer starts out as prompted too.
+pub fn Form.ask_again(edit self) {
+  if @has_unrecorded_draft() { fail Refusal.unrecorded_draft }
+  @draft = Draft { elicitation: @draft.elicitation }
+}
+
+pub fn Form.record(edit self) {
+  // The answer goes in just as it was typed and noted, whatever the speaker's patterns are.
+  claim if succeeds {
+    @question().answers.last() is some(answer)
+      and answer.spelling == old @draft.field.symbols
+      and answer.elicitation == old @draft.elicitation
+      and (old @draft.ruling is none or old @draft.ruling == answer.kinship)
+  }
+
+  // It replaces at most the answer that she was amending.
+  claim if succeeds {
+    @question().answers[..@question().answers.size - 1]
+      == (old self).question().answers[
+        ..(old self).question().answers.size - if old @draft.amends { 1 } else { 0 }
+      ]
+  }
+
+  claim differs_only_at(@book.questions, old @book.questions, old @selected)
+  claim if fails { @book == old @book }
+
+  spelling = Spelling.of(@draft.field.symbols) else fail Refusal.no_spelling
+  kinship = @kinship() else fail Refusal.needs_ruling
+  answer = Answer { spelling, elicitation: @draft.elicitation, kinship }
+  @apply(if @draft.amends { :amend(answer) } else { :add(answer) })
+}
+
+pub fn Form.withdraw(edit self) {
+  require not @question().answers.is_empty()
+
+  claim @question().answers
+    == (old self).question().answers[..(old self).question().answers.size - 1]
+  claim differs_only_at(@book.questions, old @book.questions, old @selected)
+
+  @apply(:withdraw)
+}
+
+spec fn differs_only_at(now: [Question], before: [Question], changed: Int) -> Bool {
+  now.size == before.size and every at in 0..now.size { at == changed or now[at] == before[at] }
+}
+
+fn Form.apply(edit self, change: Change) {
+  var changed = copy @book.value
+  changed.questions[@selected].apply(change)
+  @findings = Frozen.of(findings_of(changed))
+  @book = Frozen.of(changed)
+  @discard_draft()
+}

@@ -1,0 +1,84 @@
+import ./samples { answer, asked, long_u_words }
+
+// A form at "mouse", after three words that make a pattern.
+fn at_mouse() -> Form {
+  Form.new(Book { questions: long_u_words() + [asked("muːs")] })
+}
+
+fn Form.enter(edit self, keys: Str) {
+  @edit_spelling((edit field) => field.type_text(keys))
+  @record()
+}
+
+test "an unusual answer is recorded as it was typed, and kept when it's asked again" {
+  var form = at_mouse()
+  form.enter("maus")
+  expect form.verdict() == :ask_again
+  form.ask_again()
+  form.enter("mu:s")
+  expect form.question().answers == [answer("maus"), answer("muːs")]
+  expect form.verdict() == :no_departure
+}
+
+test "marking an earlier answer as prompted takes away the pattern that rested on it" {
+  var form = at_mouse()
+  form.enter("maus")
+  form.select(0)
+  form.toggle_elicitation()
+  form.record()
+  expect form.question().answers == [answer("huːs", :prompted)]
+  expect form.findings.verdicts[3] == :no_departure
+}
+
+test "an answer that isn't plainly the same word waits for a ruling" {
+  var form = at_mouse()
+  expect form.enter("rat") fails Refusal.needs_ruling
+  expect form.question().answers.is_empty()
+  form.rule(:different_word)
+  form.record()
+  expect form.question().answers == [answer("rat", kinship: :different_word)]
+}
+
+test "an answer that's amended into another word needs a new ruling" {
+  var form = at_mouse()
+  form.enter("mu:s")
+  expect form.enter("fal:e=") fails Refusal.needs_ruling
+}
+
+test "a different word that sounds alike doesn't become the same word unasked" {
+  var form = at_mouse()
+  form.rule(:different_word)
+  form.enter("mo:s")
+  form.enter(":")
+  expect form.question().answers == [answer("moːsː", kinship: :different_word)]
+  form.ask_again()
+  expect form.enter("mo:s") fails Refusal.needs_ruling
+}
+
+test "asking again after a prompt starts out as prompted" {
+  var form = at_mouse()
+  form.toggle_elicitation()
+  form.enter("maus")
+  form.ask_again()
+  expect form.draft == Draft { elicitation: :prompted }
+}
+
+test "a draft has to be recorded or discarded before she moves on" {
+  var form = at_mouse()
+  expect form.enter(" ") fails Refusal.no_spelling
+  expect form.select(0) fails Refusal.unrecorded_draft
+  expect form.ask_again() fails Refusal.unrecorded_draft
+  form.discard_draft()
+  form.select(0)
+  form.rule(:different_word)
+  expect form.select(1) fails Refusal.unrecorded_draft
+}
+
+test "withdrawing an answer brings back the one before it" {
+  var form = at_mouse()
+  form.enter("maus")
+  form.ask_again()
+  form.enter("mu:s")
+  form.withdraw()
+  expect form.draft.field.symbols == answer("maus").spelling and form.verdict() == :ask_again
+}
