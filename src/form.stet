@@ -26,7 +26,11 @@ pub type Form {
   // Nothing changes the book but recording an answer or withdrawing one.
   claim every method except [record, withdraw, apply] { @book == old @book }
 
-pub type Refusal = no_spelling | needs_ruling | unrecorded_draft
+pub table Refusal  | message: Str {
+  no_spelling      | "An answer needs a letter. To take one out of the book, press ^X."
+  needs_ruling     | "Say first whether it's the same word."
+  unrecorded_draft | "Press Enter to record this first, or Esc to discard it."
+}
 
 // A book opens at its first question that has no answer.
 pub fn Form.new(take book: Book) -> Form {
