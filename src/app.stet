@@ -37,6 +37,8 @@ pub fn App.press(edit self, event: Event) -> Bool {
 fn App.press_on_form(edit self, event: Event) -> Bool {
   match event {
     :key(:char('q' | 'c'), :ctrl) => @quit()
+    :key(:char('a'), :ctrl) => @form.ask_again()
+    :key(:char('n'), :ctrl) => @ask_next_again()
     :key(:char('d'), :ctrl) => @toggle_kinship()
     :key(:char('x'), :ctrl) => if not @form.question().answers.is_empty() { @dialog = :withdrawal }
     :key(:enter, :plain) => @enter()
@@ -108,7 +110,33 @@ fn App.record_as(edit self, kinship: book.Kinship) {
   @record() catch _ { panic("the draft lacked only a ruling") }
 }
 
+// An answer that breaks a pattern is recorded like any other, and then the form is ready for a
+// second.
 fn App.record(edit self) {
+  before = @form.findings
   @form.record()
-  @move_by(1)
+  var newly_doubtful = 0
+  for at, verdict in @form.findings.verdicts {
+    is_new = verdict is :ask_again and before.verdicts[at] is not :ask_again
+    if is_new and at != @form.selected { newly_doubtful += 1 }
+  }
+
+  if newly_doubtful > 0 {
+    answers = newly_doubtful.with_noun("other answer now breaks", "other answers now break")
+    @notice = :news("{answers} a pattern. Press ^N to ask again.")
+  }
+
+  if @form.verdict() is :ask_again { @form.ask_again() } else { @move_by(1) }
+}
+
+fn App.ask_next_again(edit self) {
+  verdicts = @form.findings.verdicts
+  for distance in 1..=verdicts.size {
+    at = (@form.selected + distance) % verdicts.size
+    if verdicts[at] is not :ask_again { continue }
+    @form.select(at)
+    return @form.ask_again()
+  }
+
+  @notice = :news("There's nothing to ask again.")
 }

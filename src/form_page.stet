@@ -1,11 +1,15 @@
 // The main page: the list of questions, and beside it the form for one of them.
+import unicode
 import extra/term_ui as ui
 import extra/tui { Run }
+import ./alignment { align }
 import ./book { Answer }
 import ./field { Field }
 import ./form { Form }
+import ./patterns { Departure, Verdict }
+import ./sounds
 import ./styles
-import ./symbols { spelled }
+import ./symbols { Symbol, spelled }
 
 const caption_width = 11
 
@@ -16,6 +20,7 @@ pub fn show(form: Form) {
     ui.panel(title, width: :fill, gap: 1, padding: (1, 0), () => {
       ui.text(form.question().prompt, style: styles.strong)
       ui.column(() => draft_fields(form))
+      analysis(form)
     })
   })
 }
@@ -24,10 +29,17 @@ fn question_list(form: Form) {
   _ = ui.list("questions", form.book.questions.size, form.selected, takes_focus: false, at => {
     question = form.book.questions[at]
     ui.row(gap: 1, () => {
+      ui.label(sign(form.findings.verdicts[at]), style: styles.advice)
       ui.label(question.prompt, width: :fill)
       if question.answers.last() is some(answer) { ui.label(listed(answer), width: :at_most(14)) }
     })
   })
+}
+
+table sign(verdict: Verdict) -> Str {
+  :unanswered or :no_departure => " "
+  :ask_again                   => "?"
+  :unusual                     => "!"
 }
 
 // Parentheses show that an answer was prompted, and ≠ that it's a different word.
@@ -44,7 +56,19 @@ fn captioned(caption: Str, children: fn()) {
 }
 
 fn draft_fields(form: Form) {
-  captioned("Answer", () => spelling_field(form.draft.field))
+  answers = form.question().answers
+  earlier = answers[..answers.size - if form.draft.amends { 1 } else { 0 }]
+  if not earlier.is_empty() {
+    captioned(
+      "Recorded",
+      () => ui.text(earlier.map(answer => listed(answer)).join(", "), width: :fill),
+    )
+  }
+
+  captioned(
+    if earlier.is_empty() { "Answer" } else { "Again" },
+    () => spelling_field(form.draft.field),
+  )
   captioned("It was", () => choice(form.draft.elicitation.name, "Tab"))
   captioned("It is", () => choice(form.kinship()?.label else "not yet judged", "^D"))
 }
@@ -63,4 +87,78 @@ fn spelling_field(field: Field) {
     frame.put(-hidden, 0, spelled(field.symbols), styles.strong)
     frame.cursor = (cursor - hidden, 0)
   })
+}
+
+// The speaker's patterns are shown only beside a recorded answer, so that they can't sway what she
+// types for a new question.
+fn analysis(form: Form) {
+  question = form.question()
+  if form.has_unrecorded_draft() {
+    return aligned(question.reference, form.draft.field.symbols, [])
+  }
+
+  answer = question.answers.last() else return aligned(question.reference, [], [])
+
+  departures = form.findings.correspondences.departures(question)
+  aligned(
+    question.reference,
+    if answer.kinship is :same_word { answer.spelling } else { [] },
+    departures,
+  )
+  ui.column(() => {
+    advice(form)
+    for departure in departures { ui.text(explained(departure, form.book.questions)) }
+    if not patterns.is_evidence(answer) {
+      reason = if answer.kinship is :different_word {
+        "A different word"
+      } else {
+        "A prompted answer"
+      }
+
+      ui.text("{reason} isn't counted as evidence.", style: styles.muted)
+    }
+  })
+}
+
+fn aligned(reference: [Symbol], answer: [Symbol], departures: [Departure]) {
+  var references = List<Run>(), answers = List<Run>(), usuals = List<Run>()
+  for at, column in align(reference, answer) {
+    if column.is_break() { continue }
+    usual = departures.first_where(departure => departure.column == at)?.usual.heard else ""
+    above = if column.reference is some(sound) { spelled(sound.symbols) } else { sounds.silence }
+    heard = if column.heard.is_empty() { sounds.silence } else { spelled(column.heard) }
+    width =
+      max(tui.display_width(usual), max(tui.display_width(above), tui.display_width(heard))) + 2
+    style = if usual.is_empty() { styles.plain } else { styles.advice }
+    references.push(Run { text: unicode.fit(above, width) })
+    answers.push(Run { text: unicode.fit(heard, width), style })
+    usuals.push(Run { text: unicode.fit(usual, width) })
+  }
+
+  ui.column(() => {
+    captioned("Reference", () => ui.styled_text(references, wraps: false, width: :fill))
+    if not answer.is_empty() {
+      captioned("Heard", () => ui.styled_text(answers, wraps: false, width: :fill))
+    }
+
+    if not departures.is_empty() {
+      captioned("Usually", () => ui.styled_text(usuals, wraps: false, width: :fill))
+    }
+  })
+}
+
+fn advice(form: Form) {
+  match form.verdict() {
+    :ask_again if form.draft.amends =>
+      ui.text("Worth asking again: press ^A.", style: styles.advice)
+    :ask_again => ui.text("Ask again, or press Enter to go on.", style: styles.advice)
+    :unusual => ui.text("Unusual, but the speaker has confirmed it.", style: styles.strong)
+    :unanswered | :no_departure => {}
+  }
+}
+
+fn explained(departure: Departure, questions: [book.Question]) -> Text {
+  Departure { origin, usual, .. } = departure
+  "{origin.name()} ({origin.place()}) is {usual.heard} in {usual.words.size} words: "
+    + usual.examples(questions, limit: 3)
 }

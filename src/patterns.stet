@@ -3,6 +3,7 @@
 import ./alignment { Column, align }
 import ./book { Answer, Question }
 import ./sounds { Position }
+import ./symbols { spelled }
 
 // A pattern takes this many words, and this many times as many as go against it.
 const min_words = 3
@@ -11,9 +12,26 @@ const min_lead = 2
 // Where a heard sound comes from: a sound of the reference word, by its name, or nowhere.
 pub type Origin = sound(Text, Position) | added
 
+pub fn Origin.name(self) -> Str {
+  if self is :sound(name, _) { name } else { sounds.silence }
+}
+
+pub fn Origin.place(self) -> Str {
+  if self is :sound(_, position) { position.label } else { "added" }
+}
+
 // One way in which a sound comes out, and the questions whose answers show it, by their index.
-// `heard` is empty if the sound is dropped.
 pub data Outcome { heard: Text, words: List<Size> }
+
+// Returns the spellings of its words, or of as many as `limit` allows.
+pub fn Outcome.examples(self, questions: [Question], limit: Size = Size.largest()) -> Text {
+  shown = @words.first_items(limit).map(word => {
+    answer = questions[word].answers.last() else panic("only answers are counted")
+    spelled(answer.spelling)
+  })
+
+  shown.join(", ") + if @words.size > limit { ", …" } else { "" }
+}
 
 pub type Correspondences { pub readonly outcomes: Map<Origin, List<Outcome>> }
 
@@ -24,7 +42,7 @@ pub fn is_evidence(answer: Answer) -> Bool {
   answer.elicitation is :volunteered and answer.kinship is :same_word
 }
 
-pub fn origin_of(column: Column) -> Origin {
+fn origin_of(column: Column) -> Origin {
   sound = column.reference else return :added
   :sound(sounds.name(sound.symbols), sound.position)
 }

@@ -4,11 +4,11 @@ import ./symbols { Letter, Symbol, spelled }
 // A dialect may treat one sound differently in each position, as when k becomes x only at the start
 // of a word. Vowels are just `final` or `not_final`.
 pub table Position | label: Str {
-  initial          | "at the start"
+  initial          | "word-initial"
   before_vowel     | "before a vowel"
   before_consonant | "before a consonant"
-  not_final        | "before the end"
-  final            | "at the end"
+  not_final        | "non-final"
+  final            | "word-final"
 }
 
 // A diphthong, an affricate or a doubled consonant is one sound of several symbols.
@@ -54,9 +54,13 @@ fn position_between(before: [Symbol], sound: Symbol, after: [Symbol]) -> Positio
   if next.is_vowel() { :before_vowel } else { :before_consonant }
 }
 
+// The name of no sound, for one that was dropped or added.
+pub const silence = "∅"
+
 // Returns the name by which sounds are compared. Stress belongs to the word and not to the sound,
 // so it's left out. Every other mark makes another sound.
 pub fn name(sound: [Symbol]) -> Text {
+  if sound.is_empty() { return silence }
   var unstressed = copy sound
   for edit symbol in unstressed {
     symbol.marks.retain(mark => mark is not :stress | :weak_stress)

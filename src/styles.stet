@@ -6,6 +6,7 @@ pub const plain = Style {}
 pub const strong = Style { bold: true }
 pub const muted = Style { dim: true }
 pub const key = Style { color: :cyan }
+pub const advice = Style { color: :yellow, bold: true }
 pub const warning = Style { color: :red, bold: true }
 
 // Lists keys and what they do. A key is never wrapped apart from its meaning.

@@ -12,7 +12,7 @@ pub fn show(app: App) {
   form_page.show(app.form)
   ui.column(padding: (1, 0), () => {
     notice(app)
-    key_line([("Enter", "record"), ("^Q", "quit")])
+    key_line([("Enter", "record"), ("^A", "ask again"), ("^Q", "quit")])
   })
 
   if app.dialog is some(open) { dialog(open, app.form) }
@@ -21,10 +21,12 @@ pub fn show(app: App) {
 fn heading(form: Form) {
   verdicts = form.findings.verdicts
   answered = verdicts.count(verdict => verdict is not :unanswered)
+  to_ask = verdicts.count(verdict => verdict is :ask_again)
   names = [form.book.speaker, form.book.village].filter(name => not name.is_empty())
   title = if names.is_empty() { "Dialect Interview Book" } else { names.join(", ") }
   ui.row(gap: 2, padding: (1, 0), () => {
     ui.label(title, style: styles.strong, width: :fill)
+    if to_ask > 0 { ui.label("{to_ask} to ask again", style: styles.advice) }
     ui.label("{answered} of {verdicts.size} answered")
   })
 }

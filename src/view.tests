@@ -5,7 +5,9 @@ import ./samples { answer, asked, long_u_words }
 const up = "\x1b[A"
 const left = "\x1b[D"
 const escape = "\x1b"
+const ctrl_a = "\x01"
 const ctrl_d = "\x04"
+const ctrl_n = "\x0e"
 const ctrl_q = "\x11"
 const ctrl_x = "\x18"
 
@@ -86,4 +88,38 @@ test "an answer is withdrawn only after she has agreed" {
   expect desk.mouse_answers().size == 1
   _ = desk.press("{ctrl_x}1")
   expect desk.mouse_answers().is_empty()
+}
+
+test "an answer that breaks a pattern is recorded, and the form says why to ask again" {
+  var desk = at_mouse()
+  expect desk.press("maus").contains("Heard m au s") and not desk.press("").contains("Usually")
+  screen = desk.press("\r")
+  expect desk.mouse_answers() == [answer("maus")]
+  expect screen.contains("1 to ask again") and screen.contains("? muːs maus")
+  expect screen.contains("Reference m uː s") and screen.contains("Usually uː")
+  expect screen.contains("Ask again") and screen.contains("uː (non-final) is uː in 3 words: huːs,")
+}
+
+test "hearing it again confirms it" {
+  var desk = at_mouse()
+  screen = desk.press("maus\rmaus\r{up}")
+  expect screen.contains("! muːs maus") and screen.contains("the speaker has confirmed it")
+  expect not screen.contains("to ask again")
+  expect desk.press(ctrl_n).contains("There's nothing to ask again.")
+}
+
+test "the suggestion can be passed over, and taken up later" {
+  var desk = at_mouse()
+  expect desk.press("maus\r\r").contains("5 of 5")
+  expect desk.press(up).contains("Worth asking again")
+  _ = desk.press("{ctrl_a}mu:s\r")
+  expect desk.mouse_answers() == [answer("maus"), answer("muːs")]
+}
+
+test "she's told when a later answer makes an earlier one stand out" {
+  var desk = at_mouse()
+  _ = desk.press("{up}\t\rmaus\r")
+  expect desk.press("hu:t\r").contains("1 other answer now breaks a pattern")
+  expect desk.press(ctrl_n).contains("Recorded maus") and desk.app.form.selected == 3
+  expect desk.press(up).contains("A prompted answer isn't counted")
 }
