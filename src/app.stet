@@ -8,8 +8,12 @@ pub type Dialog = ruling | withdrawal | quitting
 
 pub type Notice = news(Text) | warning(Text)
 
+// Whether the disk has the book as it is now.
+pub type Saving = saved | due | failed(Text)
+
 pub data App {
   form: Form,
+  saving: Saving = :saved,
   dialog: Dialog? = none,
   // It's shown until the next key.
   notice: Notice? = none,
@@ -22,6 +26,11 @@ pub fn App.new(take book: Book) -> App { App { form: Form.new(book) } }
 
 // Returns whether the event means anything here.
 pub fn App.press(edit self, event: Event) -> Bool {
+  // Only Enter or the answer to a dialog can change the book, and then a save is due.
+  claim if @form.book != old @form.book {
+    @saving is :due and (event is :key(:enter, _) or old @dialog is not none)
+  }
+
   @notice = none
   if @dialog is some(dialog) { return @press_in_dialog(dialog, event) }
   @press_on_form(event) catch e {
@@ -78,13 +87,18 @@ fn App.press_in_dialog(edit self, dialog: Dialog, event: Event) -> Bool {
     (_, :key(:escape, _)) => {}
     (:ruling, :key(:char('1'), :plain)) => @record_as(:same_word)
     (:ruling, :key(:char('2'), :plain)) => @record_as(:different_word)
-    (:withdrawal, :key(:char('1'), :plain)) => @form.withdraw()
+    (:withdrawal, :key(:char('1'), :plain)) => @withdraw()
     (:quitting, :key(:char('1'), :plain) | :key(:char('q' | 'c'), :ctrl)) => @has_quit = true
     else => return false
   }
 
   @dialog = none
   true
+}
+
+fn App.withdraw(edit self) {
+  @form.withdraw()
+  @saving = :due
 }
 
 fn App.quit(edit self) {
@@ -115,6 +129,8 @@ fn App.record_as(edit self, kinship: book.Kinship) {
 fn App.record(edit self) {
   before = @form.findings
   @form.record()
+  @saving = :due
+
   var newly_doubtful = 0
   for at, verdict in @form.findings.verdicts {
     is_new = verdict is :ask_again and before.verdicts[at] is not :ask_again

@@ -1,4 +1,5 @@
 // One speaker's interview: the questions, and every answer as the fieldworker recorded it.
+import json { Json }
 import ./symbols { Symbol }
 
 pub type Spelling = List<Symbol> where it.any(symbol => not symbol.is_boundary()), "needs a letter"
@@ -18,6 +19,8 @@ pub data Question { prompt: Text, reference: Spelling, answers: List<Answer> = [
 
 pub data Book { speaker: Text = "", village: Text = "", questions: List<Question> }
   where questions.size > 0, "needs a question"
+
+pub Book is Json { is_saved = true }
 
 // `amend` and `withdraw` are about a question's latest answer.
 pub type Change = add(Answer) | amend(Answer) | withdraw

@@ -1,50 +1,156 @@
-// interview
+// interview FOLDER
 //
-// A fieldwork questionnaire for a dialect atlas.
+// A fieldwork questionnaire for a dialect atlas. Each answer is saved in FOLDER as it's recorded.
 import cli
 import io
 import screen_io { ScreenIo }
+import system
 import terminal
 import extra/term_ui as ui
 import ./app { App }
-import ./book { Book }
-import ./questionnaire
+import ./book { Book, Question }
+import ./questionnaire { BadQuestionnaire }
+import ./storage
+import ./symbols { spelled }
 import ./view
 
-// Takes down one speaker's answers to a dialect questionnaire.
-data Options is cli.Cli {}
+// Takes down one speaker's answers to a dialect questionnaire, and keeps them in FOLDER.
+data Options {
+  folder: cli.File,
+  speaker: Text?,        // set the speaker's name
+  village: Text?,        // set the speaker's village
+  questions: cli.File?,  // start a book from this CSV file, with the columns prompt and reference
+}
+
+Options is cli.Cli {
+  folder as "FOLDER",
+  speaker as "--speaker NAME",
+  village as "--village NAME",
+  questions as "--questions FILE"
+}
+
+type Failure { message: LogLine }
 
 // How long the program has to finish after a signal such as SIGTERM.
 const time_to_stop = 5s
+const retry_interval = 2s
 
 // Without Alt, a letter that's typed just after Esc is still a letter.
 const screen_options = ui.Options { uses_mouse: false, uses_alt: false }
 
+fn read_questions(file: cli.File) -> List<Question> {
+  questionnaire.read(io.read_text(file.path())) catch e {
+    reason: LogLine = match e {
+      io.Error(problem) => "{problem}"
+      BadQuestionnaire(bad) => "{system.unquoted_line(bad.reason)}"
+    }
+
+    fail Failure { message: "can't use the questionnaire: {reason}" }
+  }
+}
+
+// Saving a new book at once shows that it can be saved, before the interview begins.
+fn open_book(options: Options, questions: List<Question>?) -> Book {
+  folder = options.folder.path()
+  saved = storage.load(folder) catch e { fail Failure { message: "can't read the book: {e}" } }
+  var book = saved else Book { questions: questions else questionnaire.built_in() }
+  if questions is some(given)
+      and given != book.questions.map(asked => Question { ..asked, answers: [] }) {
+    fail Failure { message: "that book was started with other questions" }
+  }
+
+  if options.speaker is some(name) { book.speaker = name }
+  if options.village is some(name) { book.village = name }
+  if saved != book {
+    storage.save(folder, book) catch e { fail Failure { message: "can't save the book: {e}" } }
+  }
+
+  book
+}
+
+// The speaker won't wait for a full disk, so the interview goes on after a failure.
+fn save_changes(folder: Path, edit app: App) {
+  // Changes count as saved only once the book that has them is.
+  claim if old app.saving is not :saved and app.saving is :saved {
+    storage.save(book: app.form.book.value) returned _
+  }
+
+  if app.saving is :saved { return }
+  storage.save(folder, app.form.book.value) catch e {
+    app.saving = :failed("{e}")
+    return
+  }
+
+  app.saving = :saved
+}
+
+// Saving comes before drawing, so an answer that's shown without a warning is on the disk.
+fn run_view(folder: Path, edit app: App) {
+  ui.intercept_keys(event => {
+    is_handled = app.press(event)
+    if app.saving is :due { save_changes(folder, edit app) }
+    is_handled
+  })
+
+  if app.saving is :failed(_) and ui.every("retry", retry_interval) {
+    save_changes(folder, edit app)
+  }
+
+  if app.has_quit { ui.quit() }
+  view.show(app)
+}
+
 // Takes over the terminal, runs the view until it ends, and then puts the terminal back.
-fn run_on_screen(edit app: App) -> ui.Ending {
-  (ending, received) = terminal.full_screen(time_to_stop, screen => with ScreenIo = screen.io() {
+fn run_on_screen(folder: Path, edit app: App) {
+  (_, received) = terminal.full_screen(time_to_stop, screen => with ScreenIo = screen.io() {
     ui.run(edit app, screen_options, (edit draft, edit provider) => with ui.View = edit provider {
-      ui.intercept_keys(event => draft.press(event))
-      if draft.has_quit { ui.quit() }
-      view.show(draft)
+      run_view(folder, edit draft)
     })
   })
 
   // If a signal stopped the program, it exits by that signal once main has returned.
   if received is some(signal) { Signals.exit_with_signal(signal) }
-  ending
+}
+
+// However the screen closed, whatever isn't on the disk is printed instead of being lost.
+fn close_book(folder: Path, edit app: App) {
+  if app.form.has_unrecorded_draft() {
+    Log.line(
+      "not recorded for question {app.form.selected + 1}: {spelled(app.form.draft.field.symbols)}"
+    )
+  }
+
+  save_changes(folder, edit app)
+  if app.saving is :failed(reason) {
+    Console.print(storage.encode(app.form.book.value))
+    fail Failure {
+      message: "can't save the book, so copy what's printed above into a book.json: {system.unquoted_line(reason)}",
+    }
+  }
+}
+
+fn run(options: Options) {
+  folder = options.folder.path()
+  questions = if options.questions is some(file) { some(read_questions(file)) } else { none }
+  _lock = storage.reserve(folder) catch e {
+    if e.reason is :busy {
+      fail Failure { message: "that book is open in another window" }
+    }
+
+    fail Failure { message: "can't use the folder: {e}" }
+  }
+
+  var app = App.new(open_book(options, questions))
+  run_on_screen(folder, edit app) catch e {
+    close_book(folder, edit app)
+    fail Failure { message: "can't use the terminal: {e}" }
+  }
+
+  close_book(folder, edit app)
 }
 
 fn main() -> u8 {
-  _ = cli.read<Options>("interview") catch e { return cli.report(e) }
-  var app = App.new(Book { questions: questionnaire.built_in() })
-  ending = run_on_screen(edit app) catch e {
-    return io.report(1, "interview: can't use the terminal: {e}")
-  }
-
-  // Save the user's work however it ended, but act on what they chose only after a quit.
-  match ending {
-    :quit => 0
-    :interrupted => 130  // as a shell reports Ctrl-C
-  }
+  options = cli.read<Options>("interview") catch e { return cli.report(e) }
+  run(options) catch failure { return io.report(1, "interview: {failure.message}") }
+  0
 }

@@ -1,38 +1,132 @@
-// These tests run the real main on a fake terminal. Time is simulated, so waiting takes no time.
-import sockets { FakeSignals }
-import system { FakeEnv, FakeLog, FakeStdin, FakeStdout }
-import unix { FakeTerminal }
-
-with Env = FakeEnv.new(),
-  Log = FakeLog.new(),
-  Signals = FakeSignals.new(),
-  Stdin = FakeStdin { input: [], stays_open: true },
-  Stdout, Console = FakeStdout.new(),
-  Terminal = FakeTerminal.new()
-
-test "Ctrl-Q quits, and the terminal is put back" {
-  // If the key were lost, the program would rightly keep running.
-  run_as_written()
-  Stdin.after(1s, "hu:s")
-  Stdin.after(2s, "\r\x11")
-  expect main() == 0 and Terminal.mode is :normal
-  expect Stdout.out.contains("huːs")
+// These tests run the real main on a simulated machine, where waiting takes no time.
+import extra/tui
+import server/scenarios {
+  CommandResult, HostProcess, becomes_true, main_host, read_file, run_command, start_command,
+  write_file,
 }
 
-test "Ctrl-C quits as Ctrl-Q does" {
-  run_as_written()
-  Stdin.after(1s, "\x03")
-  expect main() == 0
+const quit = "\x11"
+const questions_csv = "prompt,reference\nhouse,hu:s\nmouse,mu:s\n"
+
+fn on_machine(scene: fn()) {
+  scenarios.run(main, autostart: false, files: [("q.csv", questions_csv)], scene)
 }
 
-test "the terminal is put back after SIGTERM" {
-  run_as_written()  // If the signal were lost, the program would rightly keep running.
-  Signals.after(1s, :term)
-  _ = main()
-  expect Terminal.mode is :normal and Signals.exit_signal == :term
+fn start(options: Str = "") -> HostProcess {
+  start_command("anna --questions q.csv {options}", has_terminal: true)
 }
 
-test "it says so if there's no terminal" {
-  Terminal.attached = false
-  expect main() == 1 and Log.lines.any(line => line.contains("can't use the terminal"))
+fn screen(process: HostProcess) -> Text {
+  var pane = tui.Pane.new(80, 24, 0)
+  _ = pane.push(process.terminal_output().bytes)
+  pane.frame(0).text()
+}
+
+// Types the keys, and returns whether the screen comes to show the text.
+fn shows(process: HostProcess, keys: Str, expected: Str) -> Bool {
+  process.type_text(keys)
+  becomes_true(3s, () => screen(process).contains(expected))
+}
+
+fn saved_spellings() -> List<Text> {
+  book = storage.decode(read_file("anna/book.json") else panic("there's a book"))
+  book.questions.flat_map(question => question.answers.map(answer => spelled(answer.spelling)))
+}
+
+fn refused(message: Str) -> CommandResult {
+  CommandResult { exit_code: 1, stderr: "interview: {message}\n" }
+}
+
+test "marks stay on their symbols through a kill, reopening and more editing" with scenarios {
+  on_machine(() => {
+    first = start("--speaker Anna --village Elm")
+    expect shows(first, "ho<~':s*\r", "1 of 2 answered")
+    first.signal(:kill)
+    _ = first.wait_for_exit(1s)
+
+    second = start_command("anna", has_terminal: true)
+    expect shows(second, "", "Anna, Elm") and screen(second).contains("hɔ̃́ːs̥")
+    second.type_text("\x1b[A\x1b[Du\r{quit}")
+    expect second.wait_for_exit(3s) == 0
+    expect saved_spellings() == ["hɔ̃́ːus̥"]
+  })
+}
+
+test "of two windows on one book, only one opens" with scenarios {
+  on_machine(() => {
+    windows = [start(), start()]
+    expect becomes_true(3s, () => windows.any(window => window.exit_code() == 1))
+    expect windows.count(window => screen(window).contains("open in another window")) == 1
+    open = windows.first_where(window => window.exit_code() is none) else panic("one is open")
+    expect shows(open, "hu:s\r", "1 of 2 answered") and saved_spellings() == ["huːs"]
+  })
+}
+
+test "a failed save is shown and tried again" with scenarios {
+  on_machine(() => {
+    process = start()
+    expect shows(process, "", "0 of 2")
+    main_host().edit_disk(disk => disk.free_bytes = 0)
+    expect shows(process, "hu:s\rm", "Not saved")
+    main_host().edit_disk(disk => disk.free_bytes = 1 << 20)
+    expect becomes_true(5s, () => not screen(process).contains("Not saved"))
+    expect saved_spellings() == ["huːs"]
+  })
+}
+
+test "a book that can't be saved is printed at the end" with scenarios {
+  on_machine(() => {
+    process = start()
+    expect shows(process, "", "0 of 2")
+    main_host().edit_disk(disk => disk.free_bytes = 0)
+    process.type_text("hu:s\r{quit}")
+    expect process.wait_for_exit(3s) == 1
+    expect process.terminal_output().contains(`"elicitation":"volunteered"`)
+  })
+}
+
+test "a draft that a signal interrupts is printed, and not recorded" with scenarios {
+  on_machine(() => {
+    process = start()
+    expect shows(process, "hu:s\rmus", "mus")
+    process.signal(:term)
+    expect process.wait_for_exit(10s) is not none
+    expect process.terminal_output().contains("not recorded for question 2: mus")
+    expect saved_spellings() == ["huːs"]
+  })
+}
+
+test "whatever fails, the book has each answer that was shown as recorded" with scenarios {
+  on_machine(() => {
+    process = start()
+    expect shows(process, "hu:s\r", "1 of 2 answered")
+    looked_saved = simulate(() => {
+      shows(process, "mu~:s\r", "2 of 2 answered") and not screen(process).contains("Not saved")
+    })
+
+    saved = saved_spellings()
+    expect saved == ["huːs", "mũːs"] or (saved == ["huːs"] and not looked_saved)
+  })
+}
+
+test "a damaged book is left alone" with scenarios {
+  damaged =
+    each("", "shopping list", `{"questions":[]}`, `{"questions":[{"prompt":"a","reference":[]}]}`)
+  scenarios.run(main, autostart: false, files: [("anna/book.json", damaged)], () => {
+    result = run_command("anna --speaker Anna")
+    expect result.exit_code == 1 and result.stderr.contains("can't read the book")
+    expect read_file("anna/book.json") == damaged
+  })
+}
+
+test "it says why it can't start" with scenarios {
+  on_machine(() => {
+    result = run_command("anna")
+    expect result.exit_code == 1 and result.stderr.contains("can't use the terminal")
+    expect run_command("anna --questions q.csv")
+      == refused("that book was started with other questions")
+    write_file("q.csv", "prompt,reference\n")
+    expect run_command("beat --questions q.csv")
+      == refused("can't use the questionnaire: it has no questions")
+  })
 }

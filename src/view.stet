@@ -11,6 +11,7 @@ pub fn show(app: App) {
   heading(app.form)
   form_page.show(app.form)
   ui.column(padding: (1, 0), () => {
+    if app.saving is :failed(reason) { ui.text("Not saved: {reason}", style: styles.warning) }
     notice(app)
     key_line([("Enter", "record"), ("^A", "ask again"), ("^Q", "quit")])
   })

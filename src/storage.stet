@@ -1,0 +1,27 @@
+// A book's folder on the disk.
+import io
+import json
+import ./book { Book }
+
+fn book_file(folder: Path) -> Path { "{folder}/book.json" }
+
+// Each mark is saved inside its symbol and by its name, so no handling of Unicode can move it.
+pub fn encode(book: Book) -> Text { json.encode(book) }
+
+pub fn decode(saved: [u8]) -> Book { json.decode_saved<Book>(saved) }
+
+pub proof fn reopens_as_saved(book: Book) { claim decode(encode(book)) == book }
+
+// Makes the folder if it's new, and keeps other runs out of it until the result is dropped.
+pub fn reserve(folder: Path) -> io.Lock {
+  io.make_folders(folder)
+  io.lock("{folder}/", wait: 0s)
+}
+
+// Returns none if the folder has no book yet.
+pub fn load(folder: Path) -> Book? {
+  saved = io.read(book_file(folder)) catch io.Error { reason: :missing, .. } { return none }
+  decode(saved)
+}
+
+pub fn save(folder: Path, book: Book) { io.save(book_file(folder), encode(book)) }
