@@ -4,6 +4,8 @@ import ./book { Book }
 import ./field { BadKey }
 import ./form { Form, Refusal }
 
+pub type Page = form | correspondences
+
 pub type Dialog = ruling | withdrawal | quitting
 
 pub type Notice = news(Text) | warning(Text)
@@ -14,6 +16,8 @@ pub type Saving = saved | due | failed(Text)
 pub data App {
   form: Form,
   saving: Saving = :saved,
+  page: Page = :form,
+  table_row: Size = 0,
   dialog: Dialog? = none,
   // It's shown until the next key.
   notice: Notice? = none,
@@ -33,7 +37,7 @@ pub fn App.press(edit self, event: Event) -> Bool {
 
   @notice = none
   if @dialog is some(dialog) { return @press_in_dialog(dialog, event) }
-  @press_on_form(event) catch e {
+  @press_on_page(event) catch e {
     @notice = :warning(match e {
       BadKey(key) => key.message()
       Refusal(refusal) => refusal.message
@@ -43,9 +47,23 @@ pub fn App.press(edit self, event: Event) -> Bool {
   }
 }
 
-fn App.press_on_form(edit self, event: Event) -> Bool {
+fn App.press_on_page(edit self, event: Event) -> Bool {
   match event {
     :key(:char('q' | 'c'), :ctrl) => @quit()
+    :key(:char('t'), :ctrl) => @toggle_page(:correspondences)
+    :key(:escape, _) if @page is not :form => @page = :form
+    else => return @page is :form and @press_on_form(event)
+  }
+
+  true
+}
+
+fn App.toggle_page(edit self, page: Page) {
+  @page = if @page == page { :form } else { page }
+}
+
+fn App.press_on_form(edit self, event: Event) -> Bool {
+  match event {
     :key(:char('a'), :ctrl) => @form.ask_again()
     :key(:char('n'), :ctrl) => @ask_next_again()
     :key(:char('d'), :ctrl) => @toggle_kinship()

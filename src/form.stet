@@ -3,7 +3,7 @@
 import ./alignment { align, is_plainly_same_word }
 import ./book { Answer, Book, Change, Elicitation, Kinship, Question, Spelling }
 import ./field { Field }
-import ./patterns { Correspondences, Verdict }
+import ./patterns { Correspondences, Row, Verdict }
 
 pub data Draft {
   field: Field = Field.new(),
@@ -14,7 +14,7 @@ pub data Draft {
   amends: Bool = false,
 }
 
-pub data Findings { correspondences: Correspondences, verdicts: List<Verdict> }
+pub data Findings { correspondences: Correspondences, rows: List<Row>, verdicts: List<Verdict> }
 
 // The form is copied at each key, so its large parts are shared.
 pub type Form {
@@ -44,7 +44,7 @@ pub fn Form.new(take book: Book) -> Form {
 fn findings_of(book: Book) -> Findings {
   correspondences = patterns.collect(book.questions)
   verdicts = book.questions.map(question => correspondences.verdict(question))
-  Findings { correspondences, verdicts }
+  Findings { rows: correspondences.rows(), correspondences, verdicts }
 }
 
 fn draft_of(question: Question) -> Draft {

@@ -97,7 +97,7 @@ fn run_view(folder: Path, edit app: App) {
   }
 
   if app.has_quit { ui.quit() }
-  view.show(app)
+  view.show(edit app)
 }
 
 // Takes over the terminal, runs the view until it ends, and then puts the terminal back.

@@ -139,3 +139,35 @@ pub fn Correspondences.verdict(self, question: Question) -> Verdict {
   if @departures(question).is_empty() { return :no_departure }
   if question.is_confirmed() { :unusual } else { :ask_again }
 }
+
+// An outcome is `unsettled` while its sound has no pattern.
+pub type Standing = pattern | exception | unsettled
+
+pub data Row { origin: Origin, outcome: Outcome, standing: Standing }
+
+// Returns the table as it's shown and exported: by sound, and with the commonest outcome first.
+pub fn Correspondences.rows(self) -> List<Row> {
+  // Each row is an outcome that was collected.
+  claim every row in result {
+    @outcomes.get(row.origin) is some(all) and all.has(row.outcome)
+  }
+
+  var rows = List<Row>()
+  for origin, outcomes in @outcomes {
+    usual = @pattern(origin)?.heard
+    for outcome in outcomes {
+      standing: Standing = if usual is none {
+        :unsettled
+      } else if usual == outcome.heard {
+        :pattern
+      } else {
+        :exception
+      }
+
+      rows.push(Row { origin, outcome, standing })
+    }
+  }
+
+  rows.sort_by(row => (row.origin.name(), row.origin.place(), -row.outcome.words.size))
+  rows
+}

@@ -102,3 +102,9 @@ test "every split of a few words matches the model, ties included" {
 test "any mix of answers matches the model" (regular: u8, others: List<Reply>) {
   check_against_model(others + List.filled(regular % 8, Reply { vowel: :fronted }))
 }
+
+test "the table is sorted by sound, and tells patterns from exceptions" {
+  rows = collect(mouse([answer("maus")]) + long_u_words()).rows()
+  expect rows.map(row => "{row.origin.name()}>{row.outcome.heard} {row.standing.name}").join(", ")
+    == "h>h unsettled, l>l unsettled, m>m unsettled, s>s pattern, uː>uː pattern, uː>au exception"
+}

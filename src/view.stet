@@ -6,14 +6,23 @@ import ./form { Form }
 import ./form_page
 import ./styles { key_line }
 import ./symbols { spelled }
+import ./table_page
 
-pub fn show(app: App) {
+pub fn show(edit app: App) {
   heading(app.form)
-  form_page.show(app.form)
+  match app.page {
+    :form => form_page.show(app.form)
+    :correspondences => table_page.show(app.form, edit app.table_row)
+  }
+
   ui.column(padding: (1, 0), () => {
     if app.saving is :failed(reason) { ui.text("Not saved: {reason}", style: styles.warning) }
     notice(app)
-    key_line([("Enter", "record"), ("^A", "ask again"), ("^Q", "quit")])
+    if app.page is :form {
+      key_line([("Enter", "record"), ("^A", "ask again"), ("^T", "table"), ("^Q", "quit")])
+    } else {
+      key_line([("Esc", "back"), ("↑↓", "scroll"), ("^Q", "quit")])
+    }
   })
 
   if app.dialog is some(open) { dialog(open, app.form) }

@@ -9,6 +9,7 @@ const ctrl_a = "\x01"
 const ctrl_d = "\x04"
 const ctrl_n = "\x0e"
 const ctrl_q = "\x11"
+const ctrl_t = "\x14"
 const ctrl_x = "\x18"
 
 type Desk { app: App, session: ui.Session }
@@ -27,7 +28,7 @@ fn Desk.frame_after(edit self, keys: Str) -> tui.Frame {
   edit app = @app
   @session.render((edit provider) => with ui.View = edit provider {
     ui.intercept_keys(event => app.press(event))
-    show(app)
+    show(edit app)
   })
 }
 
@@ -122,4 +123,11 @@ test "she's told when a later answer makes an earlier one stand out" {
   expect desk.press("hu:t\r").contains("1 other answer now breaks a pattern")
   expect desk.press(ctrl_n).contains("Recorded maus") and desk.app.form.selected == 3
   expect desk.press(up).contains("A prompted answer isn't counted")
+}
+
+test "the table shows the speaker's correspondences, and leaves the draft alone" {
+  var desk = at_mouse()
+  expect desk.press("mu{ctrl_t}").contains("uː non-final uː 3 pattern huːs, luːs, uːs")
+  expect ui.highlighted_text(desk.frame_after("\x1b[B")).starts_with("l ")
+  expect desk.press("xyz\r{escape}").contains("Answer mu │")
 }
