@@ -4,7 +4,7 @@ import ./book { Book }
 import ./field { BadKey }
 import ./form { Form, Refusal }
 
-pub type Page = form | correspondences
+pub type Page = form | correspondences | keys
 
 pub type Dialog = ruling | withdrawal | quitting
 
@@ -51,6 +51,7 @@ fn App.press_on_page(edit self, event: Event) -> Bool {
   match event {
     :key(:char('q' | 'c'), :ctrl) => @quit()
     :key(:char('t'), :ctrl) => @toggle_page(:correspondences)
+    :key(:char('k'), :ctrl) | :key(:function(1), _) => @toggle_page(:keys)
     :key(:escape, _) if @page is not :form => @page = :form
     else => return @page is :form and @press_on_form(event)
   }

@@ -4,6 +4,7 @@ import extra/tui { Run, Style }
 import ./app { App, Dialog }
 import ./form { Form }
 import ./form_page
+import ./keys_page
 import ./styles { key_line }
 import ./symbols { spelled }
 import ./table_page
@@ -13,13 +14,20 @@ pub fn show(edit app: App) {
   match app.page {
     :form => form_page.show(app.form)
     :correspondences => table_page.show(app.form, edit app.table_row)
+    :keys => keys_page.show()
   }
 
   ui.column(padding: (1, 0), () => {
     if app.saving is :failed(reason) { ui.text("Not saved: {reason}", style: styles.warning) }
     notice(app)
     if app.page is :form {
-      key_line([("Enter", "record"), ("^A", "ask again"), ("^T", "table"), ("^Q", "quit")])
+      key_line([
+        ("Enter", "record"),
+        ("^A", "ask again"),
+        ("^T", "table"),
+        ("^K", "keys"),
+        ("^Q", "quit"),
+      ])
     } else {
       key_line([("Esc", "back"), ("↑↓", "scroll"), ("^Q", "quit")])
     }
@@ -45,7 +53,7 @@ fn notice(app: App) {
   match app.notice {
     some(:news(text)) => ui.text(text)
     some(:warning(text)) => ui.text(text, style: styles.warning)
-    none => ui.label("")
+    none => if app.page is :form { keys_page.hint(app.form.draft.field) }
   }
 }
 

@@ -7,6 +7,7 @@ const left = "\x1b[D"
 const escape = "\x1b"
 const ctrl_a = "\x01"
 const ctrl_d = "\x04"
+const ctrl_k = "\x0b"
 const ctrl_n = "\x0e"
 const ctrl_q = "\x11"
 const ctrl_t = "\x14"
@@ -130,4 +131,17 @@ test "the table shows the speaker's correspondences, and leaves the draft alone"
   expect desk.press("mu{ctrl_t}").contains("uː non-final uː 3 pattern huːs, luːs, uːs")
   expect ui.highlighted_text(desk.frame_after("\x1b[B")).starts_with("l ")
   expect desk.press("xyz\r{escape}").contains("Answer mu │")
+}
+
+test "the keys that can follow a letter are offered as she types" {
+  var desk = at_mouse()
+  expect desk.press("me:").contains("= əː < ɛː ~ ẽː ' éː")
+}
+
+test "the whole chart of keys fits an ordinary terminal" {
+  var desk = at_mouse()
+  screen = desk.press(ctrl_k)
+  expect screen.contains("o>< œ")
+    and screen.contains(": ◌ː long")
+    and screen.contains("^X withdraw")
 }
