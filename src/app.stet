@@ -21,6 +21,7 @@ pub data App {
   dialog: Dialog? = none,
   // It's shown until the next key.
   notice: Notice? = none,
+  wants_export: Bool = false,
   has_quit: Bool = false,
 }
 
@@ -50,6 +51,7 @@ pub fn App.press(edit self, event: Event) -> Bool {
 fn App.press_on_page(edit self, event: Event) -> Bool {
   match event {
     :key(:char('q' | 'c'), :ctrl) => @quit()
+    :key(:char('e'), :ctrl) => @request_export()
     :key(:char('t'), :ctrl) => @toggle_page(:correspondences)
     :key(:char('k'), :ctrl) | :key(:function(1), _) => @toggle_page(:keys)
     :key(:escape, _) if @page is not :form => @page = :form
@@ -118,6 +120,12 @@ fn App.press_in_dialog(edit self, dialog: Dialog, event: Event) -> Bool {
 fn App.withdraw(edit self) {
   @form.withdraw()
   @saving = :due
+}
+
+// An export would leave out a draft, though she can see it on the form.
+fn App.request_export(edit self) {
+  if @form.has_unrecorded_draft() { fail Refusal.unrecorded_draft }
+  @wants_export = true
 }
 
 fn App.quit(edit self) {

@@ -14,6 +14,7 @@ const commands: List<(Text, Text)> = [
   ("^N", "next to ask again"),
   ("^X", "withdraw the answer"),
   ("^T", "correspondences"),
+  ("^E", "export"),
 ]
 
 pub fn show() {
@@ -26,7 +27,7 @@ pub fn show() {
       section("Letters: a to z are themselves", letters, 8, width)
       section("Marks: type one after its letter, and again to take it off", marks, 18, width)
       ui.text("A full stop parts two syllables, and a space two words.")
-      section("Commands", commands, 25, width)
+      section("Commands: ^ is the Ctrl key", commands, 25, width)
     })
   }))
 }

@@ -7,8 +7,9 @@ import screen_io { ScreenIo }
 import system
 import terminal
 import extra/term_ui as ui
-import ./app { App }
+import ./app { App, Notice }
 import ./book { Book, Question }
+import ./form { Form }
 import ./questionnaire { BadQuestionnaire }
 import ./storage
 import ./symbols { spelled }
@@ -84,11 +85,20 @@ fn save_changes(folder: Path, edit app: App) {
   app.saving = :saved
 }
 
+fn export(folder: Path, form: Form) -> Notice {
+  storage.save_export(folder, form.book.value, form.findings.value) catch e {
+    return :warning("The export failed: {e}")
+  }
+
+  :news("Exported transcriptions.csv and correspondences.csv to {folder.display()}")
+}
+
 // Saving comes before drawing, so an answer that's shown without a warning is on the disk.
 fn run_view(folder: Path, edit app: App) {
   ui.intercept_keys(event => {
     is_handled = app.press(event)
     if app.saving is :due { save_changes(folder, edit app) }
+    if replace(edit app.wants_export, false) { app.notice = export(folder, app.form) }
     is_handled
   })
 

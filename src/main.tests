@@ -130,3 +130,16 @@ test "it says why it can't start" with scenarios {
       == refused("can't use the questionnaire: it has no questions")
   })
 }
+
+test "Ctrl-E writes both files, or says why it hasn't" with scenarios {
+  on_machine(() => {
+    process = start()
+    expect shows(process, "hu:s\x05", "record this first")
+    expect shows(process, "\r\x05", "Exported")
+    expect read_file("anna/transcriptions.csv")?.contains(",1,house,huːs,huːs,volunteered") == true
+    expect read_file("anna/correspondences.csv")?.contains(",uː,non-final,uː,1,") == true
+
+    main_host().edit_disk(disk => disk.free_bytes = 0)
+    expect shows(process, "\x05", "The export failed")
+  })
+}

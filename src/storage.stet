@@ -2,6 +2,8 @@
 import io
 import json
 import ./book { Book }
+import ./export
+import ./form { Findings }
 
 fn book_file(folder: Path) -> Path { "{folder}/book.json" }
 
@@ -25,3 +27,8 @@ pub fn load(folder: Path) -> Book? {
 }
 
 pub fn save(folder: Path, book: Book) { io.save(book_file(folder), encode(book)) }
+
+pub fn save_export(folder: Path, book: Book, findings: Findings) {
+  io.save("{folder}/transcriptions.csv", export.transcriptions(book, findings))
+  io.save("{folder}/correspondences.csv", export.correspondences(book, findings))
+}

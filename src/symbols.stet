@@ -101,6 +101,7 @@ pub table Mark | glyph: Char | key: Char | meaning: Str {
 
 // A mark exists only as a part of its symbol, so nothing can come between the two.
 pub data Symbol { letter: Letter, marks: Set<Mark> = Set() }
+  where marks.is_empty() or letter.family is not :boundary, "a break can't have a mark"
 
 pub fn Family.is_vowel(self) -> Bool { self is :front_vowel | :central_vowel | :back_vowel }
 

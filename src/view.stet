@@ -25,6 +25,7 @@ pub fn show(edit app: App) {
         ("Enter", "record"),
         ("^A", "ask again"),
         ("^T", "table"),
+        ("^E", "export"),
         ("^K", "keys"),
         ("^Q", "quit"),
       ])
