@@ -16,7 +16,7 @@
 6. The export has every recorded answer, and the same correspondences as the screen.
 
 ## Other rules
-- An answer that's amended is judged afresh, unless it's marked as a different word. Once a question has had a different word, the form asks about each later answer to it.
+- An answer that's amended is judged afresh, unless it's marked as a different word. Once a question has had a different word, the form asks about each new spelling for it. A spelling that was judged before keeps its ruling.
 - Asking again after a prompted answer starts out as prompted, since the speaker has heard the word.
 - Departures are shown only for a recorded answer, so that they can't sway a first transcription.
 - A paste is taken whole or not at all.

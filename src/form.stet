@@ -66,7 +66,12 @@ pub fn Form.verdict(self) -> Verdict { @findings.verdicts[@selected] }
 // reference.
 pub fn Form.kinship(self) -> Kinship? {
   if @draft.ruling is not none { return @draft.ruling }
-  if @question().answers.any(answer => answer.kinship is :different_word) { return none }
+  answers = @question().answers
+  if answers.last_where(answer => answer.spelling == @draft.field.symbols) is some(judged) {
+    return judged.kinship
+  }
+
+  if answers.any(answer => answer.kinship is :different_word) { return none }
   if is_plainly_same_word(align(@question().reference, @draft.field.symbols)) {
     :same_word
   } else {

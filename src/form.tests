@@ -82,3 +82,11 @@ test "withdrawing an answer brings back the one before it" {
   form.withdraw()
   expect form.draft.field.symbols == answer("maus").spelling and form.verdict() == :ask_again
 }
+
+test "she isn't asked twice about one spelling" {
+  kinship = each(Kinship.all)
+  var form = Form.new(Book { questions: [asked("muːs", [answer("myːsli", kinship: kinship)])] })
+  form.ask_again()
+  form.enter("my:sli")
+  expect form.question().answers == List.filled(2, answer("myːsli", kinship: kinship))
+}
