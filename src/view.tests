@@ -145,3 +145,37 @@ test "the whole chart of keys fits an ordinary terminal" {
     and screen.contains(": ◌ː long")
     and screen.contains("^X withdraw")
 }
+
+const strokes: List<Text> = [
+  "maus\r",
+  "mu:s\r",
+  "rat\r",
+  "a",
+  "~",
+  "=",
+  " ",
+  "1",
+  "2",
+  "\r",
+  "\t",
+  "\x7f",
+  "\x1b[B",
+  "\x1b[6~",
+  up,
+  left,
+  escape,
+  ctrl_a,
+  ctrl_d,
+  ctrl_k,
+  ctrl_n,
+  ctrl_t,
+  "{ctrl_x}1",
+]
+
+test "any keys can be pressed on a screen of any size" (choices: List<u8>, columns: u8, rows: u8) {
+  var desk = at_mouse((Int(columns), Int(rows % 60)))
+  for choice in choices { _ = desk.frame_after(strokes[choice % strokes.size]) }
+
+  // Reopening the book would find just what the screen has come to show.
+  expect desk.app.form.findings == Form.new(desk.app.form.book.value).findings
+}

@@ -1,7 +1,6 @@
 // Types into the built program, PROGRAM, on a terminal of its own, and checks what it draws.
-//
-// Keep this to starting, a key or two and quitting. Test whole screens with a ui.Session.
 import exec
+import io
 import net
 import settings
 import tasks
@@ -15,7 +14,8 @@ fn wait_for(terminal: net.Conn, edit screen: tui.Pane, text: Str) {
   }
 }
 
-fn main() {
+// Opens the book in `folder`, types each step's keys and waits for its text, and then quits.
+fn interview(folder: Str, steps: [(Str, Str)]) {
   program = settings.program("PROGRAM") else panic("PROGRAM isn't set")
   options = exec.Start {
     input: :terminal,
@@ -25,15 +25,53 @@ fn main() {
     input_permit: exec.any_input(),
   }
 
-  :started(child) = exec.start("{program} anna", options) else panic("it didn't start")
+  :started(child) =
+    exec.start("{program} {exec.any_argument(folder)}", options) else panic("it didn't start")
   terminal = Exec.stream(child, :input) else panic("it has no terminal")
   var screen = tui.Pane.new(80, 24, 0)
-  wait_for(terminal, edit screen, "0 of 60")
-  terminal.add("hu:s\r".bytes)
-  wait_for(terminal, edit screen, "1 of 60 answered")
+  wait_for(terminal, edit screen, "answered")
+  for (keys, expected) in steps {
+    terminal.add(keys.bytes)
+    wait_for(terminal, edit screen, expected)
+  }
+
   terminal.add("\x11".bytes)
 
   // Read to the end, since it can't end while the terminal's buffer is full.
   while tasks.limit_waits(10s, () => terminal.next()) is not none {}
   if not exec.wait_for_end(child) is :exited(0) { panic("it didn't end cleanly") }
+}
+
+fn expect_in_file(path: Path, text: Str) {
+  if not io.read_text(path).contains(text) { panic("the export doesn't have {text}") }
+}
+
+// The interview in README.md, with a break in the middle.
+fn first_interview() {
+  interview("anna", [("hu:s\rmu:s\rlu:s\rfaus=t\r", "Ask again")])
+  interview("anna", [("\x0efaus=t\r", "! fist"), ("\x05", "Exported")])
+  expect_in_file("anna/transcriptions.csv", "fauʃt,volunteered,same word,yes,unusual but confirmed")
+  expect_in_file("anna/correspondences.csv", "uː,non-final,uː,3,pattern")
+}
+
+// The questionnaire of the atlas of German-speaking Switzerland had about half as many questions.
+fn large_book() {
+  word =
+    `[{"letter":"h"},{"letter":"u","marks":["long"]},{"letter":"s"},{"letter":"l"},{"letter":"i"}]`
+  answer = `{"elicitation":"volunteered","kinship":"same_word","spelling":` + word + "}"
+  question = `{"prompt":"cottage","reference":` + word + `,"answers":[` + answer + "]}"
+  io.make_folders("large")
+  io.save("large/book.json", `{"questions":[` + List.filled(5000, question).join(",") + "]}")
+
+  interview("large", [
+    ("\x01hausli\r", "in 4999 words"),
+    ("\x14", "exception"),
+    ("\x05", "Exported"),
+  ])
+  expect_in_file("large/transcriptions.csv", ",5000,cottage,")
+}
+
+fn main() {
+  first_interview()
+  large_book()
 }
