@@ -72,6 +72,10 @@ pub fn Field.type_text(edit self, text: Str) {
 }
 
 fn Field.type_key(edit self, key: Char) {
+  // No key touches any symbol but the one before the cursor.
+  claim @symbols[@cursor..] == (old @symbols)[old @cursor..]
+  claim every at in 0..old @cursor - 1 { @symbols[at] == (old @symbols)[at] }
+
   if letter_for(key) is some(letter) { return @insert(letter) }
   if Mark.all.first_where(mark => mark.key == key) is some(mark) {
     _ = @symbol_for(key)

@@ -23,6 +23,8 @@ pub type Form {
   pub readonly selected: Size,
   pub readonly draft: Draft,
 } where selected < book.questions.size
+  // The findings are never out of date, so an answer stops counting as soon as it's amended.
+  claim @findings.value == findings_of(@book.value)
   // Nothing changes the book but recording an answer or withdrawing one.
   claim every method except [record, withdraw, apply] { @book == old @book }
 

@@ -116,6 +116,8 @@ pub fn Correspondences.departures(self, question: Question) -> List<Departure> {
     @pattern(departure.origin) == departure.usual and departure.heard != departure.usual.heard
   }
 
+  claim if question.answers.last()?.kinship != :same_word { result.is_empty() }
+
   var found = List<Departure>()
   answer = question.answers.last() else return found
   if answer.kinship is :different_word { return found }
@@ -133,7 +135,11 @@ pub fn Correspondences.departures(self, question: Question) -> List<Departure> {
 pub type Verdict = unanswered | no_departure | ask_again | unusual
 
 pub fn Correspondences.verdict(self, question: Question) -> Verdict {
-  claim if result is :ask_again { not @departures(question).is_empty() }
+  claim (result is :ask_again)
+    == (not @departures(question).is_empty() and not question.is_confirmed())
+
+  // Nobody is pressed about the sounds of a word that has nothing to do with the reference.
+  claim if question.answers.last()?.kinship == :different_word { result is :no_departure }
 
   if question.answers.is_empty() { return :unanswered }
   if @departures(question).is_empty() { return :no_departure }
