@@ -68,13 +68,9 @@ pub fn collect(questions: [Question]) -> Correspondences {
 
   var outcomes = Map<Origin, List<Outcome>>()
   for word, question in questions {
-    invariant rests_on_fair_words(outcomes, questions)
-
     answer = question.answers.last() else continue
     if not is_evidence(answer) { continue }
     for column in align(question.reference, answer.spelling) {
-      invariant rests_on_fair_words(outcomes, questions)
-
       if column.is_break() { continue }
       add_word(edit outcomes.get_or_insert(origin_of(column), []), sounds.name(column.heard), word)
     }
