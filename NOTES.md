@@ -24,3 +24,7 @@
 - A draft that was never recorded is printed when the program ends.
 - A book opens in one window at a time, at its first unanswered question. A damaged one is refused and left as it is.
 - A book keeps the questions that it was started with, and refuses `--questions` with others.
+- An answer is confirmed when its question has an earlier answer with exactly the same spelling, however either was elicited.
+- Each question counts as one word, even if two have the same reference word.
+- Sounds that the speaker adds are listed in the table, but make no pattern and break none.
+- A draft has to be recorded or discarded before moving on or exporting. An export replaces the last one, and is only written when she asks.
