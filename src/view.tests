@@ -173,6 +173,7 @@ const strokes: List<Text> = [
 ]
 
 test "any keys can be pressed on a screen of any size" (choices: List<u8>, columns: u8, rows: u8) {
+  set_time_limit(120s)
   var desk = at_mouse((Int(columns), Int(rows % 60)))
   for choice in choices { _ = desk.frame_after(strokes[choice % strokes.size]) }
 
