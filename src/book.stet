@@ -45,6 +45,11 @@ pub fn Question.apply(edit self, change: Change) {
 
 // Returns whether the speaker was asked again, and gave a spelling that they had given before.
 pub fn Question.is_confirmed(self) -> Bool {
+  // It takes an earlier answer with the very spelling of the latest, so none confirms itself.
+  claim result == any earlier in 0..@answers.size - 1 {
+    @answers[earlier].spelling == @answers[@answers.size - 1].spelling
+  }
+
   latest = @answers.last() else return false
   @answers.count(answer => answer.spelling == latest.spelling) > 1
 }

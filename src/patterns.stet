@@ -133,6 +133,11 @@ pub type Verdict = unanswered | no_departure | ask_again | unusual
 pub fn Correspondences.verdict(self, question: Question) -> Verdict {
   claim (result is :ask_again)
     == (not @departures(question).is_empty() and not question.is_confirmed())
+  claim (result is :unusual) == (not @departures(question).is_empty() and question.is_confirmed())
+  claim (result is :unanswered) == question.answers.is_empty()
+
+  // An odd answer that was heard only once never passes as confirmed.
+  claim if result is :unusual { question.answers.size >= 2 }
 
   // Nobody is pressed about the sounds of a word that has nothing to do with the reference.
   claim if question.answers.last()?.kinship == :different_word { result is :no_departure }
