@@ -87,14 +87,26 @@ fn add_word(edit outcomes: List<Outcome>, heard: Str, word: Size) {
   if outcomes[at].words.last() != word { outcomes[at].words.push(word) }
 }
 
+// The numbers are those in NOTES.md, so that a slip in the code's constants breaks a proof.
+spec fn prevails(outcome: Outcome, all: [Outcome]) -> Bool {
+  outcome.words.size >= 3 and 3 * outcome.words.size >= 2 * all.sum(other => other.words.size)
+}
+
 // Returns the speaker's usual outcome, if there is one. Added sounds have none, since the words in
 // which nothing was added aren't counted.
 pub fn Correspondences.pattern(self, origin: Origin) -> read Outcome? {
   claim if result is some(usual) {
-    @outcomes.get(origin) is some(all)
+    origin is not :added
+      and @outcomes.get(origin) is some(all)
       and all.has(usual)
-      and usual.words.size >= 3
-      and 3 * usual.words.size >= 2 * all.sum(outcome => outcome.words.size)
+      and prevails(usual, all)
+  }
+
+  // No pattern is missed, and a sound never has two.
+  claim if origin is not :added and @outcomes.get(origin) is some(all) {
+    every outcome in all {
+      if prevails(outcome, all) { result == outcome }
+    }
   }
 
   if origin is :added { return none }
@@ -113,6 +125,27 @@ pub fn Correspondences.departures(self, question: Question) -> List<Departure> {
   }
 
   claim if question.answers.last()?.kinship != :same_word { result.is_empty() }
+
+  // It's about a sound that this answer has, at the column that it names.
+  claim if question.answers.last() is some(latest) {
+    every departure in result {
+      align(question.reference, latest.spelling).get(departure.column) is some(column)
+        and departure.origin == origin_of(column)
+        and departure.heard == sounds.name(column.heard)
+    }
+  }
+
+  // Every sound that breaks a pattern is found.
+  claim if question.answers.last() is some(latest) and latest.kinship is :same_word {
+    every at, column in align(question.reference, latest.spelling) {
+      if @pattern(origin_of(column)) is some(usual) and usual.heard != sounds.name(column.heard) {
+        any departure in result { departure.column == at }
+      }
+    }
+  }
+
+  // They're in the word's order, so none is there twice.
+  claim every at in 1..result.size { result[at - 1].column < result[at].column }
 
   var found = List<Departure>()
   answer = question.answers.last() else return found
