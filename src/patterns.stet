@@ -34,6 +34,8 @@ pub fn Outcome.examples(self, questions: [Question], limit: Size = Size.largest(
 }
 
 pub type Correspondences { pub readonly outcomes: Map<Origin, List<Outcome>> }
+  // A sound has each outcome once, and an outcome has each of its words once.
+  claim every _, ways in @outcomes { has_no_repeats(ways) }
 
 // A column of an alignment in which the speaker's usual outcome wasn't heard.
 pub data Departure { column: Size, origin: Origin, heard: Text, usual: Outcome }
@@ -62,25 +64,125 @@ spec fn rests_on_fair_words(outcomes: Map<Origin, List<Outcome>>, questions: [Qu
   }
 }
 
+// Whether the table has this word under this sound, as coming out this way.
+spec fn lists(outcomes: Map<Origin, List<Outcome>>, origin: Origin, heard: Str, word: Int) -> Bool {
+  outcomes.get(origin) is some(ways) and has_word(ways, heard, word)
+}
+
+spec fn has_word(ways: [Outcome], heard: Str, word: Int) -> Bool {
+  any way in ways {
+    way.heard == heard and any listed in way.words { listed == word }
+  }
+}
+
+// Whether an alignment has this sound coming out this way.
+spec fn shows(columns: [Column], origin: Origin, heard: Str) -> Bool {
+  any column in columns {
+    not column.is_break() and origin_of(column) == origin and sounds.name(column.heard) == heard
+  }
+}
+
+spec fn has_no_repeats(ways: [Outcome]) -> Bool {
+  every at, way in ways {
+    way.words.size > 0
+      and (every earlier in 0..at { ways[earlier].heard != way.heard })
+      and every next in 1..way.words.size { way.words[next - 1] < way.words[next] }
+  }
+}
+
+spec fn ends_by(ways: [Outcome], last: Int) -> Bool {
+  every way in ways {
+    every word in way.words { word <= last }
+  }
+}
+
 pub fn collect(questions: [Question]) -> Correspondences {
   // No prompted answer and no different word is counted anywhere in the table.
   claim rests_on_fair_words(result.outcomes, questions)
 
+  // Every other word is counted under each sound that it shows, and under no other.
+  claim every word, question in questions {
+    if may_count(questions, word) and question.answers.last() is some(latest) {
+      every origin: Origin {
+        every heard: Text {
+          lists(result.outcomes, origin, heard, word)
+            == shows(align(question.reference, latest.spelling), origin, heard)
+        }
+      }
+    }
+  }
+
   var outcomes = Map<Origin, List<Outcome>>()
   for word, question in questions {
+    invariant rests_on_fair_words(outcomes, questions)
+    invariant every _, ways in outcomes { has_no_repeats(ways) and ends_by(ways, word - 1) }
+    invariant every done in 0..word {
+      if may_count(questions, done) and questions[done].answers.last() is some(latest) {
+        every origin: Origin {
+          every heard: Text {
+            lists(outcomes, origin, heard, done)
+              == shows(align(questions[done].reference, latest.spelling), origin, heard)
+          }
+        }
+      }
+    }
+
     answer = question.answers.last() else continue
     if not is_evidence(answer) { continue }
-    for column in align(question.reference, answer.spelling) {
-      if column.is_break() { continue }
-      add_word(edit outcomes.get_or_insert(origin_of(column), []), sounds.name(column.heard), word)
+    add_sounds(edit outcomes, align(question.reference, answer.spelling), word)
+    prove every origin, ways in outcomes {
+      every way in ways {
+        every listed in way.words { lists(outcomes, origin, way.heard, listed) }
+      }
     }
   }
 
   Correspondences { outcomes }
 }
 
+fn add_sounds(edit outcomes: Map<Origin, List<Outcome>>, columns: [Column], word: Size) {
+  proved require every _, ways in outcomes { has_no_repeats(ways) and ends_by(ways, word) }
+
+  claim every _, ways in outcomes { has_no_repeats(ways) and ends_by(ways, word) }
+  claim every origin: Origin {
+    every heard: Text {
+      every other: Int {
+        lists(outcomes, origin, heard, other)
+          == (lists(old outcomes, origin, heard, other)
+            or other == word and shows(columns, origin, heard))
+      }
+    }
+  }
+
+  for at, column in columns {
+    invariant every _, ways in outcomes { has_no_repeats(ways) and ends_by(ways, word) }
+    invariant every origin: Origin {
+      every heard: Text {
+        every other: Int {
+          lists(outcomes, origin, heard, other)
+            == (lists(old outcomes, origin, heard, other)
+              or other == word and shows(columns[..at], origin, heard))
+        }
+      }
+    }
+
+    if column.is_break() { continue }
+    add_word(edit outcomes.get_or_insert(origin_of(column), []), sounds.name(column.heard), word)
+  }
+}
+
 // Words come in order, and one that shows the same thing twice is still one word.
 fn add_word(edit outcomes: List<Outcome>, heard: Str, word: Size) {
+  proved require has_no_repeats(outcomes) and ends_by(outcomes, word)
+
+  claim has_no_repeats(outcomes) and ends_by(outcomes, word)
+  claim every sound: Text {
+    every other: Int {
+      has_word(outcomes, sound, other)
+        == (has_word(old outcomes, sound, other) or sound == heard and other == word)
+    }
+  }
+
   at = outcomes.find_where(outcome => outcome.heard == heard)
     else return outcomes.push(Outcome { heard, words: [word] })
 
