@@ -294,6 +294,21 @@ pub fn Correspondences.rows(self) -> List<Row> {
     @outcomes.get(row.origin) is some(all) and all.has(row.outcome)
   }
 
+  // Every outcome has a row, and there are no more rows than that.
+  claim every origin, ways in @outcomes {
+    every way in ways {
+      any row in result { row.origin == origin and row.outcome == way }
+    }
+  }
+
+  claim result.size == @outcomes.entry_list().sum(entry => entry.value.size)
+
+  // A row stands as a pattern or an exception just where departures are judged by that pattern.
+  claim every row in result {
+    (row.standing is :unsettled) == (@pattern(row.origin) is none)
+      and (row.standing is :pattern) == (@pattern(row.origin)?.heard == row.outcome.heard)
+  }
+
   var rows = List<Row>()
   for origin, outcomes in @outcomes {
     usual = @pattern(origin)?.heard
