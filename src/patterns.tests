@@ -1,5 +1,5 @@
 import ./book { Elicitation, Kinship }
-import ./samples { answer, asked, long_u_words }
+import ./samples { Exchange, Pair, answer, asked, long_u_words, random_interview }
 
 const long_u = Origin.sound("uː", :not_final)
 
@@ -107,4 +107,86 @@ test "the table is sorted by sound, and tells patterns from exceptions" {
   rows = collect(mouse([answer("maus")]) + long_u_words()).rows()
   expect rows.map(row => "{row.origin.name()}>{row.outcome.heard} {row.standing.name}").join(", ")
     == "h>h unsettled, l>l unsettled, m>m unsettled, s>s pattern, uː>uː pattern, uː>au exception"
+}
+
+// The model of a whole interview keeps one of these for each thing that a fair word shows.
+data Sighting { origin: Origin, heard: Text, word: Size }
+
+fn source(pair: Pair) -> Origin { :sound(pair.sound, pair.position) }
+
+fn sightings(exchanges: [Exchange]) -> List<Sighting> {
+  var seen = List<Sighting>()
+  for word, exchange in exchanges {
+    latest = exchange.latest else continue
+    if latest.answer.elicitation is :prompted { continue }
+    if latest.answer.kinship is :different_word { continue }
+    for pair in latest.pairs {
+      seen.push_unique(Sighting { origin: source(pair), heard: pair.heard, word })
+    }
+  }
+
+  seen
+}
+
+fn usually(seen: [Sighting], origin: Origin) -> Text? {
+  all = seen.filter(one => one.origin == origin).map(one => one.heard)
+  all.first_where(heard => {
+    agreeing = all.count(other => other == heard)
+    agreeing >= 3 and agreeing >= 2 * all.count(other => other != heard)
+  })
+}
+
+test "the table of a whole interview matches the model" (seed: u64) {
+  exchanges = random_interview(seed)
+  seen = sightings(exchanges)
+  var listed = List<Sighting>()
+  for row in collect(exchanges.map(exchange => exchange.question)).rows() {
+    for word in row.outcome.words {
+      listed.push(Sighting { origin: row.origin, heard: row.outcome.heard, word })
+    }
+
+    expect row.standing == match usually(seen, row.origin) {
+      none => :unsettled
+      some(usual) => if usual == row.outcome.heard { :pattern } else { :exception }
+    }
+  }
+
+  expect listed.size == seen.size and seen.all(one => listed.has(one))
+}
+
+test "the departures and verdicts of a whole interview match the model" (seed: u64) {
+  exchanges = random_interview(seed)
+  seen = sightings(exchanges)
+  table = collect(exchanges.map(exchange => exchange.question))
+  for exchange in exchanges {
+    question = exchange.question
+    latest = exchange.latest else {
+      expect table.verdict(question) == :unanswered and table.departures(question).is_empty()
+      continue
+    }
+
+    var odd = List<(Size, Text, Text)>()
+    for at, pair in latest.pairs {
+      usual = usually(seen, source(pair)) else continue
+      if usual != pair.heard and latest.answer.kinship is :same_word {
+        odd.push((at, pair.heard, usual))
+      }
+    }
+
+    expect table.departures(question).map(one => (one.column, one.heard, one.usual.heard)) == odd
+
+    earlier = question.answers[..question.answers.size - 1]
+    is_repeated = earlier.any(given => given.spelling == latest.answer.spelling)
+    expect table.verdict(question)
+      == if odd.is_empty() { :no_departure } else if is_repeated { :unusual } else { :ask_again }
+  }
+}
+
+test "a few random interviews are enough to reach every verdict" {
+  var reached = Set<Verdict>()
+  for seed in 0..20 {
+    reached.extend(verdicts(random_interview(u64(seed)).map(exchange => exchange.question)))
+  }
+
+  expect reached == Set.of(Verdict.all)
 }

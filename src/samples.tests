@@ -1,6 +1,8 @@
 // Questions and answers for the other tests.
+import random
 import ./book { Answer, Elicitation, Kinship, Question }
 import ./field { read }
+import ./sounds { Position }
 
 pub fn answer(
   keys: Str,
@@ -18,4 +20,60 @@ pub fn asked(reference: Str, take answers: List<Answer> = []) -> Question {
 // Three answers that make a pattern of keeping uː, and of keeping s at the end.
 pub fn long_u_words() -> List<Question> {
   ["huːs", "luːs", "uːs"].map(word => asked(word, [answer(word)]))
+}
+
+// A reference sound, how it was written down, and the name that this should be counted under.
+pub data Pair { sound: Text, position: Position, written: Text, heard: Text }
+
+// An answer that's built from its sounds, so a test knows them without aligning anything.
+pub data Utterance { pairs: List<Pair>, answer: Answer }
+
+pub data Exchange { question: Question, latest: Utterance? }
+
+table Sample | kept: Str | shifted: Str | stressed: Str {
+  k          | "k"       | "x"          | "k"
+  s          | "s"       | "ʃ"          | "s"
+  u          | "uː"      | "au"         | "úː"
+  a          | "a"       | "ã"          | "à"
+}
+
+// The words share four sounds and mostly keep them, so patterns and departures are both common.
+pub fn random_interview(seed: u64) -> List<Exchange> {
+  var rng = random.new(seed), exchanges = List<Exchange>()
+  for _ in 0..=rng.below(24) {
+    var word = List<Sample>(), said = List<Utterance>()
+    for at in 0..2 + rng.below(4) { word.push(Sample.all[at % 2 * 2 + rng.below(2)]) }
+    for _ in 0..rng.below(4) { said.push(utter(word, edit rng)) }
+    question = asked(word.map(sound => sound.kept).join(""), said.map(one => one.answer))
+    exchanges.push(Exchange { question, latest: said.pop() })
+  }
+
+  exchanges
+}
+
+// The word starts with a consonant, and then vowels and consonants take turns.
+fn utter(word: [Sample], edit rng: random.Rng) -> Utterance {
+  var pairs = List<Pair>()
+  for at, sound in word {
+    position: Position = match at {
+      0 => :initial
+      _ if at == word.size - 1 => :final
+      _ if at % 2 == 0 => :before_vowel
+      else => :not_final
+    }
+
+    (written, heard) = match rng.below(6) {
+      0 => (sound.shifted, sound.shifted)
+      1 => (sound.stressed, sound.kept)
+      2 if position is :final => ("", "∅")
+      else => (sound.kept, sound.kept)
+    }
+
+    pairs.push(Pair { sound: sound.kept, position, written, heard })
+  }
+
+  elicitation: Elicitation = if rng.below(6) == 0 { :prompted } else { :volunteered }
+  kinship: Kinship = if rng.below(6) == 0 { :different_word } else { :same_word }
+  spelling = pairs.map(pair => pair.written).join("")
+  Utterance { answer: answer(spelling, elicitation, kinship), pairs }
 }
