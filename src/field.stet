@@ -20,6 +20,8 @@ pub fn BadKey.message(self) -> Text {
 
 // The cursor starts at the end.
 pub fn Field.new(take symbols: List<Symbol> = []) -> Field {
+  claim result.symbols == old symbols and result.cursor == result.symbols.size
+
   Field { cursor: symbols.size, symbols }
 }
 
@@ -71,11 +73,55 @@ pub fn Field.type_text(edit self, text: Str) {
   self = typed
 }
 
+spec fn is_letter(key: Char) -> Bool { letter_for(key) is not none }
+
+spec fn stands_for(key: Char, mark: Mark) -> Bool { key == mark.key or key == mark.glyph }
+
+spec fn continues_letter(key: Char) -> Bool { key is '=' | '<' | '>' or key == cedilla }
+
+proof fn no_mark_is_a_letter(key: Char) {
+  claim if is_letter(key) {
+    every mark: Mark { not stands_for(key, mark) }
+  }
+}
+
 fn Field.type_key(edit self, key: Char) {
   // No key touches any symbol but the one before the cursor.
   claim @symbols[@cursor..] == (old @symbols)[old @cursor..]
   claim every at in 0..old @cursor - 1 { @symbols[at] == (old @symbols)[at] }
 
+  // A letter goes in bare, and takes nothing from the symbol before it.
+  claim if letter_for(key) is some(letter) {
+    succeeds
+      and @cursor == old @cursor + 1
+      and @symbols[..old @cursor] == (old @symbols)[..old @cursor]
+      and @symbols[old @cursor].letter == letter
+      and @symbols[old @cursor].marks.is_empty()
+  } else {
+    @cursor == old @cursor
+  }
+
+  // The symbol before the cursor gains or loses a mark just when that mark is typed.
+  claim if succeeds and old @cursor > 0 {
+    every mark: Mark {
+      @symbols[old @cursor - 1].marks.has(mark)
+        == ((old @symbols)[old @cursor - 1].marks.has(mark) != stands_for(key, mark))
+    }
+  }
+
+  // Only the rest of a key sequence changes its letter.
+  claim if old @cursor > 0 and not continues_letter(key) {
+    @symbols[old @cursor - 1].letter == (old @symbols)[old @cursor - 1].letter
+  }
+
+  // A mark's key works after any sound, and is refused where it would be lost.
+  claim if any mark: Mark { key == mark.key } {
+    succeeds == (old @cursor > 0 and not (old @symbols)[old @cursor - 1].is_boundary())
+  }
+
+  claim if succeeds { @cursor > 0 }
+
+  proof no_mark_is_a_letter(key)
   if letter_for(key) is some(letter) { return @insert(letter) }
   if Mark.all.first_where(mark => mark.key == key) is some(mark) {
     _ = @symbol_for(key)
