@@ -67,11 +67,44 @@ pub fn Field.erase_after(edit self) {
 // Types all of the text or none of it, since a paste with a symbol left out is another spelling.
 pub fn Field.type_text(edit self, text: Str) {
   claim if fails { identical(self, old self) }
+  claim if succeeds {
+    @is_after_typing(old self, unicode.nfd(text).chars.remaining())
+  }
 
   var typed = copy self
-  for key in unicode.nfd(text).chars { typed.type_key(key) }
+  keys = unicode.nfd(text).char_list()
+  for at, key in keys {
+    invariant typed.is_after_typing(self, keys[..at])
+
+    typed.type_key(key)
+  }
+
   self = typed
 }
+
+// Each letter has made one symbol at the cursor, and each mark has gone to the letter before it.
+spec fn Field.is_after_typing(self, was: Field, keys: [Char]) -> Bool {
+  @cursor == was.cursor + letter_count(keys)
+    and @symbols[@cursor..] == was.symbols[was.cursor..]
+    and every at in 0..was.cursor - 1 { @symbols[at] == was.symbols[at] }
+    and every at in 0..@cursor {
+      every mark: Mark {
+        (@symbols[at].marks.has(mark) != (at < was.cursor and was.symbols[at].marks.has(mark)))
+          == toggles(keys, at + 1 - was.cursor, mark)
+      }
+    }
+}
+
+// Whether the mark is typed an odd number of times after exactly this many letters.
+spec fn toggles(keys: [Char], letters: Int, mark: Mark) -> Bool {
+  claim if result { 0 <= letters <= letter_count(keys) }
+
+  key = keys.last() else return false
+  earlier = keys[..keys.size - 1]
+  toggles(earlier, letters, mark) != (stands_for(key, mark) and letter_count(earlier) == letters)
+}
+
+spec fn letter_count(keys: [Char]) -> Int { keys.count(key => is_letter(key)) }
 
 spec fn is_letter(key: Char) -> Bool { letter_for(key) is not none }
 
