@@ -69,3 +69,80 @@ test "after any editing, the written spelling reads back as the same symbols" (s
 
   expect read(spelled(field.symbols)) == field.symbols
 }
+
+// The model keeps the symbols on each side of the cursor as two stacks, with no positions to get
+// wrong.
+data Model { left: List<Symbol> = [], right: List<Symbol> = [] }
+
+type Edit =
+  | letter(Letter)
+  | mark(Mark)
+  | variant(Suffix)
+  | paste(Symbol, Symbol)
+  | left
+  | right
+  | erase_before
+  | erase_after
+
+table Suffix | key: Str {
+  equals     | "="
+  less       | "<"
+  greater    | ">"
+}
+
+// Returns false if the edit is refused.
+fn Model.apply(edit self, change: Edit) -> Bool {
+  match change {
+    :letter(letter) => @left.push(Symbol { letter })
+    :mark(mark) => {
+      if @left.is_empty() { return false }
+      edit symbol = @left[@left.size - 1]
+      if symbol.letter is :syllable_break | :word_break { return false }
+      if symbol.marks.has(mark) {
+        symbol.marks.retain(kept => kept != mark)
+      } else {
+        symbol.marks.add(mark)
+      }
+    }
+    :variant(suffix) => {
+      symbol = @left.last() else return false
+      keys = "{symbol.letter.keys}{suffix.key}"
+      @left[@left.size - 1].letter =
+        Letter.all.first_where(one => one.keys == keys) else return false
+    }
+    :paste(first, second) => @left.extend([first, second])
+    :left => if @left.pop() is some(symbol) { @right.push(symbol) }
+    :right => if @right.pop() is some(symbol) { @left.push(symbol) }
+    :erase_before => _ = @left.pop()
+    :erase_after => _ = @right.pop()
+  }
+
+  true
+}
+
+fn Field.apply(edit self, change: Edit) -> Bool {
+  {
+    match change {
+      :letter(letter) => @type_text(letter.keys)
+      :mark(mark) => @type_text("{mark.key}")
+      :variant(suffix) => @type_text(suffix.key)
+      :paste(first, second) => @type_text(spelled([first, second]))
+      :left => @move_to(@cursor - 1)
+      :right => @move_to(@cursor + 1)
+      :erase_before => @erase_before()
+      :erase_after => @erase_after()
+    }
+  } catch :no_symbol(_) | :no_sequence(_) {
+    return false
+  }
+
+  true
+}
+
+test "after each edit, every mark is where it was put" (start: List<Symbol>, changes: List<Edit>) {
+  var field = Field.new(start), model = Model { left: start }
+  for change in changes {
+    expect field.apply(change) == model.apply(change)
+    expect field.symbols == model.left + model.right.reversed() and field.cursor == model.left.size
+  }
+}
