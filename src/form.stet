@@ -37,6 +37,7 @@ pub table Refusal  | message: Str {
 // A book opens at its first question that has no answer.
 pub fn Form.new(take book: Book) -> Form {
   claim result.book.value == old book
+  claim result.shows_latest()
 
   selected = book.questions.find_where(question => question.answers.is_empty()) else 0
   draft = draft_of(book.questions[selected])
@@ -56,6 +57,17 @@ fn draft_of(question: Question) -> Draft {
     elicitation: answer.elicitation,
     ruling: answer.kinship,
     amends: true,
+  }
+}
+
+// The draft is the question's latest answer, symbol for symbol, or is blank if there's none.
+spec fn Form.shows_latest(self) -> Bool {
+  match @book.questions[@selected].answers.last() {
+    some(latest) => @draft.amends
+      and @draft.field.symbols == latest.spelling
+      and @draft.elicitation == latest.elicitation
+      and @draft.ruling == latest.kinship
+    none => not @draft.amends and @draft.field.symbols.is_empty() and @draft.ruling is none
   }
 }
 
@@ -82,6 +94,16 @@ pub fn Form.kinship(self) -> Kinship? {
 }
 
 pub fn Form.has_unrecorded_draft(self) -> Bool {
+  claim if @shows_latest() { not result }
+
+  // A change to one mark, or to how the answer is noted, is enough.
+  claim if not result and not @draft.field.symbols.is_empty() {
+    @question().answers.last() is some(latest)
+      and @draft.field.symbols == latest.spelling
+      and @draft.elicitation == latest.elicitation
+      and (@draft.ruling is none or @draft.ruling == latest.kinship)
+  }
+
   if not @draft.amends { return not @draft.field.symbols.is_empty() }
   recorded = draft_of(@question())
   @draft.field.symbols != recorded.field.symbols
@@ -102,10 +124,23 @@ pub fn Form.toggle_elicitation(edit self) {
 
 pub fn Form.rule(edit self, kinship: Kinship) { @draft.ruling = kinship }
 
-pub fn Form.discard_draft(edit self) { @draft = draft_of(@question()) }
+pub fn Form.discard_draft(edit self) {
+  claim @shows_latest()
+
+  @draft = draft_of(@question())
+}
 
 pub fn Form.select(edit self, question: Size) {
   require question < @book.questions.size
+
+  // Going back to an answer puts its very symbols in the field.
+  claim if succeeds {
+    @selected == question and (question == old @selected or @shows_latest())
+  }
+
+  // She can always move, unless that would lose what she has typed.
+  claim fails == (question != old @selected and (old self).has_unrecorded_draft())
+  claim if fails or question == old @selected { identical(self, old self) }
 
   if question == @selected { return }
   if @has_unrecorded_draft() { fail Refusal.unrecorded_draft }
@@ -138,7 +173,7 @@ pub fn Form.record(edit self) {
   }
 
   claim differs_only_at(@book.questions, old @book.questions, old @selected)
-  claim if fails { @book == old @book }
+  claim if fails { identical(self, old self) } else { @shows_latest() }
 
   spelling = Spelling.of(@draft.field.symbols) else fail Refusal.no_spelling
   kinship = @kinship() else fail Refusal.needs_ruling
@@ -152,6 +187,7 @@ pub fn Form.withdraw(edit self) {
   claim @question().answers
     == (old self).question().answers[..(old self).question().answers.size - 1]
   claim differs_only_at(@book.questions, old @book.questions, old @selected)
+  claim @shows_latest()
 
   @apply(:withdraw)
 }
