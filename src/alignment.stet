@@ -131,6 +131,11 @@ pub fn align(reference_word: [Symbol], answer: [Symbol]) -> List<Column> {
 // sound and all of its consonants are recognizable, and it drops no more sounds than it keeps
 // consonants. This errs toward false, since the fieldworker is then asked.
 pub fn is_plainly_same_word(columns: [Column]) -> Bool {
+  // A word with a sound of its own is never taken for the reference without asking.
+  claim if result {
+    every column in columns { column.reference is not none or column.is_break() }
+  }
+
   var consonants = 0, dropped = 0
   for column in columns {
     if column.is_break() { continue }

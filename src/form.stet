@@ -27,6 +27,14 @@ pub type Form {
   claim @findings.value == findings_of(@book.value)
   // Nothing changes the book but recording an answer or withdrawing one.
   claim every method except [record, withdraw, apply] { @book == old @book }
+  // Only she can rule that it's the same word, and her ruling never passes to another spelling.
+  claim every method except [rule] {
+    if @draft.ruling == :same_word and not @shows_latest() {
+      old @draft.ruling == :same_word
+        and @draft.field.symbols == old @draft.field.symbols
+        and @selected == old @selected
+    }
+  }
 
 pub table Refusal  | message: Str {
   no_spelling      | "An answer needs a letter. To take one out of the book, press ^X."
@@ -79,6 +87,28 @@ pub fn Form.verdict(self) -> Verdict { @findings.verdicts[@selected] }
 // heard a different word here, she always has to, since it may be one that sounds like the
 // reference.
 pub fn Form.kinship(self) -> Kinship? {
+  spec recorded = @question().answers
+  spec typed = @draft.field.symbols
+
+  // Her ruling stands, and without one, so does the last judgment of this very spelling.
+  claim if @draft.ruling is not none { result == @draft.ruling }
+  claim if @draft.ruling is none {
+    every at, judged in recorded {
+      if judged.spelling == typed
+          and every later in recorded[at + 1..] { later.spelling != typed } {
+        result == judged.kinship
+      }
+    }
+  }
+
+  // By itself, the form only ever decides a plain match.
+  claim if @draft.ruling is none and every answer in recorded { answer.spelling != typed } {
+    result != :different_word
+      and (result == :same_word)
+        == (is_plainly_same_word(align(@question().reference, typed))
+          and every answer in recorded { answer.kinship is :same_word })
+  }
+
   if @draft.ruling is not none { return @draft.ruling }
   answers = @question().answers
   if answers.last_where(answer => answer.spelling == @draft.field.symbols) is some(judged) {
@@ -162,6 +192,23 @@ pub fn Form.record(edit self) {
       and answer.spelling == old @draft.field.symbols
       and answer.elicitation == old @draft.elicitation
       and (old @draft.ruling is none or old @draft.ruling == answer.kinship)
+  }
+
+  // It's judged as the form showed it, and is refused only for want of a letter or a ruling.
+  claim if succeeds { @question().answers.last()?.kinship == (old self).kinship() }
+  claim fails
+    == ((old self).kinship() is none
+      or every symbol in old @draft.field.symbols { symbol.is_boundary() })
+
+  // No answer becomes the same word unless she said so, it was judged so before, or it's plain.
+  claim if succeeds
+      and @question().answers.last() is some(answer)
+      and answer.kinship is :same_word {
+    old @draft.ruling == :same_word
+      or (any judged in (old self).question().answers {
+        judged.spelling == answer.spelling and judged.kinship is :same_word
+      })
+      or is_plainly_same_word(align(@question().reference, answer.spelling))
   }
 
   // It replaces at most the answer that she was amending.
