@@ -36,6 +36,37 @@ pub fn App.press(edit self, event: Event) -> Bool {
     @saving is :due and (event is :key(:enter, _) or old @dialog is not none)
   }
 
+  spec was = old @form
+  spec withdraws = old @dialog == :withdrawal and event is :key(:char('1'), _)
+
+  // While she stays at a question, only Tab, Esc on the form or a withdrawal changes whether the
+  // draft is prompted.
+  claim if @form.selected == was.selected and @form.draft.elicitation != was.draft.elicitation {
+    withdraws or old @dialog is none and old @page is :form and event is :key(:tab | :escape, _)
+  }
+
+  // At another question, it starts as that one's latest answer was, even if she's asking again.
+  claim if @form.selected != was.selected and @form.question().answers.last() is some(latest) {
+    @form.draft.elicitation == latest.elicitation
+  }
+
+  // No key reaches the answers to any question but the one that she's at.
+  claim form.differs_only_at(@form.book.questions, was.book.questions, was.selected)
+
+  // With or without the dialog, what's recorded is the draft as she saw it. It's the same word only
+  // if the form said so, or she answered 1.
+  claim if @form.book != was.book and not withdraws {
+    @form.book.questions.get(was.selected)?.answers.last() is some(answer)
+      and answer.spelling == was.draft.field.symbols
+      and answer.elicitation == was.draft.elicitation
+      and (answer.kinship is :same_word)
+        == if old @dialog is none {
+          was.kinship() == :same_word
+        } else {
+          event is :key(:char('1'), _)
+        }
+  }
+
   @notice = none
   if @dialog is some(dialog) { return @press_in_dialog(dialog, event) }
   @press_on_page(event) catch e {

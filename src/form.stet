@@ -27,6 +27,10 @@ pub type Form {
   claim @findings.value == findings_of(@book.value)
   // Nothing changes the book but recording an answer or withdrawing one.
   claim every method except [record, withdraw, apply] { @book == old @book }
+  // A draft stays prompted through editing, a ruling, recording and asking again.
+  claim every method except [toggle_elicitation, select, discard_draft, withdraw, apply] {
+    @draft.elicitation == old @draft.elicitation
+  }
   // Only she can rule that it's the same word, and her ruling never passes to another spelling.
   claim every method except [rule] {
     if @draft.ruling == :same_word and not @shows_latest() {
@@ -181,6 +185,13 @@ pub fn Form.select(edit self, question: Size) {
 // Starts another answer to this question. A speaker who has been prompted has heard the word, so
 // the new answer starts out as prompted too.
 pub fn Form.ask_again(edit self) {
+  // The new answer starts out blank and unjudged, and won't replace the last.
+  claim if succeeds {
+    @draft.field.symbols.is_empty() and @draft.ruling is none and not @draft.amends
+  }
+
+  claim fails == (old self).has_unrecorded_draft()
+
   if @has_unrecorded_draft() { fail Refusal.unrecorded_draft }
   @draft = Draft { elicitation: @draft.elicitation }
 }
@@ -239,7 +250,7 @@ pub fn Form.withdraw(edit self) {
   @apply(:withdraw)
 }
 
-spec fn differs_only_at(now: [Question], before: [Question], changed: Int) -> Bool {
+pub spec fn differs_only_at(now: [Question], before: [Question], changed: Int) -> Bool {
   now.size == before.size and every at in 0..now.size { at == changed or now[at] == before[at] }
 }
 
