@@ -8,25 +8,114 @@ import ./symbols { spelled }
 // Without this, Excel doesn't read the file as UTF-8, and garbles every phonetic symbol.
 const byte_order_mark = "\u{feff}"
 
-fn new_sheet(header: Str) -> csv.Writer {
-  var sheet = csv.Writer.for_people(',')
-  sheet.write_row(header.split(',').map(name => "{name}"))
-  sheet
+const transcription_header: List<Text> = headings(
+  "speaker,village,question,prompt,reference,answer,elicitation,word,evidence,status,departures"
+)
+
+const correspondence_header: List<Text> =
+  headings("speaker,village,sound,position,heard,words,standing,examples")
+
+fn headings(line: Str) -> List<Text> { line.split(',').map(name => "{name}") }
+
+// Whether the text is CSV that reads back as these rows, apart from a ' that keeps a cell from
+// running as a formula.
+spec fn is_sheet_of(text: [u8], rows: [List<Text>]) -> Bool {
+  text.starts_with(byte_order_mark)
+    and csv.is_written_table(text[byte_order_mark.size..], rows, ',', true)
+}
+
+fn sheet(rows: [List<Text>]) -> Text {
+  proved require every row in rows { row.size > 0 }
+
+  claim is_sheet_of(result, rows)
+
+  var writer = csv.Writer.for_people(',')
+  for at, row in rows {
+    invariant writer.escapes_formulas() and writer.separator_byte() == ','
+    invariant csv.is_written_table(writer.pending_text(), rows[..at], ',', true)
+
+    spec before = writer.pending_text()
+    spec was = writer
+    writer.write_row(row)
+    proof csv.written_table_grows(writer.pending_text(), before, rows, at, was)
+  }
+
+  "{byte_order_mark}{writer.take_text()}"
+}
+
+pub fn transcriptions(book: Book, findings: Findings) -> Text {
+  claim is_sheet_of(
+    result,
+    [transcription_header] + transcription_rows(book, findings.correspondences),
+  )
+
+  sheet([transcription_header] + transcription_rows(book, findings.correspondences))
 }
 
 // There's a row for each answer, and one for each question that has none.
-pub fn transcriptions(book: Book, findings: Findings) -> Text {
-  var sheet = new_sheet(
-    "speaker,village,question,prompt,reference,answer,elicitation,word,evidence,status,departures"
-  )
-  for at, question in book.questions {
-    for cells in answer_cells(question, findings.correspondences) {
-      asked: List<Text> = [book.speaker, book.village, "{at + 1}", question.prompt]
-      sheet.write_row(asked + [spelled(question.reference)] + cells)
+spec fn row_count(questions: [Question]) -> Int {
+  questions.sum(question => max(question.answers.size, 1))
+}
+
+fn transcription_rows(book: Book, table: Correspondences) -> List<List<Text>> {
+  claim result.size == row_count(book.questions)
+  claim every row in result { row.size == transcription_header.size }
+
+  // Each question's rows follow those of the questions before it.
+  claim every at in 0..book.questions.size {
+    every nth, row in question_rows(book, at, table) {
+      result.get(row_count(book.questions[..at]) + nth) == row
     }
   }
 
-  "{byte_order_mark}{sheet.take_text()}"
+  var rows = List<List<Text>>()
+  for at in 0..book.questions.size {
+    invariant rows.size == row_count(book.questions[..at])
+
+    rows.append(question_rows(book, at, table))
+  }
+
+  rows
+}
+
+fn question_rows(book: Book, at: Size, table: Correspondences) -> List<List<Text>> {
+  require at < book.questions.size
+
+  spec answers = book.questions[at].answers
+  claim result.size == max(answers.size, 1)
+  claim every row in result {
+    row.size == transcription_header.size
+      and row[2] == "{at + 1}"
+      and row[3] == book.questions[at].prompt
+  }
+
+  // Every answer is there as it was recorded, even one that's superseded.
+  claim every nth, answer in answers {
+    result[nth][5] == spelled(answer.spelling)
+      and result[nth][6] == answer.elicitation.name
+      and result[nth][7] == answer.kinship.label
+  }
+
+  // No prompted answer, different word or superseded answer is passed off as evidence.
+  claim every nth, answer in answers {
+    (result[nth][8] == "yes")
+      == (nth == answers.size - 1
+        and answer.elicitation is not :prompted
+        and answer.kinship is not :different_word)
+  }
+
+  // The latest has the status that the form gives it.
+  claim result[result.size - 1][9] == status(table.verdict(book.questions[at]))
+
+  question = book.questions[at]
+  asked: List<Text> = [
+    book.speaker,
+    book.village,
+    "{at + 1}",
+    question.prompt,
+    spelled(question.reference),
+  ]
+  answer_cells(question, table).map(cells => asked + cells)
 }
 
 // Returns the cells from `answer` on, for each of the question's rows.
@@ -61,9 +150,13 @@ fn described(departure: Departure) -> Text {
 }
 
 pub fn correspondences(book: Book, findings: Findings) -> Text {
-  var sheet = new_sheet("speaker,village,sound,position,heard,words,standing,examples")
+  sheet([correspondence_header] + correspondence_rows(book, findings))
+}
+
+fn correspondence_rows(book: Book, findings: Findings) -> List<List<Text>> {
+  var rows = List<List<Text>>()
   for row in findings.rows {
-    sheet.write_row([
+    rows.push([
       book.speaker,
       book.village,
       row.origin.name(),
@@ -75,5 +168,5 @@ pub fn correspondences(book: Book, findings: Findings) -> Text {
     ])
   }
 
-  "{byte_order_mark}{sheet.take_text()}"
+  rows
 }

@@ -1,6 +1,6 @@
 import ./field
 import ./form { Form }
-import ./samples { answer, asked, long_u_words }
+import ./samples { answer, asked, long_u_words, random_book }
 
 fn interview() -> Book {
   questions = long_u_words() + [
@@ -54,4 +54,83 @@ test "any book's answers read back from its export, marks and all" (book: Book) 
   }
 
   expect not rows.next()
+}
+
+// Returns the named cells of each row, as a spreadsheet would show them.
+fn read_back(text: Str, names: Str) -> List<List<Text>> {
+  var reader = csv.named_reader(text, ','), rows = List<List<Text>>()
+  while reader.next() {
+    rows.push(
+      names.words()
+        .map(name => csv.unescape_formula(reader.get(name) else panic("it has that column")))
+    )
+  }
+
+  rows
+}
+
+fn check_transcriptions(book: Book) {
+  found = findings(book)
+  var expected = List<List<Text>>()
+  for at, question in book.questions {
+    start: List<Text> = [
+      book.speaker,
+      book.village,
+      "{at + 1}",
+      question.prompt,
+      spelled(question.reference),
+    ]
+    if question.answers.is_empty() { expected.push(start + ["", "", "", "no", "unanswered", ""]) }
+    for nth, given in question.answers {
+      (is_prompted, is_other) = (given.elicitation is :prompted, given.kinship is :different_word)
+      noted: List<Text> = [
+        spelled(given.spelling),
+        if is_prompted { "prompted" } else { "volunteered" },
+        if is_other { "different word" } else { "same word" },
+      ]
+
+      if nth < question.answers.size - 1 {
+        expected.push(start + noted + ["no", "superseded", ""])
+        continue
+      }
+
+      departures = found.correspondences.departures(question).map(one => {
+        "{one.origin.name()} ({one.origin.place()}) is {one.heard} and usually {one.usual.heard}"
+      })
+
+      verdict: Text = match found.verdicts[at] {
+        :ask_again => "ask again"
+        :unusual => "unusual but confirmed"
+        else => "recorded"
+      }
+
+      judged: List<Text> = [
+        if is_prompted or is_other { "no" } else { "yes" },
+        verdict,
+        departures.join("; "),
+      ]
+      expected.push(start + noted + judged)
+    }
+  }
+
+  names =
+    "speaker village question prompt reference answer elicitation word evidence status departures"
+  expect read_back(transcriptions(book, found), names) == expected
+}
+
+test "every column of any book's transcriptions reads back" (book: Book) {
+  check_transcriptions(book)
+}
+
+test "the transcriptions of an interview have the form's verdicts" (seed: u64) {
+  check_transcriptions(random_book(seed))
+}
+
+test "a prompt or a name can't break out of its cell, or run as a formula" {
+  text: Text = each("=1+1", "-li (diminutive)", "a, \"b\"", "a;@b", "two\r\nlines", "'s Huus")
+  question = Question { ..asked("huːs", [answer(" huːs.")]), prompt: text }
+  book = Book { speaker: text, questions: [question] }
+  check_transcriptions(book)
+  expect not csv.rows(transcriptions(book, findings(book)), ',')[1]
+    .any(cell => cell.starts_with("="))
 }

@@ -1,6 +1,6 @@
 // Questions and answers for the other tests.
 import random
-import ./book { Answer, Elicitation, Kinship, Question }
+import ./book { Answer, Book, Elicitation, Kinship, Question }
 import ./field { read }
 import ./sounds { Position }
 
@@ -76,4 +76,9 @@ fn utter(word: [Sample], edit rng: random.Rng) -> Utterance {
   kinship: Kinship = if rng.below(6) == 0 { :different_word } else { :same_word }
   spelling = pairs.map(pair => pair.written).join("")
   Utterance { answer: answer(spelling, elicitation, kinship), pairs }
+}
+
+pub fn random_book(seed: u64) -> Book {
+  questions = random_interview(seed).map(exchange => exchange.question)
+  Book { speaker: "Anna", village: "Elm", questions }
 }
