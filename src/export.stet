@@ -1,9 +1,10 @@
 // The transcriptions and the correspondences, as CSV for a spreadsheet.
 import csv
 import ./book { Answer, Book, Question }
-import ./form { Findings }
-import ./patterns { Correspondences, Departure, Verdict }
+import ./form { Findings, Form }
+import ./patterns { Correspondences, Departure, Row, Verdict }
 import ./symbols { spelled }
+import ./table_page
 
 // Without this, Excel doesn't read the file as UTF-8, and garbles every phonetic symbol.
 const byte_order_mark = "\u{feff}"
@@ -150,23 +151,35 @@ fn described(departure: Departure) -> Text {
 }
 
 pub fn correspondences(book: Book, findings: Findings) -> Text {
+  claim is_sheet_of(result, [correspondence_header] + correspondence_rows(book, findings))
+
   sheet([correspondence_header] + correspondence_rows(book, findings))
 }
 
 fn correspondence_rows(book: Book, findings: Findings) -> List<List<Text>> {
-  var rows = List<List<Text>>()
-  for row in findings.rows {
-    rows.push([
-      book.speaker,
-      book.village,
-      row.origin.name(),
-      row.origin.place(),
-      row.outcome.heard,
-      "{row.outcome.words.size}",
-      row.standing.name,
-      row.outcome.examples(book.questions),
-    ])
-  }
+  claim result.size == findings.rows.size
+  claim every row in result { row.size == correspondence_header.size }
 
-  rows
+  findings.rows.map(row => correspondence_row(book, row))
+}
+
+fn correspondence_row(book: Book, row: Row) -> List<Text> {
+  [
+    book.speaker,
+    book.village,
+    row.origin.name(),
+    row.origin.place(),
+    row.outcome.heard,
+    "{row.outcome.words.size}",
+    row.standing.name,
+    row.outcome.examples(book.questions),
+  ]
+}
+
+// The export has the screen's rows, in order, and after the speaker and the village it has the same
+// cells. That leaves out the examples, which the screen cuts short.
+pub proof fn table_is_as_shown(form: Form) {
+  claim every at, row in correspondence_rows(form.book.value, form.findings.value) {
+    every column in 0..5 { row[column + 2] == table_page.cell(form, at, column) }
+  }
 }

@@ -20,6 +20,18 @@ table style_of(standing: Standing) -> Style {
   :unsettled => styles.plain
 }
 
+pub fn cell(form: Form, at: Size, column: Size) -> Text {
+  row = form.findings.rows[at]
+  match column {
+    0 => row.origin.name()
+    1 => row.origin.place()
+    2 => row.outcome.heard
+    3 => "{row.outcome.words.size}"
+    4 => row.standing.name
+    else => row.outcome.examples(form.book.questions, limit: 10)
+  }
+}
+
 pub fn show(form: Form, edit selected: Size) {
   rows = form.findings.rows
   ui.panel(
@@ -29,17 +41,11 @@ pub fn show(form: Form, edit selected: Size) {
     () => {
       if rows.is_empty() { return ui.text("There's no evidence yet.") }
       selected = ui.table_list("correspondences", columns, rows.size, selected, (at, column) => {
-        row = rows[at]
-        cell: Text = match column {
-          0 => row.origin.name()
-          1 => row.origin.place()
-          2 => row.outcome.heard
-          3 => "{row.outcome.words.size}"
-          4 => row.standing.name
-          else => row.outcome.examples(form.book.questions, limit: 10)
-        }
-
-        ui.label(cell, style: style_of(row.standing), align: columns[column].align)
+        ui.label(
+          cell(form, at, column),
+          style: style_of(rows[at].standing),
+          align: columns[column].align,
+        )
       })
     },
   )

@@ -1,6 +1,8 @@
 // A Session runs the view with no terminal.
+import csv
 import ./book { Book, Question }
-import ./samples { answer, asked, long_u_words }
+import ./export
+import ./samples { answer, asked, long_u_words, random_book }
 
 const up = "\x1b[A"
 const left = "\x1b[D"
@@ -131,6 +133,27 @@ test "the table shows the speaker's correspondences, and leaves the draft alone"
   expect desk.press("mu{ctrl_t}").contains("uː non-final uː 3 pattern huːs, luːs, uːs")
   expect ui.highlighted_text(desk.frame_after("\x1b[B")).starts_with("l ")
   expect desk.press("xyz\r{escape}").contains("Answer mu │")
+}
+
+test "the table that's drawn is the one that's exported, with ten examples at most" (seed: u64) {
+  set_time_limit(120s)
+  book = random_book(seed)
+  var desk = Desk { app: App.new(book), session: ui.Session.new((160, 32)) }
+  drawn = desk.frame_after(ctrl_t)
+    .text()
+    .lines()
+    .filter(line => line.starts_with("│"))
+    .map(line => line.replace("│", "").words().list().join(" "))
+    .filter(line => not line.is_empty())
+
+  exported = csv.rows(export.correspondences(book, desk.app.form.findings.value), ',')
+  expect drawn[1..] == exported[1..].map(row => {
+    examples = row[7].split_text(", ")
+    more = if examples.size > 10 { ", …" } else { "" }
+    "{row[2..7].join(" ")} {examples.first_items(10).join(", ")}{more}"
+  })
+
+  expect exported[1..].all(row => row[5] == "{row[7].split_text(", ").size}")
 }
 
 test "the keys that can follow a letter are offered as she types" {
