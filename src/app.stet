@@ -36,6 +36,9 @@ pub fn App.press(edit self, event: Event) -> Bool {
     @saving is :due and (event is :key(:enter, _) or old @dialog is not none)
   }
 
+  // No key hides a failed save.
+  claim @saving == old @saving or @saving is :due
+
   spec was = old @form
   spec withdraws = old @dialog == :withdrawal and event is :key(:char('1'), _)
 

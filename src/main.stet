@@ -30,6 +30,9 @@ Options is cli.Cli {
   questions as "--questions FILE"
 }
 
+// A file is only ever replaced whole, so a crash can't leave part of one.
+claim never uses files except [files.read, io.save, io.make_folders, io.lock]
+
 type Failure { message: LogLine }
 
 // How long the program has to finish after a signal such as SIGTERM.
@@ -86,6 +89,11 @@ fn save_changes(folder: Path, edit app: App) {
 }
 
 fn export(folder: Path, form: Form) -> Notice {
+  // She's told that it worked only if it did, for the book and the findings on the screen.
+  claim if result is :news(_) {
+    storage.save_export(book: form.book.value, findings: form.findings.value) returned _
+  }
+
   storage.save_export(folder, form.book.value, form.findings.value) catch e {
     return :warning("The export failed: {e}")
   }
@@ -95,6 +103,9 @@ fn export(folder: Path, form: Form) -> Notice {
 
 // Saving comes before drawing, so an answer that's shown without a warning is on the disk.
 fn run_view(folder: Path, edit app: App) {
+  claim if old app.saving is not :due { app.saving is not :due }
+  claim before view.show(shown) { old app.saving is :due or shown.saving is not :due }
+
   ui.intercept_keys(event => {
     is_handled = app.press(event)
     if app.saving is :due { save_changes(folder, edit app) }

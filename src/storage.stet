@@ -26,9 +26,24 @@ pub fn load(folder: Path) -> Book? {
   decode(saved)
 }
 
-pub fn save(folder: Path, book: Book) { io.save(book_file(folder), encode(book)) }
+pub fn save(folder: Path, book: Book) {
+  // It succeeds only once this book is in the file that `load` reads, and would outlast a power
+  // cut.
+  claim if succeeds {
+    any io.save(path, saved, durable) returned _ {
+      path == book_file(folder) and saved == encode(book) and durable
+    }
+  }
+
+  io.save(book_file(folder), encode(book))
+}
 
 pub fn save_export(folder: Path, book: Book, findings: Findings) {
+  claim if succeeds {
+    (any io.save(_, saved, _) returned _ { saved == export.transcriptions(book, findings) })
+      and any io.save(_, saved, _) returned _ { saved == export.correspondences(book, findings) }
+  }
+
   io.save("{folder}/transcriptions.csv", export.transcriptions(book, findings))
   io.save("{folder}/correspondences.csv", export.correspondences(book, findings))
 }

@@ -10,6 +10,9 @@ import ./symbols { spelled }
 import ./table_page
 
 pub fn show(edit app: App) {
+  // Drawing changes nothing but the place in the table.
+  claim identical(app, App { ..old app, table_row: app.table_row })
+
   heading(app.form)
   match app.page {
     :form => form_page.show(app.form)
