@@ -6,6 +6,12 @@ import ./samples { answer, asked, long_u_words, random_book }
 
 const up = "\x1b[A"
 const left = "\x1b[D"
+const right = "\x1b[C"
+const home = "\x1b[H"
+const end = "\x1b[F"
+const page_up = "\x1b[5~"
+const delete = "\x1b[3~"
+const backspace = "\x7f"
 const escape = "\x1b"
 const ctrl_a = "\x01"
 const ctrl_d = "\x04"
@@ -57,6 +63,24 @@ test "the cursor steps over a symbol and its marks at once" {
   (start, row) = desk.frame_after("").cursor else panic("the field has the cursor")
   expect desk.frame_after("me<~':").cursor == (start + 3, row)
   expect desk.frame_after(left).cursor == (start + 1, row)
+}
+
+test "an earlier answer can be amended anywhere, and its marks stay put" {
+  var desk = at_mouse()
+  expect desk.press("{page_up}{home}{right}^{right}~").contains("Answer hʰũːs │")
+  expect desk.press("{delete}z*{home}{delete}").contains("Answer ũːz̥ │")
+  expect desk.press("{end}a'{backspace}:\r").contains("Is ũːz̥ː a form of huːs?")
+  _ = desk.press("1")
+  expect desk.app.form.book.questions[0].answers == [answer("ũːz̥ː")]
+}
+
+test "an answer stays prompted through editing, the dialog and asking again" {
+  var desk = at_mouse()
+  expect desk.press("\tmauslo{backspace}i\r").contains("Is mausli a form of muːs?")
+  expect desk.press("{escape}{ctrl_t}{escape}\r1").contains("Ask again")
+  _ = desk.press("\r{ctrl_n}mu:s\r")
+  expect desk.mouse_answers() == [answer("mausli", :prompted), answer("muːs", :prompted)]
+  expect desk.app.form.findings.rows == at_mouse().app.form.findings.rows
 }
 
 test "a paste is taken whole or not at all" {
@@ -181,7 +205,10 @@ const strokes: List<Text> = [
   "2",
   "\r",
   "\t",
-  "\x7f",
+  backspace,
+  delete,
+  home,
+  page_up,
   "\x1b[B",
   "\x1b[6~",
   up,
