@@ -48,6 +48,8 @@ pub fn Field.erase_before(edit self) {
       (old @symbols)[..old @cursor - 1] + (old @symbols)[old @cursor..]
     }
 
+  claim @cursor == max(old @cursor - 1, 0)
+
   if @cursor == 0 { return }
   @cursor -= 1
   @symbols.remove(@cursor)
@@ -60,6 +62,8 @@ pub fn Field.erase_after(edit self) {
     } else {
       (old @symbols)[..old @cursor] + (old @symbols)[old @cursor + 1..]
     }
+
+  claim @cursor == old @cursor
 
   if @cursor < @symbols.size { @symbols.remove(@cursor) }
 }

@@ -45,6 +45,14 @@ pub fn is_evidence(answer: Answer) -> Bool {
 }
 
 fn origin_of(column: Column) -> Origin {
+  // A sound is filed under what the reference word has there, whatever was heard.
+  claim match result {
+    :added => column.reference is none
+    :sound(name, position) => column.reference is some(sound)
+      and name == sounds.name(sound.symbols)
+      and position == sound.position
+  }
+
   sound = column.reference else return :added
   :sound(sounds.name(sound.symbols), sound.position)
 }

@@ -30,8 +30,16 @@ pub fn can_join(first: Symbol, second: Symbol) -> Bool {
 }
 
 pub fn split(word: [Symbol]) -> List<Sound> {
+  // Every symbol but a break is in just one sound, in order.
+  claim result.flat_map(sound => sound.symbols) == word.filter(symbol => not symbol.is_boundary())
+
   var sounds = List<Sound>(), start = 0
-  for end in 1..=word.size {
+  for end in 1..word.size + 1 {
+    invariant start < end and (end <= word.size or start == word.size)
+    invariant start == end - 1 or every at in start..end { not word[at].is_boundary() }
+    invariant sounds.flat_map(sound => sound.symbols)
+      == word[..start].filter(symbol => not symbol.is_boundary())
+
     if end < word.size and can_join(word[end - 1], word[end]) { continue }
     if not word[start].is_boundary() {
       position = position_between(word[..start], word[start], word[end..])
