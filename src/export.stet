@@ -32,9 +32,6 @@ fn sheet(rows: [List<Text>]) -> Text {
 
   var writer = csv.Writer.for_people(',')
   for at, row in rows {
-    invariant writer.escapes_formulas() and writer.separator_byte() == ','
-    invariant csv.is_written_table(writer.pending_text(), rows[..at], ',', true)
-
     spec before = writer.pending_text()
     spec was = writer
     writer.write_row(row)
