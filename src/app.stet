@@ -56,6 +56,19 @@ pub fn App.press(edit self, event: Event) -> Bool {
   // No key reaches the answers to any question but the one that she's at.
   claim form.differs_only_at(@form.book.questions, was.book.questions, was.selected)
 
+  // Enter never ignores a draft that has a letter. It records it, or asks for a ruling.
+  claim if event is :key(:enter, :plain)
+      and old @dialog is none
+      and old @page is :form
+      and was.has_unrecorded_draft()
+      and any symbol in was.draft.field.symbols { not symbol.is_boundary() } {
+    if was.kinship() is none {
+      @dialog == :ruling
+    } else {
+      @form.book.questions.get(was.selected)?.answers.last()?.spelling == was.draft.field.symbols
+    }
+  }
+
   // With or without the dialog, what's recorded is the draft as she saw it. It's the same word only
   // if the form said so, or she answered 1.
   claim if @form.book != was.book and not withdraws {

@@ -35,6 +35,7 @@ pub fn read(text: Str) -> List<Symbol> {
 // A position outside the field moves the cursor to the nearer end.
 pub fn Field.move_to(edit self, position: Int) {
   claim @symbols == old @symbols
+  claim if 0 <= position <= @symbols.size { @cursor == position }
 
   @cursor = position.clamp(0, @symbols.size)
 }
