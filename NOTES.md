@@ -6,6 +6,7 @@
 - **Who says that an answer is an entirely different word?** Decided: the fieldworker. The form asks her unless the answer plainly matches the reference, sound for sound. If a different word happens to match that well, she has to mark it herself.
 - **Is a prompted answer worth asking again?** Decided: yes, if it breaks a pattern. It's still no evidence.
 - **Which answer counts after asking again?** Decided: only the latest, even if it's prompted and an earlier one wasn't. The earlier ones are kept and exported.
+- **Should a question stay prompted after its draft is discarded or its answer withdrawn?** Decided: no. The note goes back to that of the latest recorded answer, or to volunteered, as the form then shows. So if she presses Esc to retype a prompted word, she has to press Tab again, or it counts as evidence.
 
 ## Rules that must always hold
 1. An answer stays exactly as I typed it, however unusual it is, until I change it myself.
@@ -25,6 +26,8 @@
 - A book opens in one window at a time, at its first unanswered question. A damaged one is refused and left as it is.
 - A book keeps the questions that it was started with, and refuses `--questions` with others.
 - An answer is confirmed when its question has an earlier answer with exactly the same spelling, however either was elicited.
-- Each question counts as one word, even if two have the same reference word.
+- Each question counts as one word, even if two have the same reference word. A word in which one sound comes out in two ways counts once for each.
 - Sounds that the speaker adds are listed in the table, but make no pattern and break none.
 - A draft has to be recorded or discarded before moving on or exporting. An export replaces the last one, and is only written when she asks.
+- The table on the screen has at most ten examples in a row, and cuts short a cell that's too wide. The export has them all.
+- An exported cell that a spreadsheet would run as a formula, such as the prompt "-li", gets a ' before it.
