@@ -90,3 +90,9 @@ test "she isn't asked twice about one spelling" {
   form.enter("my:sli")
   expect form.question().answers == List.filled(2, answer("myːsli", kinship: kinship))
 }
+
+test "another word for the thing waits for a ruling, even if it has much the same shape" {
+  (reference, heard) = each(("fuos", "bei"), ("huːs", "hei"), ("geis", "xitsː"))
+  var form = Form.new(Book { questions: [asked(reference)] })
+  expect form.enter(heard) fails Refusal.needs_ruling
+}
