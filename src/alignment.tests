@@ -1,4 +1,6 @@
 import ./field { read }
+import ./questionnaire
+import ./samples { dialect_forms }
 import ./symbols { spelled }
 
 fn aligned(reference: Str, answer: Str) -> Text {
@@ -44,6 +46,19 @@ test "other words aren't, even if they share some sounds" {
   expect not is_plain("swiːn", "suː") and not is_plain("huːs", "hytːə")
   expect not is_plain("munt", "muːl") and not is_plain("walt", "holts")
   expect not is_plain("ei", "gakːi") and not is_plain("tsigə", "geis")
+}
+
+test "no word of the questionnaire passes for another, unless only a vowel tells them apart" {
+  words = questionnaire.built_in().map(question => spelled(question.reference))
+  mistaken = words.flat_map(word => {
+    words.filter(other => other != word and is_plain(word, other)).map(other => "{word}>{other}")
+  })
+
+  expect mistaken == ["hand>hund", "hund>hand"]
+}
+
+test "she isn't asked about the usual forms of the questionnaire's words" {
+  expect dialect_forms.filter(((reference, form)) => not is_plain(reference, form)).is_empty()
 }
 
 test "a word that's unchanged pairs each sound with itself" (word: List<Symbol>) {

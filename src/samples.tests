@@ -82,3 +82,37 @@ pub fn random_book(seed: u64) -> Book {
   questions = random_interview(seed).map(exchange => exchange.question)
   Book { speaker: "Anna", village: "Elm", questions }
 }
+
+// Reference words, and forms of them that Swiss speakers have.
+pub const dialect_forms: List<(Text, Text)> = [
+  ("huːs", "hyːʃ"),
+  ("fuːst", "fuːʃt"),
+  ("hand", "haŋ"),
+  ("fuos", "fuəsː"),
+  ("bein", "b̥ai"),
+  ("hals", "haus"),
+  ("haːr", "hɔːʀ"),
+  ("ougə", "aug"),
+  ("oːrə", "uːr"),
+  ("kopf", "xɔpf"),
+  ("kind", "kʰint"),
+  ("bruodər", "prʊəd̥ər"),
+  ("kuo", "xuə"),
+  ("kalb", "χawp"),
+  ("geis", "kæisː"),
+  ("katsə", "xats"),
+  ("milx", "miɫç"),
+  ("wiːn", "ʋiː"),
+  ("spɛkː", "ʃpækx"),
+  ("fɛnstər", "pfæiʃtər"),
+  ("stuol", "ʃtuəu"),
+  ("leitərə", "laitrə"),
+  ("wald", "vaud"),
+  ("stein", "ʃtei"),
+  ("straːsə", "ʃtroːsː"),
+  ("rɛgən", "ræːgə"),
+  ("sneː", "ʃnei"),
+  ("iːs", "iːʃ"),
+  ("tsiːt", "tsit"),
+  ("aːbənd", "oːbən"),
+]
