@@ -3,7 +3,7 @@
 ## Open questions
 - **Which reference words?** The spec names none. The built-in questionnaire uses Middle High German, as is usual for Swiss German. No dialectologist has checked it, and an atlas can supply its own.
 - **What is a pattern?** Decided: a reference sound, in one position in the word, comes out the same way in at least three words, and in at least twice as many as all its other outcomes together.
-- **Who says that an answer is an entirely different word?** Decided: the fieldworker. The form asks her unless the answer plainly matches the reference, sound for sound. If a different word happens to match that well, she has to mark it herself.
+- **Who says that an answer is an entirely different word?** Decided: the fieldworker. The form asks her unless the answer plainly matches the reference: it adds no sound, each consonant is kept or has made a usual Swiss change (k to x, s to ʃ, l to u and the like), and it drops only a schwa, an n, or the t or d after an n. Any vowel may stand for any other, so `hund` passes for `hand`, and she has to mark that herself. The alternative is to ask about every spelling that isn't the reference. No dialectologist has checked the list of changes.
 - **Is a prompted answer worth asking again?** Decided: yes, if it breaks a pattern. It's still no evidence.
 - **Which answer counts after asking again?** Decided: only the latest, even if it's prompted and an earlier one wasn't. The earlier ones are kept and exported.
 - **Should a question stay prompted after its draft is discarded or its answer withdrawn?** Decided: no. The note goes back to that of the latest recorded answer, or to volunteered, as the form then shows. So if she presses Esc to retype a prompted word, she has to press Tab again, or it counts as evidence.
