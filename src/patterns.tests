@@ -190,3 +190,8 @@ test "a few random interviews are enough to reach every verdict" {
 
   expect reached == Set.of(Verdict.all)
 }
+
+test "an article before the word doesn't break a pattern" {
+  shifted = ["stein", "stok", "stuol"].map(word => asked(word, [answer("ʃ{word[1..]}")]))
+  expect verdicts(shifted + [asked("swiːn", [answer("s ʃwiːn")])])[3] == :no_departure
+}
