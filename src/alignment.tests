@@ -30,6 +30,23 @@ test "sounds can be dropped and added" {
   expect aligned("ei", "") == "ei>" and aligned("", "a") == ">a"
 }
 
+fn paired(reference: Str, answer: Str) -> List<Column> {
+  align(read(reference), read(answer)).filter(column => column.reference is not none)
+}
+
+test "the small words around an answer don't change how it's paired" {
+  (reference, form) = each(dialect_forms)
+  for small in "s ts d t k də dər ə ən əs am im".words() {
+    expect paired(reference, "{small} {form}") == paired(reference, form)
+    expect paired(reference, "{form} {small}") == paired(reference, form)
+  }
+}
+
+test "a compound that's written as two words is paired across them" {
+  expect aligned("kuostal", "xuə ʃtal") == "k>x uo>uə >  s>ʃ t>t a>a l>l"
+  expect aligned("am seː", "am ʃeː") == "a>a m>m >  s>ʃ eː>eː"
+}
+
 fn is_plain(reference: Str, answer: Str) -> Bool {
   is_plainly_same_word(align(read(reference), read(answer)))
 }
