@@ -27,6 +27,7 @@
 - A book keeps the questions that it was started with, and refuses `--questions` with others.
 - An answer is confirmed when its question has an earlier answer with exactly the same spelling, however either was elicited.
 - Each question counts as one word, even if two have the same reference word. A word in which one sound comes out in two ways counts once for each.
+- An article or another small word beside the answer counts as added sounds, and isn't paired with the reference. A compound may be written as two words.
 - Sounds that the speaker adds are listed in the table, but make no pattern and break none.
 - A draft has to be recorded or discarded before moving on or exporting. An export replaces the last one, and is only written when she asks.
 - The table on the screen has at most ten examples in a row, and cuts short a cell that's too wide. The export has them all.

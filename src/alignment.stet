@@ -20,6 +20,11 @@ table Likeness | cost: Int {
 
 const gap_cost = 4
 
+// Spreading one word of the reference over two of the answer costs more than one well paired sound
+// can save, and less than two. So an article isn't taken for part of its noun, though half of a
+// compound is.
+const split_cost = 3 * gap_cost
+
 // These are the common changes from one family to another. Some go only one way: k becomes tʃ, but
 // tʃ doesn't become k.
 table can_become(from: Family, to: Family) -> Bool {
@@ -58,7 +63,8 @@ fn pair_cost(reference: [Symbol], heard: [Symbol]) -> Int {
 data Move { cost: Int, takes_sound: Bool, heard_size: Size }
 
 // Returns the best move for each number of sounds and of heard symbols that are already aligned. At
-// a tie, a sound is paired as early as it can be, since it's the ends of words that wear away.
+// a tie, a sound is paired as early and dropped as late as it can be, since it's the ends of words
+// that wear away.
 fn best_moves(reference: [Sound], answer: [Symbol]) -> List<List<Move>> {
   done = Move { cost: 0, takes_sound: false, heard_size: 0 }
   var moves = List.filled(reference.size + 1, List.filled(answer.size + 1, done))
@@ -71,19 +77,23 @@ fn best_moves(reference: [Sound], answer: [Symbol]) -> List<List<Move>> {
           rest = moves[i + 1][j + heard_size]
           choices.push(Move { cost: cost + rest.cost, takes_sound: true, heard_size })
         }
+      }
 
+      if j < answer.size {
+        splits_word =
+          answer[j].letter is :word_break and i > 0 and reference[i - 1].position is not :final
+        choices.push(Move {
+          cost: gap_cost + (if splits_word { split_cost } else { 0 }) + moves[i][j + 1].cost,
+          takes_sound: false,
+          heard_size: 1,
+        })
+      }
+
+      if i < reference.size {
         choices.push(Move {
           cost: gap_cost + moves[i + 1][j].cost,
           takes_sound: true,
           heard_size: 0,
-        })
-      }
-
-      if j < answer.size {
-        choices.push(Move {
-          cost: gap_cost + moves[i][j + 1].cost,
-          takes_sound: false,
-          heard_size: 1,
         })
       }
 
