@@ -108,6 +108,22 @@ test "a draft isn't lost by moving or quitting" {
   expect desk.app.has_quit and desk.mouse_answers().is_empty()
 }
 
+test "a prompted word is still prompted when she retypes it after Esc" {
+  var desk = at_mouse()
+  _ = desk.press("\tmo{escape}mu:s\r")
+  expect desk.mouse_answers() == [answer("muːs", :prompted)]
+}
+
+test "a note that has no spelling yet isn't lost by moving on" {
+  (key, note) = each(("\t", "It was prompted"), (ctrl_d, "It is different word"))
+  var desk = at_mouse()
+  expect desk.press("{key}{up}").contains(note)
+
+  // Here she means the answer that she has just recorded, but the form is waiting for a second.
+  desk = at_mouse()
+  expect desk.press("maus\r{key}\r").contains(note)
+}
+
 test "an answer is withdrawn only after she has agreed" {
   var desk = at_mouse()
   expect not desk.press(ctrl_x).contains("Take")
