@@ -48,6 +48,14 @@ pub fn App.press(edit self, event: Event) -> Bool {
     withdraws or old @dialog is none and old @page is :form and event is :key(:tab | :escape, _)
   }
 
+  // Discarding a new answer's spelling doesn't discard the note that it was prompted.
+  claim if event is :key(:escape, _)
+      and was.draft.elicitation is :prompted
+      and not was.draft.amends
+      and not was.draft.field.symbols.is_empty() {
+    @form.draft.elicitation is :prompted
+  }
+
   // At another question, it starts as that one's latest answer was, even if she's asking again.
   claim if @form.selected != was.selected and @form.question().answers.last() is some(latest) {
     @form.draft.elicitation == latest.elicitation

@@ -138,6 +138,15 @@ pub fn Form.has_unrecorded_draft(self) -> Bool {
       and (@draft.ruling is none or @draft.ruling == latest.kinship)
   }
 
+  // So is a note that would keep a word out of the evidence, even before the word is typed.
+  claim if not result and @draft.elicitation is :prompted {
+    @question().answers.last()?.elicitation == :prompted
+  }
+
+  claim if not result and @draft.ruling == :different_word {
+    @question().answers.last()?.kinship == :different_word
+  }
+
   if not @draft.amends { return not @draft.field.symbols.is_empty() }
   recorded = draft_of(@question())
   @draft.field.symbols != recorded.field.symbols
