@@ -6,7 +6,7 @@
 - **Who says that an answer is an entirely different word?** Decided: the fieldworker. The form asks her unless the answer plainly matches the reference: it adds no sound, each consonant is kept or has made a usual Swiss change (k to x, s to ʃ, l to u and the like), and it drops only a schwa, an n, or the t or d after an n. Any vowel may stand for any other, so `hund` passes for `hand`, and she has to mark that herself. The alternative is to ask about every spelling that isn't the reference. No dialectologist has checked the list of changes.
 - **Is a prompted answer worth asking again?** Decided: yes, if it breaks a pattern. It's still no evidence.
 - **Which answer counts after asking again?** Decided: only the latest, even if it's prompted and an earlier one wasn't. The earlier ones are kept and exported.
-- **Should a question stay prompted after its draft is discarded or its answer withdrawn?** Decided: no. The note goes back to that of the latest recorded answer, or to volunteered, as the form then shows. So if she presses Esc to retype a prompted word, she has to press Tab again, or it counts as evidence.
+- **Should a question stay prompted after its prompted answer is withdrawn?** Decided: no, since it may have been entered at the wrong question. The note goes back to that of the latest recorded answer, or to volunteered, as the form then shows. So if she withdraws a prompted word to retype it, she has to press Tab again, or it counts as evidence.
 
 ## Rules that must always hold
 1. An answer stays exactly as I typed it, however unusual it is, until I change it myself.
@@ -22,13 +22,13 @@
 - Departures are shown only for a recorded answer, so that they can't sway a first transcription.
 - A paste is taken whole or not at all.
 - A failed save is shown until it works, and is tried again every 2 seconds. If it still fails at the end, the book is printed and the exit code is 1.
-- A draft that was never recorded is printed when the program ends.
+- A draft that was never recorded is printed with its notes when the program ends.
 - A book opens in one window at a time, at its first unanswered question. A damaged one is refused and left as it is.
 - A book keeps the questions that it was started with, and refuses `--questions` with others.
 - An answer is confirmed when its question has an earlier answer with exactly the same spelling, however either was elicited.
 - Each question counts as one word, even if two have the same reference word. A word in which one sound comes out in two ways counts once for each.
 - An article or another small word beside the answer counts as added sounds, and isn't paired with the reference. A compound may be written as two words.
 - Sounds that the speaker adds are listed in the table, but make no pattern and break none.
-- A draft has to be recorded or discarded before moving on or exporting. An export replaces the last one, and is only written when she asks.
+- A draft has to be recorded or discarded before moving on or exporting, even if it's only a note of prompted or different word. An export replaces the last one, and is only written when she asks.
 - The table on the screen has at most ten examples in a row, and cuts short a cell that's too wide. The export has them all.
 - An exported cell that a spreadsheet would run as a formula, such as the prompt "-li", gets a ' before it.

@@ -96,6 +96,8 @@ pub fn App.press(edit self, event: Event) -> Bool {
   @press_on_page(event) catch e {
     @notice = :warning(match e {
       BadKey(key) => key.message()
+      Refusal(_) if @form.has_only_a_note() =>
+        "That note is for a new answer. Type one, or press Esc to discard the note."
       Refusal(refusal) => refusal.message
     })
 
@@ -128,7 +130,7 @@ fn App.press_on_form(edit self, event: Event) -> Bool {
     :key(:char('x'), :ctrl) => if not @form.question().answers.is_empty() { @dialog = :withdrawal }
     :key(:enter, :plain) => @enter()
     :key(:tab, _) => @form.toggle_elicitation()
-    :key(:escape, _) => @form.discard_draft()
+    :key(:escape, _) => @discard()
     :key(:up, _) => @move_by(-1)
     :key(:down, _) => @move_by(1)
     :key(:page_up, _) => @move_by(-page_size)
@@ -170,6 +172,15 @@ fn App.press_in_dialog(edit self, dialog: Dialog, event: Event) -> Bool {
 
   @dialog = none
   true
+}
+
+// She may only want to retype the word, so it takes a second Esc to discard her notes on it.
+fn App.discard(edit self) {
+  if @form.discard_typing() and @form.has_unrecorded_draft() {
+    @notice = :news("Your note is kept. Press Esc again to discard that too.")
+  } else {
+    @form.discard_draft()
+  }
 }
 
 fn App.withdraw(edit self) {

@@ -4,6 +4,7 @@ import ./alignment { align, is_plainly_same_word }
 import ./book { Answer, Book, Change, Elicitation, Kinship, Question, Spelling }
 import ./field { Field }
 import ./patterns { Correspondences, Row, Verdict }
+import ./symbols { Symbol }
 
 pub data Draft {
   field: Field = Field.new(),
@@ -79,7 +80,10 @@ spec fn Form.shows_latest(self) -> Bool {
       and @draft.field.symbols == latest.spelling
       and @draft.elicitation == latest.elicitation
       and @draft.ruling == latest.kinship
-    none => not @draft.amends and @draft.field.symbols.is_empty() and @draft.ruling is none
+    none => not @draft.amends
+      and @draft.field.symbols.is_empty()
+      and @draft.elicitation is :volunteered
+      and @draft.ruling is none
   }
 }
 
@@ -147,11 +151,20 @@ pub fn Form.has_unrecorded_draft(self) -> Bool {
     @question().answers.last()?.kinship == :different_word
   }
 
-  if not @draft.amends { return not @draft.field.symbols.is_empty() }
   recorded = draft_of(@question())
-  @draft.field.symbols != recorded.field.symbols
+  @draft.field.symbols != @starting_spelling()
     or @draft.elicitation != recorded.elicitation
-    or @draft.ruling is not none and @draft.ruling != recorded.ruling
+    or @draft.ruling is some(kinship) and kinship != (recorded.ruling else :same_word)
+}
+
+// Returns what the field had before she typed in it.
+fn Form.starting_spelling(self) -> List<Symbol> {
+  if @draft.amends { draft_of(@question()).field.symbols } else { [] }
+}
+
+// Returns whether all that's unrecorded is a note for a new answer that she hasn't typed yet.
+pub fn Form.has_only_a_note(self) -> Bool {
+  not @draft.amends and @draft.field.symbols.is_empty() and @has_unrecorded_draft()
 }
 
 // A ruling that it's the same word was about one spelling, so it doesn't carry over to another.
@@ -166,6 +179,16 @@ pub fn Form.toggle_elicitation(edit self) {
 }
 
 pub fn Form.rule(edit self, kinship: Kinship) { @draft.ruling = kinship }
+
+// Takes back what she has typed, and leaves her notes. Returns false if she had typed nothing.
+pub fn Form.discard_typing(edit self) -> Bool {
+  claim if not old @draft.amends and not old @draft.field.symbols.is_empty() { result }
+
+  start = @starting_spelling()
+  if @draft.field.symbols == start { return false }
+  @edit_spelling((edit field) => field = Field.new(start))
+  true
+}
 
 pub fn Form.discard_draft(edit self) {
   claim @shows_latest()

@@ -136,9 +136,11 @@ fn run_on_screen(folder: Path, edit app: App) {
 // However the screen closed, whatever isn't on the disk is printed instead of being lost.
 fn close_book(folder: Path, edit app: App) {
   if app.form.has_unrecorded_draft() {
-    Log.line(
-      "not recorded for question {app.form.selected + 1}: {spelled(app.form.draft.field.symbols)}"
-    )
+    draft = app.form.draft
+    given: LogLine = if draft.elicitation is :prompted { "prompted" } else { "volunteered" }
+    other: LogLine = if draft.ruling == :different_word { ", different word" } else { "" }
+    typed = spelled(draft.field.symbols)
+    Log.line("not recorded for question {app.form.selected + 1}: {typed} ({given}{other})")
   }
 
   save_changes(folder, edit app)

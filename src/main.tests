@@ -88,10 +88,10 @@ test "a book that can't be saved is printed at the end" with scenarios {
 test "a draft that a signal interrupts is printed, and not recorded" with scenarios {
   on_machine(() => {
     process = start()
-    expect shows(process, "hu:s\rmus", "mus")
+    expect shows(process, "hu:s\r\tmus", "mus")
     process.signal(:term)
     expect process.wait_for_exit(10s) is not none
-    expect process.terminal_output().contains("not recorded for question 2: mus")
+    expect process.terminal_output().contains("not recorded for question 2: mus (prompted)")
     expect saved_spellings() == ["huːs"]
   })
 }

@@ -124,6 +124,20 @@ test "a note that has no spelling yet isn't lost by moving on" {
   expect desk.press("maus\r{key}\r").contains(note)
 }
 
+test "Esc discards the typing, and then the note, so that she can move on" {
+  key = each("\t", ctrl_d)
+  var desk = at_mouse()
+  expect desk.press("{key}mo{escape}").contains("Your note is kept")
+  expect desk.press(up).contains("That note is for a new answer")
+  expect desk.press("{escape}{up}").contains("3 of 5 ─")
+
+  // On a recorded answer, the first Esc brings back its spelling.
+  expect desk.press("{key}li{escape}").contains("Answer uːs │")
+  expect desk.app.form.has_unrecorded_draft()
+  _ = desk.press(escape)
+  expect desk.app.form.draft.elicitation == :volunteered and desk.app.form.kinship() == :same_word
+}
+
 test "an answer is withdrawn only after she has agreed" {
   var desk = at_mouse()
   expect not desk.press(ctrl_x).contains("Take")
