@@ -14,6 +14,7 @@ const delete = "\x1b[3~"
 const backspace = "\x7f"
 const escape = "\x1b"
 const ctrl_a = "\x01"
+const ctrl_c = "\x03"
 const ctrl_d = "\x04"
 const ctrl_k = "\x0b"
 const ctrl_n = "\x0e"
@@ -146,6 +147,17 @@ test "an answer is withdrawn only after she has agreed" {
   expect desk.mouse_answers().size == 1
   _ = desk.press("{ctrl_x}1")
   expect desk.mouse_answers().is_empty()
+}
+
+test "withdrawing the first answer leaves the second that she has typed" {
+  var desk = at_mouse()
+  _ = desk.press("maus\r\tmu:s{ctrl_x}1\r")
+  expect desk.mouse_answers() == [answer("muːs", :prompted)]
+}
+
+test "quitting from a dialog asks about the draft too" {
+  var desk = at_mouse()
+  expect desk.press("rat\r{each(ctrl_c, ctrl_q)}").contains("isn't recorded")
 }
 
 test "an answer that breaks a pattern is recorded, and the form says why to ask again" {
