@@ -56,6 +56,23 @@ pub fn App.press(edit self, event: Event) -> Bool {
     @form.draft.elicitation is :prompted
   }
 
+  // A new answer stays in the field until she records it, edits it or presses Esc on the form.
+  claim if not was.draft.amends
+      and not was.draft.field.symbols.is_empty()
+      and @form.draft.field.symbols != was.draft.field.symbols {
+    if @form.book != was.book {
+      not withdraws
+    } else {
+      old @dialog is none and old @page is :form and is_for_the_field(event)
+    }
+  }
+
+  // A key that quits is never left to the library, which would quit without asking.
+  claim if event is :key(:char('q' | 'c'), :ctrl) { result }
+  claim if @has_quit and not old @has_quit and was.has_unrecorded_draft() {
+    old @dialog == :quitting
+  }
+
   // At another question, it starts as that one's latest answer was, even if she's asking again.
   claim if @form.selected != was.selected and @form.question().answers.last() is some(latest) {
     @form.draft.elicitation == latest.elicitation
@@ -103,6 +120,11 @@ pub fn App.press(edit self, event: Event) -> Bool {
 
     true
   }
+}
+
+spec fn is_for_the_field(event: Event) -> Bool {
+  event is :key(:char(_), :plain) | :key(:char('h'), :ctrl) | :paste(_)
+    or event is :key(:backspace | :delete | :escape, _)
 }
 
 fn App.press_on_page(edit self, event: Event) -> Bool {
