@@ -19,6 +19,7 @@
 ## Other rules
 - An answer that's amended is judged afresh, unless it's marked as a different word. Once a question has had a different word, the form asks about each new spelling for it. A spelling that was judged before keeps its ruling.
 - Asking again after a prompted answer starts out as prompted, since the speaker has heard the word.
+- Withdrawing an answer discards her changes to it, but not a new answer that she has begun.
 - Departures are shown only for a recorded answer, so that they can't sway a first transcription.
 - A paste is taken whole or not at all.
 - A failed save is shown until it works, and is tried again every 2 seconds. If it still fails at the end, the book is printed and the exit code is 1.

@@ -189,6 +189,11 @@ fn App.press_in_dialog(edit self, dialog: Dialog, event: Event) -> Bool {
     (:ruling, :key(:char('2'), :plain)) => @record_as(:different_word)
     (:withdrawal, :key(:char('1'), :plain)) => @withdraw()
     (:quitting, :key(:char('1'), :plain) | :key(:char('q' | 'c'), :ctrl)) => @has_quit = true
+    (_, :key(:char('q' | 'c'), :ctrl)) => {
+      @dialog = none
+      @quit()
+      return true
+    }
     else => return false
   }
 

@@ -29,7 +29,7 @@ pub type Form {
   // Nothing changes the book but recording an answer or withdrawing one.
   claim every method except [record, withdraw, apply] { @book == old @book }
   // A draft stays prompted through editing, a ruling, recording and asking again.
-  claim every method except [toggle_elicitation, select, discard_draft, withdraw, apply] {
+  claim every method except [toggle_elicitation, select, discard_draft, withdraw] {
     @draft.elicitation == old @draft.elicitation
   }
   // Only she can rule that it's the same word, and her ruling never passes to another spelling.
@@ -269,6 +269,7 @@ pub fn Form.record(edit self) {
   kinship = @kinship() else fail Refusal.needs_ruling
   answer = Answer { spelling, elicitation: @draft.elicitation, kinship }
   @apply(if @draft.amends { :amend(answer) } else { :add(answer) })
+  @discard_draft()
 }
 
 pub fn Form.withdraw(edit self) {
@@ -277,9 +278,17 @@ pub fn Form.withdraw(edit self) {
   claim @question().answers
     == (old self).question().answers[..(old self).question().answers.size - 1]
   claim differs_only_at(@book.questions, old @book.questions, old @selected)
-  claim @shows_latest()
 
+  // A new answer that she has begun isn't the one that's withdrawn.
+  claim if not old @draft.amends and (old self).has_unrecorded_draft() {
+    identical(@draft, old @draft)
+  } else {
+    @shows_latest()
+  }
+
+  keeps_draft = not @draft.amends and @has_unrecorded_draft()
   @apply(:withdraw)
+  if not keeps_draft { @discard_draft() }
 }
 
 pub spec fn differs_only_at(now: [Question], before: [Question], changed: Int) -> Bool {
@@ -291,5 +300,4 @@ fn Form.apply(edit self, change: Change) {
   changed.questions[@selected].apply(change)
   @findings = Frozen.of(findings_of(changed))
   @book = Frozen.of(changed)
-  @discard_draft()
 }
