@@ -33,6 +33,12 @@ fn saved_spellings() -> List<Text> {
   book.questions.flat_map(question => question.answers.map(answer => spelled(answer.spelling)))
 }
 
+fn rename_folder() {
+  renamed = main_host()
+    .edit_disk(disk => with Fs = edit disk { Fs.rename(:path("anna"), :path("anna-elm")) })
+  expect renamed is :done
+}
+
 fn refused(message: Str) -> CommandResult {
   CommandResult { exit_code: 1, stderr: "interview: {message}\n" }
 }
@@ -59,6 +65,17 @@ test "of two windows on one book, only one opens" with scenarios {
     expect windows.count(window => screen(window).contains("open in another window")) == 1
     open = windows.first_where(window => window.exit_code() is none) else panic("one is open")
     expect shows(open, "hu:s\r", "1 of 2 answered") and saved_spellings() == ["huːs"]
+  })
+}
+
+test "a window whose folder was renamed leaves a new book of that name alone" with scenarios {
+  on_machine(() => {
+    first = start()
+    expect shows(first, "hu:s\r", "1 of 2 answered")
+    rename_folder()
+    expect shows(start(), "haus\r", "1 of 2 answered")
+    expect shows(first, "mu:s\r", "2 of 2 answered")
+    expect saved_spellings() == ["haus"] and screen(first).contains("Not saved")
   })
 }
 
