@@ -79,6 +79,20 @@ test "a window whose folder was renamed leaves a new book of that name alone" wi
   })
 }
 
+test "whatever she does, a book that another program put there is left alone" with scenarios {
+  keys = each("mu:s\r", "\x05", "\x1b[A\t\r", "\x1b[A\x181")
+  on_machine(() => {
+    process = start()
+    expect shows(process, "hu:s\r", "1 of 2 answered")
+    own = read_file("anna/book.json") else panic("there's a book")
+    other = each(own.replace("volunteered", "prompted"), own.first_bytes(20))
+    write_file("anna/book.json", other)
+    process.type_text("{keys}{quit}")
+    expect process.wait_for_exit(3s) == if keys == "\x05" { 0 } else { 1 }
+    expect read_file("anna/book.json") == other and read_file("anna/transcriptions.csv") is none
+  })
+}
+
 test "a failed save is shown and tried again" with scenarios {
   on_machine(() => {
     process = start()
