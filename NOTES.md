@@ -25,6 +25,7 @@
 - A failed save is shown until it works, and is tried again every 2 seconds. If it still fails at the end, the book is printed and the exit code is 1.
 - A draft that was never recorded is printed with its notes when the program ends.
 - A book opens in one window at a time, at its first unanswered question. A damaged one is refused and left as it is.
+- If something else replaces `book.json` while it's open, that file is left alone. Saving and exporting fail until it's moved away or the window's own is back.
 - A book keeps the questions that it was started with, and refuses `--questions` with others.
 - An answer is confirmed when its question has an earlier answer with exactly the same spelling, however either was elicited.
 - Each question counts as one word, even if two have the same reference word. A word in which one sound comes out in two ways counts once for each.

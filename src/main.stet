@@ -11,7 +11,7 @@ import ./app { App, Notice }
 import ./book { Book, Question }
 import ./form { Form }
 import ./questionnaire { BadQuestionnaire }
-import ./storage
+import ./storage { Shelf }
 import ./symbols { spelled }
 import ./view
 
@@ -32,6 +32,8 @@ Options is cli.Cli {
 
 // A file is only ever replaced whole, so a crash can't leave part of one.
 claim never uses files except [files.read, io.save, io.make_folders, io.lock]
+
+type Window { app: App, shelf: Shelf }
 
 type Failure { message: LogLine }
 
@@ -54,9 +56,8 @@ fn read_questions(file: cli.File) -> List<Question> {
 }
 
 // Saving a new book at once shows that it can be saved, before the interview begins.
-fn open_book(options: Options, questions: List<Question>?) -> Book {
-  folder = options.folder.path()
-  saved = storage.load(folder) catch e { fail Failure { message: "can't read the book: {e}" } }
+fn open_book(edit shelf: Shelf, options: Options, questions: List<Question>?) -> Book {
+  saved = shelf.load() catch e { fail Failure { message: "can't read the book: {e}" } }
   var book = saved else Book { questions: questions else questionnaire.built_in() }
   if questions is some(given)
       and given != book.questions.map(asked => Question { ..asked, answers: [] }) {
@@ -66,21 +67,21 @@ fn open_book(options: Options, questions: List<Question>?) -> Book {
   if options.speaker is some(name) { book.speaker = name }
   if options.village is some(name) { book.village = name }
   if saved != book {
-    storage.save(folder, book) catch e { fail Failure { message: "can't save the book: {e}" } }
+    shelf.save(book) catch e { fail Failure { message: "can't save the book: {e}" } }
   }
 
   book
 }
 
 // The speaker won't wait for a full disk, so the interview goes on after a failure.
-fn save_changes(folder: Path, edit app: App) {
+fn save_changes(edit shelf: Shelf, edit app: App) {
   // Changes count as saved only once the book that has them is.
   claim if old app.saving is not :saved and app.saving is :saved {
-    storage.save(book: app.form.book.value) returned _
+    Shelf.save(book: app.form.book.value) returned _
   }
 
   if app.saving is :saved { return }
-  storage.save(folder, app.form.book.value) catch e {
+  shelf.save(app.form.book.value) catch e {
     app.saving = :failed("{e}")
     return
   }
@@ -88,33 +89,33 @@ fn save_changes(folder: Path, edit app: App) {
   app.saving = :saved
 }
 
-fn export(folder: Path, form: Form) -> Notice {
+fn export(edit shelf: Shelf, form: Form) -> Notice {
   // She's told that it worked only if it did, for the book and the findings on the screen.
   claim if result is :news(_) {
-    storage.save_export(book: form.book.value, findings: form.findings.value) returned _
+    Shelf.save_export(book: form.book.value, findings: form.findings.value) returned _
   }
 
-  storage.save_export(folder, form.book.value, form.findings.value) catch e {
+  shelf.save_export(form.book.value, form.findings.value) catch e {
     return :warning("The export failed: {e}")
   }
 
-  :news("Exported transcriptions.csv and correspondences.csv to {folder.display()}")
+  :news("Exported transcriptions.csv and correspondences.csv to {shelf.folder.display()}")
 }
 
 // Saving comes before drawing, so an answer that's shown without a warning is on the disk.
-fn run_view(folder: Path, edit app: App) {
+fn run_view(edit shelf: Shelf, edit app: App) {
   claim if old app.saving is not :due { app.saving is not :due }
   claim before view.show(shown) { old app.saving is :due or shown.saving is not :due }
 
   ui.intercept_keys(event => {
     is_handled = app.press(event)
-    if app.saving is :due { save_changes(folder, edit app) }
-    if replace(edit app.wants_export, false) { app.notice = export(folder, app.form) }
+    if app.saving is :due { save_changes(edit shelf, edit app) }
+    if replace(edit app.wants_export, false) { app.notice = export(edit shelf, app.form) }
     is_handled
   })
 
   if app.saving is :failed(_) and ui.every("retry", retry_interval) {
-    save_changes(folder, edit app)
+    save_changes(edit shelf, edit app)
   }
 
   if app.has_quit { ui.quit() }
@@ -122,11 +123,15 @@ fn run_view(folder: Path, edit app: App) {
 }
 
 // Takes over the terminal, runs the view until it ends, and then puts the terminal back.
-fn run_on_screen(folder: Path, edit app: App) {
+fn run_on_screen(edit window: Window) {
   (_, received) = terminal.full_screen(time_to_stop, screen => with ScreenIo = screen.io() {
-    ui.run(edit app, screen_options, (edit draft, edit provider) => with ui.View = edit provider {
-      run_view(folder, edit draft)
-    })
+    ui.run(
+      edit window,
+      screen_options,
+      (edit draft, edit provider) => with ui.View = edit provider {
+        run_view(edit draft.shelf, edit draft.app)
+      },
+    )
   })
 
   // If a signal stopped the program, it exits by that signal once main has returned.
@@ -134,7 +139,7 @@ fn run_on_screen(folder: Path, edit app: App) {
 }
 
 // However the screen closed, whatever isn't on the disk is printed instead of being lost.
-fn close_book(folder: Path, edit app: App) {
+fn close_book(edit shelf: Shelf, edit app: App) {
   if app.form.has_unrecorded_draft() {
     draft = app.form.draft
     given: LogLine = if draft.elicitation is :prompted { "prompted" } else { "volunteered" }
@@ -143,7 +148,7 @@ fn close_book(folder: Path, edit app: App) {
     Log.line("not recorded for question {app.form.selected + 1}: {typed} ({given}{other})")
   }
 
-  save_changes(folder, edit app)
+  save_changes(edit shelf, edit app)
   if app.saving is :failed(reason) {
     Console.print(storage.encode(app.form.book.value))
     fail Failure {
@@ -163,13 +168,15 @@ fn run(options: Options) {
     fail Failure { message: "can't use the folder: {e}" }
   }
 
-  var app = App.new(open_book(options, questions))
-  run_on_screen(folder, edit app) catch e {
-    close_book(folder, edit app)
+  var shelf = Shelf.new(folder)
+  book = open_book(edit shelf, options, questions)
+  var window = Window { app: App.new(book), shelf }
+  run_on_screen(edit window) catch e {
+    close_book(edit window.shelf, edit window.app)
     fail Failure { message: "can't use the terminal: {e}" }
   }
 
-  close_book(folder, edit app)
+  close_book(edit window.shelf, edit window.app)
 }
 
 fn main() -> u8 {

@@ -1,8 +1,8 @@
 // These tests run the real main on a simulated machine, where waiting takes no time.
 import extra/tui
 import server/scenarios {
-  CommandResult, HostProcess, becomes_true, main_host, read_file, run_command, start_command,
-  write_file,
+  CommandResult, HostProcess, becomes_true, main_host, read_file, remove_file, run_command,
+  start_command, write_file,
 }
 
 const quit = "\x11"
@@ -90,6 +90,38 @@ test "whatever she does, a book that another program put there is left alone" wi
     process.type_text("{keys}{quit}")
     expect process.wait_for_exit(3s) == if keys == "\x05" { 0 } else { 1 }
     expect read_file("anna/book.json") == other and read_file("anna/transcriptions.csv") is none
+  })
+}
+
+test "saving goes on once the book's own file is back, or the other is gone" with scenarios {
+  on_machine(() => {
+    process = start()
+    expect shows(process, "", "0 of 2")
+    own = read_file("anna/book.json") else panic("there's a book")
+    write_file("anna/book.json", "")
+    expect shows(process, "hu:s\r", "Not saved: something else has replaced book.json")
+    if each(true, false) {
+      write_file("anna/book.json", own)
+    } else {
+      remove_file("anna/book.json")
+    }
+
+    expect becomes_true(5s, () => not screen(process).contains("Not saved"))
+    expect saved_spellings() == ["huːs"]
+  })
+}
+
+test "a save that fails after it has replaced the file is still tried again" with scenarios {
+  on_machine(() => {
+    process = start()
+    expect shows(process, "", "0 of 2")
+    syncs = each(0, 1)
+    main_host().edit_disk(disk => disk.syncs_before_failure = syncs)
+    expect shows(process, "hu:s\r", "Not saved") and saved_spellings().size == syncs
+    expect shows(process, "mu:s\r", "2 of 2 answered")
+    main_host().edit_disk(disk => disk.syncs_before_failure = none)
+    expect becomes_true(5s, () => not screen(process).contains("Not saved"))
+    expect saved_spellings() == ["huːs", "muːs"]
   })
 }
 

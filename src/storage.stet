@@ -20,30 +20,68 @@ pub fn reserve(folder: Path) -> io.Lock {
   io.lock("{folder}/", wait: 0s)
 }
 
-// Returns none if the folder has no book yet.
-pub fn load(folder: Path) -> Book? {
-  saved = io.read(book_file(folder)) catch io.Error { reason: :missing, .. } { return none }
-  decode(saved)
+// The lock keeps out other windows, but not a copy from elsewhere, and it doesn't hold the folder's
+// name. So this remembers which contents of book.json are this window's own. They're shared,
+// since it's copied at each key.
+pub type Shelf {
+  pub readonly folder: Path,
+  // What the file had when it was last read or saved.
+  seen: Frozen<List<u8>>? = none,
+  // A save that fails may still have replaced the file.
+  tried: Frozen<List<u8>>? = none,
 }
 
-pub fn save(folder: Path, book: Book) {
+pub type Replaced {}
+
+pub Replaced is Shown {
+  fn text(self) -> LogLine {
+    "something else has replaced book.json. Move that away to save this"
+  }
+}
+
+pub fn Shelf.new(take folder: Path) -> Shelf { Shelf { folder } }
+
+// Returns none if the folder has no book yet.
+pub fn Shelf.load(edit self) -> Book? {
+  saved = Frozen.of(try read_book_file(@folder))
+  @seen = saved
+  decode(saved.value)
+}
+
+fn read_book_file(folder: Path) -> List<u8>? {
+  io.read(book_file(folder)) catch io.Error { reason: :missing, .. } { return none }
+}
+
+// Fails if the folder has a book that this window has neither read nor written.
+fn Shelf.check_is_own(edit self) {
+  found = Frozen.of(read_book_file(@folder) else return)
+  if @seen != found and @tried != found { fail Replaced {} }
+  @seen = found
+}
+
+pub fn Shelf.save(edit self, book: Book) {
   // It succeeds only once this book is in the file that `load` reads, and would outlast a power
   // cut.
   claim if succeeds {
     any io.save(path, saved, durable) returned _ {
-      path == book_file(folder) and saved == encode(book) and durable
+      path == book_file(@folder) and saved == encode(book) and durable
     }
   }
 
-  io.save(book_file(folder), encode(book))
+  @check_is_own()
+  text = encode(book)
+  @tried = Frozen.of(copy text.bytes)
+  io.save(book_file(@folder), text)
+  @seen = @tried
 }
 
-pub fn save_export(folder: Path, book: Book, findings: Findings) {
+pub fn Shelf.save_export(edit self, book: Book, findings: Findings) {
   claim if succeeds {
     (any io.save(_, saved, _) returned _ { saved == export.transcriptions(book, findings) })
       and any io.save(_, saved, _) returned _ { saved == export.correspondences(book, findings) }
   }
 
-  io.save("{folder}/transcriptions.csv", export.transcriptions(book, findings))
-  io.save("{folder}/correspondences.csv", export.correspondences(book, findings))
+  @check_is_own()
+  io.save("{@folder}/transcriptions.csv", export.transcriptions(book, findings))
+  io.save("{@folder}/correspondences.csv", export.correspondences(book, findings))
 }
