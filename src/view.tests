@@ -92,6 +92,13 @@ test "a paste is taken whole or not at all" {
     and desk.press("").contains("“2” isn't a phonetic key")
 }
 
+test "a pasted word keeps the space that parts it from the one before" {
+  var desk = at_mouse()
+  _ = desk.press("d")
+  desk.session.send_event(:paste(" muːs"))
+  expect desk.press("").contains("Answer d muːs │")
+}
+
 test "the form asks about a word that it doesn't recognize, and letters don't answer it" {
   var desk = at_mouse()
   expect desk.press("rat\rhu:t\r").contains("Is rat a form of muːs?")
