@@ -2,6 +2,7 @@
 import csv
 import ./book { Book, Question }
 import ./export
+import ./field
 import ./samples { answer, asked, long_u_words, random_book }
 
 const up = "\x1b[A"
@@ -97,6 +98,23 @@ test "a pasted word keeps the space that parts it from the one before" {
   _ = desk.press("d")
   desk.session.send_event(:paste(" muːs"))
   expect desk.press("").contains("Answer d muːs │")
+}
+
+test "any part of a phrase can be pasted into the rest, but blanks around the whole are dropped" {
+  phrase = field.read("s ãː  d")
+  start = each(0..phrase.size)
+  stop = each(start + 1..=phrase.size)
+  rest = phrase[..start] + phrase[stop..]
+  var app = App.new(Book { questions: [asked("muːs")] })
+  app.form.edit_spelling((edit typed) => {
+    typed = field.Field.new(rest)
+    typed.move_to(start)
+  })
+
+  before = if start == 0 { " " } else { "" }
+  after = if stop == phrase.size { " " } else { "" }
+  _ = app.press(:paste("{before}{spelled(phrase[start..stop])}{after}{each("", "\r\n", "\t")}"))
+  expect app.form.draft.field.symbols == phrase
 }
 
 test "the form asks about a word that it doesn't recognize, and letters don't answer it" {
