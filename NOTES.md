@@ -21,7 +21,7 @@
 - Asking again after a prompted answer starts out as prompted, since the speaker has heard the word.
 - Withdrawing an answer discards her changes to it, but not a new answer that she has begun.
 - Departures are shown only for a recorded answer, so that they can't sway a first transcription.
-- A paste is taken whole or not at all.
+- A paste is taken whole or not at all, apart from line ends and tabs around it, and spaces that would start or end the answer.
 - A failed save is shown until it works, and is tried again every 2 seconds. If it still fails at the end, the book is printed and the exit code is 1.
 - A draft that was never recorded is printed with its notes when the program ends.
 - A book opens in one window at a time, at its first unanswered question. A damaged one is refused and left as it is.

@@ -167,7 +167,7 @@ fn App.press_in_field(edit self, event: Event) -> Bool {
   var is_handled = true
   @form.edit_spelling((edit field) => match event {
     :key(:char(key), :plain) => field.type_text("{key}")
-    :paste(text) => field.type_text(text.trim())
+    :paste(text) => field.paste(text)
     :key(:left, _) => field.move_to(field.cursor - 1)
     :key(:right, _) => field.move_to(field.cursor + 1)
     :key(:home, _) => field.move_to(0)

@@ -3,6 +3,7 @@ import unicode
 import ./symbols { Letter, Mark, Symbol }
 
 const cedilla = '\u{327}'
+const line_ends_and_tabs = ascii_set("\r\n\t")
 
 pub type Field { pub readonly symbols: List<Symbol>, pub readonly cursor: Size }
   where cursor <= symbols.size
@@ -85,6 +86,13 @@ pub fn Field.type_text(edit self, text: Str) {
   }
 
   self = typed
+}
+
+// Copied text often has blanks around it. A space is kept where it parts the paste from a symbol.
+pub fn Field.paste(edit self, text: Str) {
+  line = text.trim_chars(line_ends_and_tabs)
+  started = if @cursor == 0 { line.trim_start() } else { line }
+  @type_text(if @cursor == @symbols.size { started.trim_end() } else { started })
 }
 
 // Each letter has made one symbol at the cursor, and each mark has gone to the letter before it.
