@@ -33,7 +33,12 @@ pub fn App.new(take book: Book) -> App { App { form: Form.new(book) } }
 pub fn App.press(edit self, event: Event) -> Bool {
   // Only Enter or the answer to a dialog can change the book, and then a save is due.
   claim if @form.book != old @form.book {
-    @saving is :due and (event is :key(:enter, _) or old @dialog is not none)
+    @saving is :due
+      and if old @dialog is none {
+        event is :key(:enter, _)
+      } else {
+        event is :key(:char('1' | '2'), _)
+      }
   }
 
   // No key hides a failed save.
@@ -46,6 +51,11 @@ pub fn App.press(edit self, event: Event) -> Bool {
   // draft is prompted.
   claim if @form.selected == was.selected and @form.draft.elicitation != was.draft.elicitation {
     withdraws or old @dialog is none and old @page is :form and event is :key(:tab | :escape, _)
+  }
+
+  // Tab on the form always does.
+  claim if event is :key(:tab, _) and old @dialog is none and old @page is :form {
+    @form.draft.elicitation != was.draft.elicitation
   }
 
   // Discarding a new answer's spelling doesn't discard the note that it was prompted.

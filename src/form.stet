@@ -32,6 +32,10 @@ pub type Form {
   claim every method except [toggle_elicitation, select, discard_draft, withdraw] {
     @draft.elicitation == old @draft.elicitation
   }
+  // Typing or noting a new answer never turns it into one that replaces the last.
+  claim every method except [select, discard_draft, ask_again, record, withdraw] {
+    @draft.amends == old @draft.amends
+  }
   // Only she can rule that it's the same word, and her ruling never passes to another spelling.
   claim every method except [rule] {
     if @draft.ruling == :same_word and not @shows_latest() {
