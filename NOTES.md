@@ -7,6 +7,11 @@
 - **Is a prompted answer worth asking again?** Decided: yes, if it breaks a pattern. It's still no evidence.
 - **Which answer counts after asking again?** Decided: only the latest, even if it's prompted and an earlier one wasn't. The earlier ones are kept and exported.
 - **Should a question stay prompted after its prompted answer is withdrawn?** Decided: no, since it may have been entered at the wrong question. The note goes back to that of the latest recorded answer, or to volunteered, as the form then shows. So if she withdraws a prompted word to retype it, she has to press Tab again, or it counts as evidence.
+- **Should a stray space or a change of stress keep an answer from being confirmed?** It does now, so after `fauʃt` with a space at its end, and then without, she's told to ask a third time. The alternative is to compare them without stress and outer spaces.
+- **Should `--speaker` or `--village` change the name in a book that has another?** It does now, without asking, so a command that's reused with the wrong folder relabels that speaker's answers. The alternative is to refuse unless the name is empty.
+- **Should a questionnaire's reference words be read exactly like typing?** They are now, so `hu::s` is a short `hus`, and the comma in `hus, hei` is a mark on the s. The alternative is to refuse a repeated mark, or to allow only symbols.
+- **Should the export use semicolons?** It has commas, which a spreadsheet with Swiss settings may put all in one column unless the file is imported.
+- **Should Alt with a key do nothing?** It's read as Esc and then that key, so that fast typing after Esc isn't lost. So Alt-Enter discards what she has typed and goes on.
 
 ## Rules that must always hold
 1. An answer stays exactly as I typed it, however unusual it is, until I change it myself.
