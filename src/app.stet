@@ -83,6 +83,13 @@ pub fn App.press(edit self, event: Event) -> Bool {
     old @dialog == :quitting
   }
 
+  // She leaves a question only with its draft in the book.
+  claim if @form.selected != was.selected and was.has_unrecorded_draft() {
+    @form.book.questions.get(was.selected)?.answers.last() is some(answer)
+      and answer.spelling == was.draft.field.symbols
+      and answer.elicitation == was.draft.elicitation
+  }
+
   // At another question, it starts as that one's latest answer was, even if she's asking again.
   claim if @form.selected != was.selected and @form.question().answers.last() is some(latest) {
     @form.draft.elicitation == latest.elicitation
