@@ -206,3 +206,40 @@ test "Ctrl-E writes both files, or says why it hasn't" with scenarios {
     expect shows(process, "\x05", "The export failed")
   })
 }
+
+// Starts a book with the built-in questions, or reopens it, and waits for the form.
+fn open_form(options: Str = "") -> HostProcess {
+  process = start_command("anna {options}", has_terminal: true)
+  expect shows(process, "", "answered")
+  process
+}
+
+// Types the keys, and quits.
+fn finish(process: HostProcess, keys: Str = "") {
+  process.type_text("{keys}{quit}")
+  expect process.wait_for_exit(3s) == 0
+}
+
+// Returns the rows of an exported file, without its header.
+fn exported(name: Str) -> List<Text> {
+  text = read_file("anna/{name}.csv") else panic("it was exported")
+  text.lines()[1..].map(line => "{line}")
+}
+
+test "one speaker's book doesn't get another's name" with scenarios {
+  on_machine(() => {
+    finish(open_form("--speaker Anna"), "hu:s\r")
+    saved = read_file("anna/book.json")
+    expect run_command("anna --speaker Beat --village Visp")
+      == refused("that book's speaker is “Anna”, not “Beat”. To change that, add --rename")
+    expect run_command(`anna --speaker ""`)
+      == refused("that book's speaker is “Anna”, not “”. To change that, add --rename")
+    expect read_file("anna/book.json") == saved
+
+    finish(open_form("--speaker Anna --village Frutigen"))
+    expect run_command("anna --village Visp")
+      == refused("that book's village is “Frutigen”, not “Visp”. To change that, add --rename")
+    finish(open_form("--speaker Änni --rename"), "\x05")
+    expect exported("transcriptions")[0].starts_with("Änni,Frutigen,1,house (Haus),huːs,huːs,")
+  })
+}
