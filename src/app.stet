@@ -41,6 +41,10 @@ pub fn App.press(edit self, event: Event) -> Bool {
       }
   }
 
+  // No key changes whose answers these are.
+  claim @form.book.speaker == old @form.book.speaker
+    and @form.book.village == old @form.book.village
+
   // No key hides a failed save.
   claim @saving == old @saving or @saving is :due
 

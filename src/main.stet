@@ -20,6 +20,7 @@ data Options {
   folder: cli.File,
   speaker: Text?,        // set the speaker's name
   village: Text?,        // set the speaker's village
+  rename: Bool,          // let --speaker or --village replace a name that the book already has
   questions: cli.File?,  // start a book from this CSV file, with the columns prompt and reference
 }
 
@@ -55,8 +56,25 @@ fn read_questions(file: cli.File) -> List<Question> {
   }
 }
 
+spec fn keeps_names(now: Book, was: Book) -> Bool {
+  (was.speaker == "" or now.speaker == was.speaker)
+    and (was.village == "" or now.village == was.village)
+}
+
 // Saving a new book at once shows that it can be saved, before the interview begins.
 fn open_book(edit shelf: Shelf, options: Options, questions: List<Question>?) -> Book {
+  // Unless she asks to rename it, a book keeps each name that it has, on the disk and on the form.
+  claim before Shelf.save(_, written) {
+    options.rename
+      or last Shelf.load returned found
+        and (found is none or found is some(was) and keeps_names(written, was))
+  }
+
+  claim if succeeds and not options.rename {
+    last Shelf.load returned found
+      and (found is none or found is some(was) and keeps_names(result, was))
+  }
+
   saved = shelf.load() catch e { fail Failure { message: "can't read the book: {e}" } }
   var book = saved else Book { questions: questions else questionnaire.built_in() }
   if questions is some(given)

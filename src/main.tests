@@ -5,6 +5,8 @@ import server/scenarios {
   start_command, write_file,
 }
 
+import ./samples { asked }
+
 const quit = "\x11"
 const questions_csv = "prompt,reference\nhouse,hu:s\nmouse,mu:s\n"
 
@@ -241,5 +243,34 @@ test "one speaker's book doesn't get another's name" with scenarios {
       == refused("that book's village is “Frutigen”, not “Visp”. To change that, add --rename")
     finish(open_form("--speaker Änni --rename"), "\x05")
     expect exported("transcriptions")[0].starts_with("Änni,Frutigen,1,house (Haus),huːs,huːs,")
+  })
+}
+
+test "a name changes only if it was empty or she asks, and is never refused otherwise"
+    with scenarios {
+  had: List<Text> = [each("", "Anna"), each("", "Elm")]
+  given: List<Text?> = [each(none, "", "Anna", "anna"), each(none, "", "Elm", "Visp")]
+  renames = each(false, true)
+  var command = if renames { "anna --rename" } else { "anna" }, wanted = copy had
+  for at, option in ["speaker", "village"] {
+    name = given[at] else continue
+    command.add(" --{option} '{name}'")
+    wanted[at] = name
+  }
+
+  book = Book { speaker: had[0], village: had[1], questions: [asked("huːs")] }
+  saved = storage.encode(book)
+  scenarios.run(main, autostart: false, files: [("anna/book.json", saved)], () => {
+    // With no terminal, it stops just after it has opened the book.
+    message = run_command(command).stderr
+    now = read_file("anna/book.json") else panic("there's a book")
+    lost = [0, 1].filter(at => had[at] != "" and had[at] != wanted[at])
+    if renames or lost.is_empty() {
+      expect message.contains("can't use the terminal")
+      expect storage.decode(now) == Book { ..book, speaker: wanted[0], village: wanted[1] }
+    } else {
+      expect now == saved and message.contains("--rename")
+      expect lost.all(at => message.contains("“{had[at]}”, not “{wanted[at]}”"))
+    }
   })
 }
