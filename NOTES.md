@@ -8,7 +8,6 @@
 - **Which answer counts after asking again?** Decided: only the latest, even if it's prompted and an earlier one wasn't. The earlier ones are kept and exported.
 - **Should a question stay prompted after its prompted answer is withdrawn?** Decided: no, since it may have been entered at the wrong question. The note goes back to that of the latest recorded answer, or to volunteered, as the form then shows. So if she withdraws a prompted word to retype it, she has to press Tab again, or it counts as evidence.
 - **Should a stray space or a change of stress keep an answer from being confirmed?** It does now, so after `fauʃt` with a space at its end, and then without, she's told to ask a third time. The alternative is to compare them without stress and outer spaces.
-- **Should `--speaker` or `--village` change the name in a book that has another?** It does now, without asking, so a command that's reused with the wrong folder relabels that speaker's answers. The alternative is to refuse unless the name is empty.
 - **Should a questionnaire's reference words be read exactly like typing?** They are now, so `hu::s` is a short `hus`, and the comma in `hus, hei` is a mark on the s. The alternative is to refuse a repeated mark, or to allow only symbols.
 - **Should the export use semicolons?** It has commas, which a spreadsheet with Swiss settings may put all in one column unless the file is imported.
 - **Should Alt with a key do nothing?** It's read as Esc and then that key, so that fast typing after Esc isn't lost. So Alt-Enter discards what she has typed and goes on.
@@ -20,6 +19,7 @@
 4. I'm told to ask again only where an answer breaks a pattern in this speaker's own words.
 5. An answer that I've recorded is on the disk, or else I'm told that it isn't. A crash never damages the book.
 6. The export has every recorded answer, and the same correspondences as the screen.
+7. A book's speaker and village never change unless they were empty or I ask to rename them.
 
 ## Other rules
 - An answer that's amended is judged afresh, unless it's marked as a different word. Once a question has had a different word, the form asks about each new spelling for it. A spelling that was judged before keeps its ruling.
@@ -31,6 +31,7 @@
 - A draft that was never recorded is printed with its notes when the program ends.
 - A book opens in one window at a time, at its first unanswered question. A damaged one is refused and left as it is.
 - If something else replaces `book.json` while it's open, that file is left alone. Saving and exporting fail until it's moved away or the window's own is back.
+- Names are compared exactly, so it takes `--rename` to change a capital or a space in one, or to empty it.
 - A book keeps the questions that it was started with, and refuses `--questions` with others.
 - An answer is confirmed when its question has an earlier answer with exactly the same spelling, however either was elicited.
 - Each question counts as one word, even if two have the same reference word. A word in which one sound comes out in two ways counts once for each.

@@ -56,6 +56,22 @@ fn read_questions(file: cli.File) -> List<Question> {
   }
 }
 
+// A command that's reused with the wrong folder would give one speaker's answers another's name.
+fn check_names(book: Book, options: Options) {
+  speaker = name_clash("speaker", book.speaker, options.speaker)
+  village = name_clash("village", book.village, options.village)
+  if speaker is none and village is none { return }
+  clashes = [speaker, village].filter_map(clash => clash).join(", and its ")
+  fail Failure {
+    message: "that book's {system.unquoted_line(clashes)}. To change that, add --rename",
+  }
+}
+
+fn name_clash(role: Str, saved: Str, given: Text?) -> Text? {
+  name = try given
+  if saved.is_empty() or saved == name { none } else { "{role} is “{saved}”, not “{name}”" }
+}
+
 spec fn keeps_names(now: Book, was: Book) -> Bool {
   (was.speaker == "" or now.speaker == was.speaker)
     and (was.village == "" or now.village == was.village)
@@ -82,6 +98,7 @@ fn open_book(edit shelf: Shelf, options: Options, questions: List<Question>?) ->
     fail Failure { message: "that book was started with other questions" }
   }
 
+  if not options.rename { check_names(book, options) }
   if options.speaker is some(name) { book.speaker = name }
   if options.village is some(name) { book.village = name }
   if saved != book {
