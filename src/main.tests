@@ -8,6 +8,9 @@ import server/scenarios {
 import ./samples { asked }
 
 const quit = "\x11"
+const up = "\x1b[A"
+const down = "\x1b[B"
+const withdraw = "\x181"
 const questions_csv = "prompt,reference\nhouse,hu:s\nmouse,mu:s\n"
 
 fn on_machine(scene: fn()) {
@@ -228,6 +231,12 @@ fn exported(name: Str) -> List<Text> {
   text.lines()[1..].map(line => "{line}")
 }
 
+// Returns a question's exported rows, from the answer on.
+fn rows_of_question(number: Int) -> List<Text> {
+  rows = exported("transcriptions").map(row => row.split_text(","))
+  rows.filter(cells => cells[2] == "{number}").map(cells => cells[5..].join(","))
+}
+
 test "one speaker's book doesn't get another's name" with scenarios {
   on_machine(() => {
     finish(open_form("--speaker Anna"), "hu:s\r")
@@ -271,6 +280,37 @@ test "a name changes only if it was empty or she asks, and is never refused othe
     } else {
       expect now == saved and message.contains("--rename")
       expect lost.all(at => message.contains("“{had[at]}”, not “{wanted[at]}”"))
+    }
+  })
+}
+
+test "a prompted word that's withdrawn and retyped is no evidence" with scenarios {
+  on_machine(() => {
+    process = open_form()
+    expect shows(process, "\thu:z\r", "1 of 60 answered")
+    expect shows(process, "{up}{withdraw}", "0 of 60 answered")
+    expect screen(process).contains("It was     prompted") and not screen(process).contains("huːz")
+    finish(process, "hu:s\r\x05")
+    expect rows_of_question(1) == ["huːs,prompted,same word,no,recorded,"]
+    expect exported("correspondences").is_empty()
+  })
+}
+
+test "the answer before a withdrawn prompted one keeps its own note" with scenarios {
+  on_machine(() => {
+    process = open_form()
+    expect shows(process, "hu:s\r{up}\x01\thu:z\r{up}{withdraw}\x14", "unsettled")
+    expect screen(process).count("huːs") == 3 and screen(process).count("unsettled") == 3
+    expect shows(process, "\x14{down}", "That note is for a new answer")
+    if each(true, false) {
+      expect shows(process, "\x1b", "It was     volunteered")
+      expect shows(process, down, "2 of 60 ─")
+      finish(process, "\x05")
+      expect rows_of_question(1) == ["huːs,volunteered,same word,yes,recorded,"]
+    } else {
+      finish(process, "hy:s\r\x05")
+      expect rows_of_question(1)
+        == ["huːs,volunteered,same word,no,superseded,", "hyːs,prompted,same word,no,recorded,"]
     }
   })
 }

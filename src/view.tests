@@ -180,6 +180,12 @@ test "withdrawing the first answer leaves the second that she has typed" {
   expect desk.mouse_answers() == [answer("muːs", :prompted)]
 }
 
+test "a note of prompted that she hasn't recorded yet outlasts a withdrawal too" {
+  var desk = at_mouse()
+  _ = desk.press("mú:s\r{up}\t{ctrl_x}1mu:s\r")
+  expect desk.mouse_answers() == [answer("muːs", :prompted)]
+}
+
 test "quitting from a dialog asks about the draft too" {
   var desk = at_mouse()
   expect desk.press("rat\r{each(ctrl_c, ctrl_q)}").contains("isn't recorded")
