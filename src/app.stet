@@ -51,10 +51,21 @@ pub fn App.press(edit self, event: Event) -> Bool {
   spec was = old @form
   spec withdraws = old @dialog == :withdrawal and event is :key(:char('1'), _)
 
-  // While she stays at a question, only Tab, Esc on the form or a withdrawal changes whether the
-  // draft is prompted.
+  // While she stays at a question, only Tab or Esc on the form changes whether the draft is
+  // prompted. A withdrawal may add that note, but never takes it back.
   claim if @form.selected == was.selected and @form.draft.elicitation != was.draft.elicitation {
-    withdraws or old @dialog is none and old @page is :form and event is :key(:tab | :escape, _)
+    withdraws and @form.draft.elicitation is :prompted
+      or old @dialog is none and old @page is :form and event is :key(:tab | :escape, _)
+  }
+
+  // The speaker has still heard a prompted word that's withdrawn, so the next answer is prompted
+  // too, unless she has begun it and taken that note back. It won't replace an earlier one.
+  claim if @form.book != was.book
+      and withdraws
+      and was.question().answers.last()?.elicitation == :prompted {
+    not @form.draft.amends
+      and (@form.draft.elicitation is :prompted
+        or not was.draft.amends and was.draft.elicitation is :volunteered)
   }
 
   // Tab on the form always does.
