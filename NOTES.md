@@ -1,12 +1,12 @@
 # Notes
 
 ## Open questions
+- **What if she presses Tab on a volunteered answer, and withdraws it before she has recorded that note?** Decided: it's withdrawn as a prompted answer, so the note stays on the form. Dropping the note, as for any other volunteered answer, would break rule 8.
 - **Which reference words?** The spec names none. The built-in questionnaire uses Middle High German, as is usual for Swiss German. No dialectologist has checked it, and an atlas can supply its own.
 - **What is a pattern?** Decided: a reference sound, in one position in the word, comes out the same way in at least three words, and in at least twice as many as all its other outcomes together.
 - **Who says that an answer is an entirely different word?** Decided: the fieldworker. The form asks her unless the answer plainly matches the reference: it adds no sound, each consonant is kept or has made a usual Swiss change (k to x, s to ʃ, l to u and the like), and it drops only a schwa, an n, or the t or d after an n. Any vowel may stand for any other, so `hund` passes for `hand`, and she has to mark that herself. The alternative is to ask about every spelling that isn't the reference. No dialectologist has checked the list of changes.
 - **Is a prompted answer worth asking again?** Decided: yes, if it breaks a pattern. It's still no evidence.
 - **Which answer counts after asking again?** Decided: only the latest, even if it's prompted and an earlier one wasn't. The earlier ones are kept and exported.
-- **Should a question stay prompted after its prompted answer is withdrawn?** Decided: no, since it may have been entered at the wrong question. The note goes back to that of the latest recorded answer, or to volunteered, as the form then shows. So if she withdraws a prompted word to retype it, she has to press Tab again, or it counts as evidence.
 - **Should a stray space or a change of stress keep an answer from being confirmed?** It does now, so after `fauʃt` with a space at its end, and then without, she's told to ask a third time. The alternative is to compare them without stress and outer spaces.
 - **Should a questionnaire's reference words be read exactly like typing?** They are now, so `hu::s` is a short `hus`, and the comma in `hus, hei` is a mark on the s. The alternative is to refuse a repeated mark, or to allow only symbols.
 - **Should the export use semicolons?** It has commas, which a spreadsheet with Swiss settings may put all in one column unless the file is imported.
@@ -20,11 +20,12 @@
 5. An answer that I've recorded is on the disk, or else I'm told that it isn't. A crash never damages the book.
 6. The export has every recorded answer, and the same correspondences as the screen.
 7. A book's speaker and village never change unless they were empty or I ask to rename them.
+8. A word that I noted as prompted becomes evidence only if I take that note back myself.
 
 ## Other rules
 - An answer that's amended is judged afresh, unless it's marked as a different word. Once a question has had a different word, the form asks about each new spelling for it. A spelling that was judged before keeps its ruling.
 - Asking again after a prompted answer starts out as prompted, since the speaker has heard the word.
-- Withdrawing an answer discards her changes to it, but not a new answer that she has begun.
+- Withdrawing an answer discards her changes to it, but not a new answer that she has begun. If it was prompted, the form is then ready for a new answer that's prompted too, and Tab or Esc takes that note back. Earlier answers keep their own notes.
 - Departures are shown only for a recorded answer, so that they can't sway a first transcription.
 - A paste is taken whole or not at all, apart from line ends and tabs around it, and spaces that would start or end the answer.
 - A failed save is shown until it works, and is tried again every 2 seconds. If it still fails at the end, the book is printed and the exit code is 1.

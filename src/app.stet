@@ -68,7 +68,13 @@ pub fn App.press(edit self, event: Event) -> Bool {
         or not was.draft.amends and was.draft.elicitation is :volunteered)
   }
 
-  // Tab on the form always does.
+  // A withdrawal leaves the earlier answers alone, and a new one that she has begun.
+  claim if @form.book != was.book and withdraws {
+    @form.question().answers == was.question().answers[..was.question().answers.size - 1]
+      and (was.draft.amends or not was.has_unrecorded_draft() or identical(@form.draft, was.draft))
+  }
+
+  // Tab on the form always changes whether the draft is prompted.
   claim if event is :key(:tab, _) and old @dialog is none and old @page is :form {
     @form.draft.elicitation != was.draft.elicitation
   }

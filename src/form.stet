@@ -91,6 +91,11 @@ spec fn Form.shows_latest(self) -> Bool {
   }
 }
 
+// The draft is blank and unjudged, and won't replace the last answer.
+spec fn Form.is_blank_and_new(self) -> Bool {
+  @draft.field.symbols.is_empty() and @draft.ruling is none and not @draft.amends
+}
+
 pub fn Form.question(self) -> read Question { @book.questions[@selected] }
 
 pub fn Form.verdict(self) -> Verdict { @findings.verdicts[@selected] }
@@ -221,11 +226,7 @@ pub fn Form.select(edit self, question: Size) {
 // Starts another answer to this question. A speaker who has been prompted has heard the word, so
 // the new answer starts out as prompted too.
 pub fn Form.ask_again(edit self) {
-  // The new answer starts out blank and unjudged, and won't replace the last.
-  claim if succeeds {
-    @draft.field.symbols.is_empty() and @draft.ruling is none and not @draft.amends
-  }
-
+  claim if succeeds { @is_blank_and_new() }
   claim fails == (old self).has_unrecorded_draft()
 
   if @has_unrecorded_draft() { fail Refusal.unrecorded_draft }
@@ -276,6 +277,7 @@ pub fn Form.record(edit self) {
   @discard_draft()
 }
 
+// A speaker who was prompted has still heard the word, so that note passes to a new answer.
 pub fn Form.withdraw(edit self) {
   require not @question().answers.is_empty()
 
@@ -286,13 +288,19 @@ pub fn Form.withdraw(edit self) {
   // A new answer that she has begun isn't the one that's withdrawn.
   claim if not old @draft.amends and (old self).has_unrecorded_draft() {
     identical(@draft, old @draft)
+  } else if old @draft.elicitation is :prompted
+      or (old self).question().answers.last()?.elicitation == :prompted {
+    @draft.elicitation is :prompted and @is_blank_and_new()
   } else {
     @shows_latest()
   }
 
   keeps_draft = not @draft.amends and @has_unrecorded_draft()
+  was_prompted =
+    @draft.elicitation is :prompted or @question().answers.last()?.elicitation == :prompted
   @apply(:withdraw)
-  if not keeps_draft { @discard_draft() }
+  if keeps_draft { return }
+  if was_prompted { @draft = Draft { elicitation: :prompted } } else { @discard_draft() }
 }
 
 pub spec fn differs_only_at(now: [Question], before: [Question], changed: Int) -> Bool {
