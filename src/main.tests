@@ -2,7 +2,7 @@
 import extra/tui
 import server/scenarios {
   CommandResult, HostProcess, becomes_true, main_host, read_file, remove_file, run_command,
-  start_command, write_file,
+  start_command, wait, write_file,
 }
 
 import ./samples { asked }
@@ -312,5 +312,24 @@ test "the answer before a withdrawn prompted one keeps its own note" with scenar
       expect rows_of_question(1)
         == ["huːs,volunteered,same word,no,superseded,", "hyːs,prompted,same word,no,recorded,"]
     }
+  })
+}
+
+test "Alt with a key doesn't throw away what she has typed, but Esc alone does" with scenarios {
+  on_machine(() => {
+    process = open_form()
+    expect shows(process, "hu:s", "Answer     huːs ")
+    for key in ["\r", "\x7f", "7", "b", "\t"] {
+      process.type_text("\x1b{key}")
+      wait(500ms)
+      shown = screen(process)
+      expect shown.contains("1 of 60 ─") and shown.contains("Answer     huːs ")
+      expect shown.contains("It was     volunteered") and saved_spellings().is_empty()
+    }
+
+    process.type_text("\x1b")
+    wait(500ms)
+    finish(process, "hy:s\r")
+    expect saved_spellings() == ["hyːs"]
   })
 }
