@@ -48,6 +48,11 @@ pub fn App.press(edit self, event: Event) -> Bool {
   // No key hides a failed save.
   claim @saving == old @saving or @saving is :due
 
+  // Alt with a character, Enter, Tab or Backspace does nothing, and isn't left to the library.
+  claim if event is :key(:char(_) | :enter | :tab | :backspace, held) and held.has_alt {
+    result and identical(self, old self)
+  }
+
   spec was = old @form
   spec withdraws = old @dialog == :withdrawal and event is :key(:char('1'), _)
 

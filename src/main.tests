@@ -333,3 +333,30 @@ test "Alt with a key doesn't throw away what she has typed, but Esc alone does" 
     expect saved_spellings() == ["hyːs"]
   })
 }
+
+test "Alt with any character, Enter, Tab or Backspace does nothing, wherever she is"
+    with scenarios {
+  (keys, sign) = each(
+    ("\thu:s", "prompted"),
+    ("\t{down}", "That note is for a new answer"),
+    ("rat\r", "Is rat a form of"),
+    ("hu:s\r{up}\x18", "out of the book?"),
+    ("hu{quit}", "isn't recorded"),
+    ("hu:s\r\x14", "Correspondences"),
+    ("\x0b", "Commands"),
+  )
+
+  on_machine(() => {
+    process = start()
+    expect shows(process, keys, sign)
+    before = process.terminal_output()
+
+    // Control characters are Ctrl-Alt with a letter. Two Escs in a row are still two Escs.
+    for code in 0..256 {
+      if code == 0x1b { continue }
+      process.type_text("\x1b{Char(u8(code))}")
+      wait(100ms)
+      expect process.terminal_output() == before and process.exit_code() is none
+    }
+  })
+}
