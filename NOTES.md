@@ -10,7 +10,6 @@
 - **Should a stray space or a change of stress keep an answer from being confirmed?** It does now, so after `fauʃt` with a space at its end, and then without, she's told to ask a third time. The alternative is to compare them without stress and outer spaces.
 - **Should a questionnaire's reference words be read exactly like typing?** They are now, so `hu::s` is a short `hus`, and the comma in `hus, hei` is a mark on the s. The alternative is to refuse a repeated mark, or to allow only symbols.
 - **Should the export use semicolons?** It has commas, which a spreadsheet with Swiss settings may put all in one column unless the file is imported.
-- **Should Alt with a key do nothing?** It's read as Esc and then that key, so that fast typing after Esc isn't lost. So Alt-Enter discards what she has typed and goes on.
 
 ## Rules that must always hold
 1. An answer stays exactly as I typed it, however unusual it is, until I change it myself.

@@ -29,7 +29,7 @@ const page_size = 10
 
 pub fn App.new(take book: Book) -> App { App { form: Form.new(book) } }
 
-// Returns whether the event means anything here.
+// Returns false to leave the event to the library.
 pub fn App.press(edit self, event: Event) -> Bool {
   // Only Enter or the answer to a dialog can change the book, and then a save is due.
   claim if @form.book != old @form.book {
@@ -80,7 +80,10 @@ pub fn App.press(edit self, event: Event) -> Bool {
   }
 
   // Tab on the form always changes whether the draft is prompted.
-  claim if event is :key(:tab, _) and old @dialog is none and old @page is :form {
+  claim if event is :key(:tab, held)
+      and not held.has_alt
+      and old @dialog is none
+      and old @page is :form {
     @form.draft.elicitation != was.draft.elicitation
   }
 
@@ -151,6 +154,7 @@ pub fn App.press(edit self, event: Event) -> Bool {
         }
   }
 
+  if event is :key(:char(_) | :enter | :tab | :backspace, mods) and mods.has_alt { return true }
   @notice = none
   if @dialog is some(dialog) { return @press_in_dialog(dialog, event) }
   @press_on_page(event) catch e {

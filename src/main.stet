@@ -42,8 +42,7 @@ type Failure { message: LogLine }
 const time_to_stop = 5s
 const retry_interval = 2s
 
-// Without Alt, a letter that's typed just after Esc is still a letter.
-const screen_options = ui.Options { uses_mouse: false, uses_alt: false }
+const screen_options = ui.Options { uses_mouse: false }
 
 fn read_questions(file: cli.File) -> List<Question> {
   questionnaire.read(io.read_text(file.path())) catch e {

@@ -35,6 +35,7 @@ fn at_mouse(size: (Int, Int) = (80, 24)) -> Desk {
 }
 
 fn Desk.frame_after(edit self, keys: Str) -> tui.Frame {
+  // These keys stand for presses with pauses between them, so Esc never joins the next as Alt.
   @session.send_keys(keys, uses_alt: false)
   edit app = @app
   @session.render((edit provider) => with ui.View = edit provider {
