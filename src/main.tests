@@ -1,4 +1,5 @@
 // These tests run the real main on a simulated machine, where waiting takes no time.
+import csv
 import extra/tui
 import server/scenarios {
   CommandResult, HostProcess, becomes_true, main_host, read_file, remove_file, run_command,
@@ -358,5 +359,30 @@ test "Alt with any character, Enter, Tab or Backspace does nothing, wherever she
       wait(100ms)
       expect process.terminal_output() == before and process.exit_code() is none
     }
+  })
+}
+
+test "a stray space or a change of stress doesn't make her ask a third time" with scenarios {
+  on_machine(() => {
+    process = open_form()
+    expect shows(process, "hu:s\rmu:s\rlu:s\rfaus=t \r", "Ask again")
+    expect shows(process, "fa'us=t\r", "! fist")
+    finish(process)
+
+    reopened = open_form()
+    expect screen(reopened).contains("! fist") and not screen(reopened).contains("to ask again")
+    expect shows(reopened, "\x0e", "There's nothing to ask again.")
+    finish(reopened, "\x05")
+    rows = csv.rows(read_file("anna/transcriptions.csv") else panic("it was exported"), ',')
+    expect rows[4..6].map(row => "{row[5]}|{row[9]}")
+      == ["fauʃt |superseded", "fáuʃt|unusual but confirmed"]
+  })
+}
+
+test "another mark leaves an answer to be asked again" with scenarios {
+  on_machine(() => {
+    process = open_form()
+    expect shows(process, "hu:s\rmu:s\rlu:s\rfaus=t\rfaus=t^\r", "Recorded   fauʃt, fauʃtʰ")
+    expect screen(process).contains("? fist") and screen(process).contains("1 to ask again")
   })
 }
