@@ -1,5 +1,5 @@
 import ./book { Elicitation, Kinship }
-import ./samples { Exchange, Pair, answer, asked, long_u_words, random_interview }
+import ./samples { Exchange, Pair, answer, asked, confirms, long_u_words, random_interview }
 
 const long_u = Origin.sound("uː", :not_final)
 
@@ -176,7 +176,7 @@ test "the departures and verdicts of a whole interview match the model" (seed: u
     expect table.departures(question).map(one => (one.column, one.heard, one.usual.heard)) == odd
 
     earlier = question.answers[..question.answers.size - 1]
-    is_repeated = earlier.any(given => given.spelling == latest.answer.spelling)
+    is_repeated = earlier.any(given => confirms(given, latest.answer))
     expect table.verdict(question)
       == if odd.is_empty() { :no_departure } else if is_repeated { :unusual } else { :ask_again }
   }

@@ -1,8 +1,10 @@
 // Questions and answers for the other tests.
 import random
+import unicode
 import ./book { Answer, Book, Elicitation, Kinship, Question }
 import ./field { read }
 import ./sounds { Position }
+import ./symbols { spelled }
 
 pub fn answer(
   keys: Str,
@@ -20,6 +22,13 @@ pub fn asked(reference: Str, take answers: List<Answer> = []) -> Question {
 // Three answers that make a pattern of keeping uː, and of keeping s at the end.
 pub fn long_u_words() -> List<Question> {
   ["huːs", "luːs", "uːs"].map(word => asked(word, [answer(word)]))
+}
+
+// The model of confirming works on the written text, where the code works on symbols.
+pub fn confirms(earlier: Answer, latest: Answer) -> Bool { bare_text(earlier) == bare_text(latest) }
+
+fn bare_text(given: Answer) -> Text {
+  unicode.nfd(spelled(given.spelling)).replace("\u{301}", "").replace("\u{300}", "").trim()
 }
 
 // A reference sound, how it was written down, and the name that this should be counted under.
