@@ -7,12 +7,11 @@
 - **Who says that an answer is an entirely different word?** Decided: the fieldworker. The form asks her unless the answer plainly matches the reference: it adds no sound, each consonant is kept or has made a usual Swiss change (k to x, s to ʃ, l to u and the like), and it drops only a schwa, an n, or the t or d after an n. Any vowel may stand for any other, so `hund` passes for `hand`, and she has to mark that herself. The alternative is to ask about every spelling that isn't the reference. No dialectologist has checked the list of changes.
 - **Is a prompted answer worth asking again?** Decided: yes, if it breaks a pattern. It's still no evidence.
 - **Which answer counts after asking again?** Decided: only the latest, even if it's prompted and an earlier one wasn't. The earlier ones are kept and exported.
-- **Should a stray space or a change of stress keep an answer from being confirmed?** It does now, so after `fauʃt` with a space at its end, and then without, she's told to ask a third time. The alternative is to compare them without stress and outer spaces.
 - **Should a questionnaire's reference words be read exactly like typing?** They are now, so `hu::s` is a short `hus`, and the comma in `hus, hei` is a mark on the s. The alternative is to refuse a repeated mark, or to allow only symbols.
 - **Should the export use semicolons?** It has commas, which a spreadsheet with Swiss settings may put all in one column unless the file is imported.
 
 ## Rules that must always hold
-1. An answer stays exactly as I typed it, however unusual it is, until I change it myself.
+1. An answer stays exactly as I typed it, however unusual it is, until I change it myself, and whatever is ignored in comparing it.
 2. A prompted answer is never evidence for a sound pattern, and neither is an entirely different word.
 3. An accent mark stays on the symbol that I put it on, through editing, saving and reopening.
 4. I'm told to ask again only where an answer breaks a pattern in this speaker's own words.
@@ -33,7 +32,7 @@
 - If something else replaces `book.json` while it's open, that file is left alone. Saving and exporting fail until it's moved away or the window's own is back.
 - Names are compared exactly, so it takes `--rename` to change a capital or a space in one, or to empty it.
 - A book keeps the questions that it was started with, and refuses `--questions` with others.
-- An answer is confirmed when its question has an earlier answer with exactly the same spelling, however either was elicited.
+- An answer is confirmed when its question has an earlier answer that differs from it at most in spaces at either end, stress and weak stress, however either was elicited.
 - Each question counts as one word, even if two have the same reference word. A word in which one sound comes out in two ways counts once for each.
 - An article or another small word beside the answer counts as added sounds, and isn't paired with the reference. A compound may be written as two words.
 - Sounds that the speaker adds are listed in the table, but make no pattern and break none.

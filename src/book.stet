@@ -1,6 +1,6 @@
 // One speaker's interview: the questions, and every answer as the fieldworker recorded it.
 import json { Json }
-import ./symbols { Symbol }
+import ./symbols { Symbol, without_outer_spaces, without_stress }
 
 pub type Spelling = List<Symbol> where it.any(symbol => not symbol.is_boundary()), "needs a letter"
 
@@ -43,13 +43,16 @@ pub fn Question.apply(edit self, change: Change) {
   }
 }
 
-// Returns whether the speaker was asked again, and gave a spelling that they had given before.
+// Returns whether the speaker was asked again, and gave an answer that they had given before.
 pub fn Question.is_confirmed(self) -> Bool {
-  // It takes an earlier answer with the very spelling of the latest, so none confirms itself.
+  // It takes an earlier answer that's compared as equal to the latest, so none confirms itself.
   claim result == any earlier in 0..@answers.size - 1 {
-    @answers[earlier].spelling == @answers[@answers.size - 1].spelling
+    @answers[earlier].as_compared() == @answers[@answers.size - 1].as_compared()
   }
 
-  latest = @answers.last() else return false
-  @answers.count(answer => answer.spelling == latest.spelling) > 1
+  latest = @answers.last()?.as_compared() else return false
+  @answers[..@answers.size - 1].any(earlier => earlier.as_compared() == latest)
 }
+
+// A stray space or a change of stress doesn't make another answer.
+fn Answer.as_compared(self) -> List<Symbol> { without_stress(without_outer_spaces(@spelling)) }

@@ -1,5 +1,5 @@
 // Divides a reference word into its sounds, each of which has a position in the word.
-import ./symbols { Letter, Symbol, spelled }
+import ./symbols { Letter, Symbol, spelled, without_stress }
 
 // A dialect may treat one sound differently in each position, as when k becomes x only at the start
 // of a word. Vowels are just `final` or `not_final`.
@@ -69,10 +69,5 @@ pub const silence = "∅"
 // so it's left out. Every other mark makes another sound.
 pub fn name(sound: [Symbol]) -> Text {
   if sound.is_empty() { return silence }
-  var unstressed = copy sound
-  for edit symbol in unstressed {
-    symbol.marks.retain(mark => mark is not :stress | :weak_stress)
-  }
-
-  spelled(unstressed)
+  spelled(without_stress(sound))
 }

@@ -115,6 +115,41 @@ pub fn Letter.followed_by(self, key: Char) -> Letter? {
   Letter.all.first_where(letter => letter.keys == keys)
 }
 
+pub fn without_stress(symbols: [Symbol]) -> List<Symbol> {
+  // Every letter stays, with every other mark.
+  claim result.size == symbols.size
+  claim every at, was in symbols {
+    result[at].letter == was.letter and every mark: Mark {
+      result[at].marks.has(mark)
+        == (was.marks.has(mark) and mark != :stress and mark != :weak_stress)
+    }
+  }
+
+  var unstressed = copy symbols
+  for edit symbol in unstressed {
+    symbol.marks.retain(mark => mark is not :stress | :weak_stress)
+  }
+
+  unstressed
+}
+
+pub fn without_outer_spaces(symbols: [Symbol]) -> [Symbol] {
+  // It's one unbroken part of the spelling, with nothing but spaces around it, and none at its
+  // ends.
+  claim any from in 0..=symbols.size - result.size {
+    result == symbols[from..from + result.size] and every at, symbol in symbols {
+      from <= at < from + result.size or symbol.letter is :word_break
+    }
+  }
+
+  claim result.first()?.letter != :word_break and result.last()?.letter != :word_break
+
+  var start = 0, end = symbols.size
+  while start < end and symbols[start].letter is :word_break { start += 1 }
+  while start < end and symbols[end - 1].letter is :word_break { end -= 1 }
+  symbols[start..end]
+}
+
 // Returns the symbols as Unicode text, in its composed form (NFC).
 pub fn spelled(symbols: [Symbol]) -> Text {
   var text = ""
