@@ -386,3 +386,32 @@ test "another mark leaves an answer to be asked again" with scenarios {
     expect screen(process).contains("? fist") and screen(process).contains("1 to ask again")
   })
 }
+
+test "a questionnaire whose reference word would be misread starts no book" with scenarios {
+  twice = "“:” is already on that letter"
+  list = "looks like a list of words. Give one, or write that mark as its symbol"
+  (row, reason) = each(
+    ("house,hu::s", "{twice}"),
+    ("house,huː:s", "{twice}"),
+    (`house,"hus, hei"`, "“, ” {list}"),
+    ("house,hus; hei", "“; ” {list}"),
+  )
+
+  on_machine(() => {
+    write_file("q.csv", "prompt,reference\nmouse,mu:s\n{row}\n")
+    expect run_command("anna --questions q.csv")
+      == refused("can't use the questionnaire: line 3: {reason}")
+    expect read_file("anna/book.json") is none
+  })
+}
+
+test "a comma or a semicolon is still a mark in a reference, and typing is as it was"
+    with scenarios {
+  on_machine(() => {
+    write_file("q.csv", "prompt,reference\ncheese,\"xe,:s\"\nthe house,s hu;s\n")
+    process = open_form("--questions q.csv")
+    expect shows(process, "xe::s", "Answer     xes ")
+    book = storage.decode(read_file("anna/book.json") else panic("there's a book"))
+    expect book.questions.map(question => spelled(question.reference)) == ["xęːs", "s huˑs"]
+  })
+}
