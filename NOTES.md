@@ -7,7 +7,6 @@
 - **Who says that an answer is an entirely different word?** Decided: the fieldworker. The form asks her unless the answer plainly matches the reference: it adds no sound, each consonant is kept or has made a usual Swiss change (k to x, s to ʃ, l to u and the like), and it drops only a schwa, an n, or the t or d after an n. Any vowel may stand for any other, so `hund` passes for `hand`, and she has to mark that herself. The alternative is to ask about every spelling that isn't the reference. No dialectologist has checked the list of changes.
 - **Is a prompted answer worth asking again?** Decided: yes, if it breaks a pattern. It's still no evidence.
 - **Which answer counts after asking again?** Decided: only the latest, even if it's prompted and an earlier one wasn't. The earlier ones are kept and exported.
-- **Should a questionnaire's reference words be read exactly like typing?** They are now, so `hu::s` is a short `hus`, and the comma in `hus, hei` is a mark on the s. The alternative is to refuse a repeated mark, or to allow only symbols.
 - **Should the export use semicolons?** It has commas, which a spreadsheet with Swiss settings may put all in one column unless the file is imported.
 
 ## Rules that must always hold
@@ -32,6 +31,8 @@
 - If something else replaces `book.json` while it's open, that file is left alone. Saving and exporting fail until it's moved away or the window's own is back.
 - Names are compared exactly, so it takes `--rename` to change a capital or a space in one, or to empty it.
 - A book keeps the questions that it was started with, and refuses `--questions` with others.
+- A faulty questionnaire is refused even if a book was started with it. That book still opens without `--questions`, and keeps its reference words as they were read.
+- The spaces around a questionnaire's cell aren't part of it, so a comma or semicolon that ends a reference is a mark.
 - An answer is confirmed when its question has an earlier answer that differs from it at most in spaces at either end, stress and weak stress, however either was elicited.
 - Each question counts as one word, even if two have the same reference word. A word in which one sound comes out in two ways counts once for each.
 - An article or another small word beside the answer counts as added sounds, and isn't paired with the reference. A compound may be written as two words.

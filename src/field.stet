@@ -26,10 +26,18 @@ pub fn Field.new(take symbols: List<Symbol> = []) -> Field {
   Field { cursor: symbols.size, symbols }
 }
 
-// Reads a spelling that's written in key sequences, in phonetic characters, or in both.
+// Reads a spelling that's written in key sequences, in phonetic characters, or in both. Nobody
+// watches it being typed, so a mark that's repeated is refused instead of being taken off.
 pub fn read(text: Str) -> List<Symbol> {
   var field = Field.new()
-  field.type_text(text)
+  for key in unicode.nfd(text).chars {
+    if field.last_sound() is some(symbol) and symbol.marks.any(mark => mark.key == key) {
+      fail BadKey.repeated(key)
+    }
+
+    field.type_key(key)
+  }
+
   field.symbols
 }
 

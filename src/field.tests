@@ -1,6 +1,10 @@
 import ./symbols { spelled }
 
-fn typed(keys: Str) -> Text { spelled(read(keys)) }
+fn typed(keys: Str) -> Text {
+  var field = Field.new()
+  field.type_text(keys)
+  spelled(field.symbols)
+}
 
 test "plain keys build phonetic symbols" {
   expect typed("xa<:s") == "xæːs"
@@ -49,6 +53,7 @@ test "a key that means nothing is refused, and so is the text around it" {
   expect read("a :") fails BadKey.no_symbol(':')
   expect read("m=") fails BadKey.no_sequence('=')
   expect read("aːː") fails BadKey.repeated('ː')
+  expect typed("aːː") fails BadKey.repeated('ː')
   expect read("ş") fails BadKey.unknown(_)
 }
 

@@ -27,13 +27,25 @@ fn read_rows(text: Str) -> List<Question> {
     (some(prompt), some(written)) = (rows.get("prompt"), rows.get("reference"))
       else fail BadQuestionnaire { reason: "it needs the columns prompt and reference" }
 
-    symbols = field.read(unicode.trim(written)) catch key { fail on_line(rows.line, key.message()) }
-    reference = Spelling.of(symbols) else fail on_line(rows.line, "the reference word is missing")
+    reference = read_reference(unicode.trim(written), rows.line)
     if prompt.is_blank() { fail on_line(rows.line, "the prompt is missing") }
     questions.push(Question { prompt: unicode.trim(prompt), reference })
   }
 
   questions
+}
+
+fn read_reference(written: Str, line: Int) -> Spelling {
+  // A comma and a semicolon are the keys of two marks, so a list would be read as one phrase.
+  if [", ", "; "].first_where(gap => written.contains(gap)) is some(gap) {
+    fail on_line(
+      line,
+      "“{gap}” looks like a list of words. Give one, or write that mark as its symbol",
+    )
+  }
+
+  symbols = field.read(written) catch key { fail on_line(line, key.message()) }
+  Spelling.of(symbols) else fail on_line(line, "the reference word is missing")
 }
 
 fn on_line(line: Int, reason: Str) -> BadQuestionnaire {

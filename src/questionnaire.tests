@@ -25,6 +25,15 @@ test "a faulty questionnaire is refused, with the reason" {
   expect refusal("prompt,reference\nhouse").contains("line 2")
 }
 
+test "a mark is still repeated if the rest of its letter's keys come between" {
+  expect refusal("prompt,reference\ncheese,ka:<:s") == "line 2: “:” is already on that letter"
+  expect refusal("prompt,reference\ncheese,ké's") == "line 2: “'” is already on that letter"
+}
+
+test "the spaces around a cell don't make its last mark a list" {
+  expect read("reference;prompt\nse, ; lake")[0].reference == field.read("sę")
+}
+
 data WrittenMark { mark: Mark, is_by_key: Bool }
 
 data WrittenSound { letter: Letter, marks: List<WrittenMark>, ends_word: Bool }
