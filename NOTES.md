@@ -2,12 +2,6 @@
 
 ## Open questions
 - **What if she presses Tab on a volunteered answer, and withdraws it before she has recorded that note?** Decided: it's withdrawn as a prompted answer, so the note stays on the form. Dropping the note, as for any other volunteered answer, would break rule 8.
-- **Which reference words?** The spec names none. The built-in questionnaire uses Middle High German, as is usual for Swiss German. No dialectologist has checked it, and an atlas can supply its own.
-- **What is a pattern?** Decided: a reference sound, in one position in the word, comes out the same way in at least three words, and in at least twice as many as all its other outcomes together.
-- **Who says that an answer is an entirely different word?** Decided: the fieldworker. The form asks her unless the answer plainly matches the reference: it adds no sound, each consonant is kept or has made a usual Swiss change (k to x, s to ʃ, l to u and the like), and it drops only a schwa, an n, or the t or d after an n. Any vowel may stand for any other, so `hund` passes for `hand`, and she has to mark that herself. The alternative is to ask about every spelling that isn't the reference. No dialectologist has checked the list of changes.
-- **Is a prompted answer worth asking again?** Decided: yes, if it breaks a pattern. It's still no evidence.
-- **Which answer counts after asking again?** Decided: only the latest, even if it's prompted and an earlier one wasn't. The earlier ones are kept and exported.
-- **Should the export use semicolons?** It has commas, which a spreadsheet with Swiss settings may put all in one column unless the file is imported.
 
 ## Rules that must always hold
 1. An answer stays exactly as I typed it, however unusual it is, until I change it myself, and whatever is ignored in comparing it.
@@ -20,6 +14,9 @@
 8. A word that I noted as prompted becomes evidence only if I take that note back myself.
 
 ## Other rules
+- An answer plainly matches the reference if it adds no sound, each consonant is kept or has made a usual Swiss change (k to x, s to ʃ, l to u and the like), and it drops only a schwa, an n, or the t or d after an n.
+- A prompted answer that breaks a pattern is worth asking again, though it's no evidence.
+- Only a question's latest answer counts, even if it's prompted and an earlier one wasn't.
 - An answer that's amended is judged afresh, unless it's marked as a different word. Once a question has had a different word, the form asks about each new spelling for it. A spelling that was judged before keeps its ruling.
 - Asking again after a prompted answer starts out as prompted, since the speaker has heard the word.
 - Withdrawing an answer discards her changes to it, but not a new answer that she has begun. If it was prompted, the form is then ready for a new answer that's prompted too, and Tab or Esc takes that note back. Earlier answers keep their own notes.
