@@ -1,7 +1,8 @@
 # Notes
 
 ## Open questions
-- **What if she presses Tab on a volunteered answer, and withdraws it before she has recorded that note?** Decided: it's withdrawn as a prompted answer, so the note stays on the form. Dropping the note, as for any other volunteered answer, would break rule 8.
+- **Which ruling stands if two variants have the same spelling, once as the same word and once as a different one?** Decided: the selected variant's own, or else that of the last variant that has the spelling. A book doesn't record which was judged later.
+- **Is a letter with its accents one of a remark's 200 characters, or several?** Decided: one, as she sees it.
 
 ## Rules that must always hold
 1. An answer stays exactly as I typed it, however unusual it is, until I change it myself, and whatever is ignored in comparing it.
@@ -12,16 +13,25 @@
 6. The export has every recorded answer, and the same correspondences as the screen.
 7. A book's speaker and village never change unless they were empty or I ask to rename them.
 8. A word that I noted as prompted becomes evidence only if I take that note back myself.
+9. Recording, amending or withdrawing one variant never changes another's answers or remark.
+10. However many variants a question has, it counts at most once for any correspondence, and never through a prompted answer or a different word.
+11. Every variant and remark comes back exactly as I typed it, after reopening and in the export.
 
 ## Other rules
 - An answer plainly matches the reference if it adds no sound, each consonant is kept or has made a usual Swiss change (k to x, s to ʃ, l to u and the like), and it drops only a schwa, an n, or the t or d after an n.
 - A prompted answer that breaks a pattern is worth asking again, though it's no evidence.
-- Only a question's latest answer counts, even if it's prompted and an earlier one wasn't.
-- An answer that's amended is judged afresh, unless it's marked as a different word. Once a question has had a different word, the form asks about each new spelling for it. A spelling that was judged before keeps its ruling.
+- A question has up to nine variants, numbered in the order first recorded. Each has its own answers and its own verdict, and exists only once it's recorded.
+- Another variant can be started only at a question that has an answer. It starts out as prompted if any variant's latest answer is prompted. While it's blank and has only that note, she can leave it without Esc.
+- Going to a question selects its last variant, and so does Esc on a blank new one. Ctrl-N goes on from the selected variant, in order of question and variant.
+- Only a variant's latest answer counts, even if it's prompted and an earlier one wasn't.
+- An answer that's amended is judged afresh, unless it's marked as a different word. Once a question has had a different word, in any variant, the form asks about each new spelling for it. A spelling that was judged before keeps its ruling.
 - Asking again after a prompted answer starts out as prompted, since the speaker has heard the word.
-- Withdrawing an answer discards her changes to it, but not a new answer that she has begun. If it was prompted, the form is then ready for a new answer that's prompted too, and Tab or Esc takes that note back. Earlier answers keep their own notes.
+- Withdrawing an answer discards her changes to it, but not a new answer that she has begun. If it was prompted, the form is then ready for a new answer that's prompted too, and Tab or Esc takes that note back. That goes too for a volunteered answer on which she has pressed Tab, and not yet recorded it. Earlier answers keep their own notes.
+- Withdrawing a variant's only answer removes the variant and its remark. Later ones move up, and the last is selected. But a note of prompted, or a new answer that she had begun, passes to a new variant.
+- A remark is one line of up to 200 characters on a recorded variant, with no tab or other control character. It's kept with all of its spaces, stays through amending and asking again, and affects no pattern. An empty one is no remark.
+- While a remark is being edited, Tab, Ctrl-D and Ctrl-X are refused. Once she has changed it, it's a draft like any other.
 - Departures are shown only for a recorded answer, so that they can't sway a first transcription.
-- A paste is taken whole or not at all, apart from line ends and tabs around it, and spaces that would start or end the answer.
+- A paste is taken whole or not at all. In an answer, that's apart from line ends and tabs around it, and spaces that would start or end the answer. In a remark, nothing is dropped.
 - A failed save is shown until it works, and is tried again every 2 seconds. If it still fails at the end, the book is printed and the exit code is 1.
 - A draft that was never recorded is printed with its notes when the program ends.
 - A book opens in one window at a time, at its first unanswered question. A damaged one is refused and left as it is.
@@ -30,10 +40,12 @@
 - A book keeps the questions that it was started with, and refuses `--questions` with others.
 - A faulty questionnaire is refused even if a book was started with it. That book still opens without `--questions`, and keeps its reference words as they were read.
 - The spaces around a questionnaire's cell aren't part of it, so a comma or semicolon that ends a reference is a mark.
-- An answer is confirmed when its question has an earlier answer that differs from it at most in spaces at either end, stress and weak stress, however either was elicited.
-- Each question counts as one word, even if two have the same reference word. A word in which one sound comes out in two ways counts once for each.
+- An answer is confirmed when its variant has an earlier answer that differs from it at most in spaces at either end, stress and weak stress, however either was elicited.
+- Each question counts as one word, even if two have the same reference word. A word in which one sound comes out in two ways, in one variant or in several, counts once for each. Its example is its first variant that's evidence and shows that.
 - An article or another small word beside the answer counts as added sounds, and isn't paired with the reference. A compound may be written as two words.
 - Sounds that the speaker adds are listed in the table, but make no pattern and break none.
-- A draft has to be recorded or discarded before moving on or exporting, even if it's only a note of prompted or different word. An export replaces the last one, and is only written when she asks.
+- A draft has to be recorded or discarded before moving on, changing variant, editing a remark or exporting, even if it's only a note of prompted or different word. An export replaces the last one, and is only written when she asks.
 - The table on the screen has at most ten examples in a row, and cuts short a cell that's too wide. The export has them all.
+- The transcriptions go by question, variant and answer. An answer is superseded if its variant has a later one, and only the latest row has the remark.
+- A book from before there were variants opens with each question's answers as variant 1.
 - An exported cell that a spreadsheet would run as a formula, such as the prompt "-li", gets a ' before it.
