@@ -65,9 +65,7 @@ pub fn App.press(edit self, event: Event) -> Bool {
 
   // The speaker has still heard a prompted word that's withdrawn, so the next answer is prompted
   // too, unless she has begun it and taken that note back. It won't replace an earlier one.
-  claim if @form.book != was.book
-      and withdraws
-      and was.question().answers.last()?.elicitation == :prompted {
+  claim if @form.book != was.book and withdraws and was.answers().last()?.elicitation == :prompted {
     not @form.draft.amends
       and (@form.draft.elicitation is :prompted
         or not was.draft.amends and was.draft.elicitation is :volunteered)
@@ -75,7 +73,7 @@ pub fn App.press(edit self, event: Event) -> Bool {
 
   // A withdrawal leaves the earlier answers alone, and a new one that she has begun.
   claim if @form.book != was.book and withdraws {
-    @form.question().answers == was.question().answers[..was.question().answers.size - 1]
+    @form.answers() == was.answers()[..was.answers().size - 1]
       and (was.draft.amends or not was.has_unrecorded_draft() or identical(@form.draft, was.draft))
   }
 
@@ -114,13 +112,13 @@ pub fn App.press(edit self, event: Event) -> Bool {
 
   // She leaves a question only with its draft in the book.
   claim if @form.selected != was.selected and was.has_unrecorded_draft() {
-    @form.book.questions.get(was.selected)?.answers.last() is some(answer)
+    @form.book.questions.get(was.selected)?.answers_of(was.variant).last() is some(answer)
       and answer.spelling == was.draft.field.symbols
       and answer.elicitation == was.draft.elicitation
   }
 
   // At another question, it starts as that one's latest answer was, even if she's asking again.
-  claim if @form.selected != was.selected and @form.question().answers.last() is some(latest) {
+  claim if @form.selected != was.selected and @form.answers().last() is some(latest) {
     @form.draft.elicitation == latest.elicitation
   }
 
@@ -136,14 +134,15 @@ pub fn App.press(edit self, event: Event) -> Bool {
     if was.kinship() is none {
       @dialog == :ruling
     } else {
-      @form.book.questions.get(was.selected)?.answers.last()?.spelling == was.draft.field.symbols
+      @form.book.questions.get(was.selected)?.answers_of(was.variant).last()?.spelling
+        == was.draft.field.symbols
     }
   }
 
   // With or without the dialog, what's recorded is the draft as she saw it. It's the same word only
   // if the form said so, or she answered 1.
   claim if @form.book != was.book and not withdraws {
-    @form.book.questions.get(was.selected)?.answers.last() is some(answer)
+    @form.book.questions.get(was.selected)?.answers_of(was.variant).last() is some(answer)
       and answer.spelling == was.draft.field.symbols
       and answer.elicitation == was.draft.elicitation
       and (answer.kinship is :same_word)
@@ -196,7 +195,7 @@ fn App.press_on_form(edit self, event: Event) -> Bool {
     :key(:char('a'), :ctrl) => @form.ask_again()
     :key(:char('n'), :ctrl) => @ask_next_again()
     :key(:char('d'), :ctrl) => @toggle_kinship()
-    :key(:char('x'), :ctrl) => if not @form.question().answers.is_empty() { @dialog = :withdrawal }
+    :key(:char('x'), :ctrl) => if not @form.answers().is_empty() { @dialog = :withdrawal }
     :key(:enter, :plain) => @enter()
     :key(:tab, _) => @form.toggle_elicitation()
     :key(:escape, _) => @discard()

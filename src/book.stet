@@ -14,43 +14,101 @@ pub table Kinship | label: Str {
 
 pub data Answer { spelling: Spelling, elicitation: Elicitation, kinship: Kinship }
 
-// A question has several answers if it was asked again. They're in order, and the last one stands.
-pub data Question { prompt: Text, reference: Spelling, answers: List<Answer> = [] }
+// One of the speaker's words for a thing, or one way of saying it. It has several answers if it was
+// asked again. They're in order, and the last one stands.
+pub data Variant { answers: List<Answer> } where answers.size > 0, "needs an answer"
+
+pub const max_variants = 9
+
+pub data Question { prompt: Text, reference: Spelling, variants: List<Variant> = [] }
+  where variants.size <= max_variants, "has too many variants"
+
+pub Question is Json {
+  version = 2
+
+  fn upgrade(take old: QuestionV1) -> Question {
+    variants: List<Variant> = if old.answers.is_empty() {
+      []
+    } else {
+      [Variant { answers: old.answers }]
+    }
+
+    Question { prompt: old.prompt, reference: old.reference, variants }
+  }
+}
+
+// A question as it was saved before there were variants.
+data QuestionV1 { prompt: Text, reference: Spelling, answers: List<Answer> = [] }
+pub QuestionV1 is Json
 
 pub data Book { speaker: Text = "", village: Text = "", questions: List<Question> }
   where questions.size > 0, "needs a question"
 
 pub Book is Json { is_saved = true }
 
-// `amend` and `withdraw` are about a question's latest answer.
+pub fn Variant.latest(self) -> read Answer { @answers[@answers.size - 1] }
+
+// The index after the last variant's stands for a new one, which has no answers yet.
+pub fn Question.answers_of(self, variant: Size) -> [Answer] {
+  if variant < @variants.size { @variants[variant].answers } else { [] }
+}
+
+pub fn Question.all_answers(self) -> List<Answer> { @variants.flat_map(variant => variant.answers) }
+
+// `amend` and `withdraw` are about a variant's latest answer.
 pub type Change = add(Answer) | amend(Answer) | withdraw
 
-pub fn Question.apply(edit self, change: Change) {
-  require change is :add(_) or @answers.size > 0
+pub fn Question.apply(edit self, variant: Size, change: Change) {
+  require variant < @variants.size or variant == @variants.size and change is :add(_)
+
+  spec had = (old self).answers_of(variant)
 
   // An answer is stored as it was given, and the ones before it stay.
   claim @prompt == old @prompt and @reference == old @reference
   claim match change {
-    :add(answer) => @answers == old @answers + [answer]
-    :amend(answer) => @answers == (old @answers)[..old @answers.size - 1] + [answer]
-    :withdraw => @answers == (old @answers)[..old @answers.size - 1]
+    :add(answer) => @answers_of(variant) == had + [answer]
+    :amend(answer) => @answers_of(variant) == had[..had.size - 1] + [answer]
+    :withdraw => had.size == 1 or @answers_of(variant) == had[..had.size - 1]
   }
 
+  // A variant goes only with its last answer, and no other one changes.
+  claim if change is :withdraw and had.size == 1 {
+    is_without(@variants, old @variants, variant)
+  } else {
+    keeps_others(@variants, old @variants, variant)
+  }
+
+  count = @answers_of(variant).size
   match change {
-    :add(answer) => @answers.push(answer)
-    :amend(answer) => @answers[@answers.size - 1] = answer
-    :withdraw => @answers.truncate(@answers.size - 1)
+    :add(answer) if count == 0 => @variants.push(Variant { answers: [answer] })
+    :add(answer) => @variants[variant].answers.push(answer)
+    :amend(answer) => @variants[variant].answers[count - 1] = answer
+    :withdraw if count == 1 => @variants.remove(variant)
+    :withdraw => @variants[variant].answers.truncate(count - 1)
+  }
+}
+
+// Every variant is as it was, apart from the one that was changed or added.
+pub spec fn keeps_others(now: [Variant], before: [Variant], changed: Int) -> Bool {
+  now.size == max(before.size, changed + 1)
+    and every at in 0..before.size { at == changed or now[at] == before[at] }
+}
+
+// One variant is gone, and the others are as they were, in their order.
+pub spec fn is_without(now: [Variant], before: [Variant], removed: Int) -> Bool {
+  now.size == before.size - 1 and every at in 0..now.size {
+    now[at] == before[if at < removed { at } else { at + 1 }]
   }
 }
 
 // Returns whether the speaker was asked again, and gave an answer that they had given before.
-pub fn Question.is_confirmed(self) -> Bool {
+pub fn Variant.is_confirmed(self) -> Bool {
   // It takes an earlier answer that's compared as equal to the latest, so none confirms itself.
   claim result == any earlier in 0..@answers.size - 1 {
     @answers[earlier].as_compared() == @answers[@answers.size - 1].as_compared()
   }
 
-  latest = @answers.last()?.as_compared() else return false
+  latest = @latest().as_compared()
   @answers[..@answers.size - 1].any(earlier => earlier.as_compared() == latest)
 }
 

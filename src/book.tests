@@ -1,23 +1,36 @@
 import ./field { read }
-import ./samples { answer, asked, confirms }
+import ./samples { answer, asked, confirms, with_variants }
 import ./symbols { Letter, Mark }
 
 test "only the latest answer is amended or withdrawn" {
   var question = asked("huːs")
-  question.apply(:add(answer("haus")))
-  question.apply(:add(answer("hus")))
-  question.apply(:amend(answer("huːs", :prompted)))
-  expect question.answers == [answer("haus"), answer("huːs", :prompted)]
-  question.apply(:withdraw)
-  expect question.answers == [answer("haus")]
+  question.apply(0, :add(answer("haus")))
+  question.apply(0, :add(answer("hus")))
+  question.apply(0, :amend(answer("huːs", :prompted)))
+  expect question.answers_of(0) == [answer("haus"), answer("huːs", :prompted)]
+  question.apply(0, :withdraw)
+  expect question.answers_of(0) == [answer("haus")]
+}
+
+test "a variant comes with its first answer and goes with its last, and the others stay" {
+  (first, second, third) = (answer("huːs"), answer("hyːs"), answer("hei"))
+  var question = asked("huːs", [first])
+  question.apply(1, :add(second))
+  question.apply(2, :add(third))
+  question.apply(1, :add(first))
+  question.apply(0, :amend(second))
+  expect question == with_variants("huːs", [[second], [second, first], [third]])
+  question.apply(1, :withdraw)
+  question.apply(0, :withdraw)
+  expect question == with_variants("huːs", [[second], [third]])
 }
 
 test "an answer is confirmed by hearing it twice, with the same marks" {
-  expect asked("huːs", [answer("hãus"), answer("hãus")]).is_confirmed()
-  expect asked("huːs", [answer("haus"), answer("hous"), answer("haus")]).is_confirmed()
-  expect not asked("huːs", [answer("hãus"), answer("haũs")]).is_confirmed()
-  expect not asked("huːs", [answer("haus"), answer("haus"), answer("hous")]).is_confirmed()
-  expect not asked("huːs", [answer("haus")]).is_confirmed() and not asked("huːs").is_confirmed()
+  expect Variant { answers: [answer("hãus"), answer("hãus")] }.is_confirmed()
+  expect Variant { answers: [answer("haus"), answer("hous"), answer("haus")] }.is_confirmed()
+  expect not Variant { answers: [answer("hãus"), answer("haũs")] }.is_confirmed()
+  expect not Variant { answers: [answer("haus"), answer("haus"), answer("hous")] }.is_confirmed()
+  expect not Variant { answers: [answer("haus")] }.is_confirmed()
 }
 
 type Slip = space | stress | weak_stress | syllable_break | letter(Letter) | mark(Mark)
@@ -45,8 +58,8 @@ fn with_slips(spelling: Spelling, slips: [(u8, Slip)]) -> Spelling {
 fn check_confirmation(spelling: Spelling, slips: [(u8, Slip)]) {
   first = Answer { spelling, elicitation: :volunteered, kinship: :same_word }
   second = Answer { ..first, spelling: with_slips(spelling, slips), elicitation: :prompted }
-  expect asked("a", [first, second]).is_confirmed() == confirms(first, second)
-  expect asked("a", [second, first]).is_confirmed() == confirms(first, second)
+  expect Variant { answers: [first, second] }.is_confirmed() == confirms(first, second)
+  expect Variant { answers: [second, first] }.is_confirmed() == confirms(first, second)
 }
 
 test "any one difference keeps an answer unconfirmed, but for stress or a space at an end" {

@@ -52,7 +52,7 @@ pub fn transcriptions(book: Book, findings: Findings) -> Text {
 
 // There's a row for each answer, and one for each question that has none.
 spec fn row_count(questions: [Question]) -> Int {
-  questions.sum(question => max(question.answers.size, 1))
+  questions.sum(question => max(question.answers_of(0).size, 1))
 }
 
 fn transcription_rows(book: Book, table: Correspondences) -> List<List<Text>> {
@@ -79,7 +79,7 @@ fn transcription_rows(book: Book, table: Correspondences) -> List<List<Text>> {
 fn question_rows(book: Book, at: Size, table: Correspondences) -> List<List<Text>> {
   require at < book.questions.size
 
-  spec answers = book.questions[at].answers
+  spec answers = book.questions[at].answers_of(0)
   claim result.size == max(answers.size, 1)
   claim every row in result {
     row.size == transcription_header.size
@@ -118,8 +118,8 @@ fn question_rows(book: Book, at: Size, table: Correspondences) -> List<List<Text
 
 // Returns the cells from `answer` on, for each of the question's rows.
 fn answer_cells(question: Question, table: Correspondences) -> List<List<Text>> {
-  latest = question.answers.last() else return [["", "", "", "no", status(:unanswered), ""]]
-  earlier = question.answers[..question.answers.size - 1]
+  latest = question.answers_of(0).last() else return [["", "", "", "no", status(:unanswered), ""]]
+  earlier = question.answers_of(0)[..question.answers_of(0).size - 1]
   var rows = earlier.map(answer => as_recorded(answer) + ["no", "superseded", ""])
   judged: List<Text> = [
     if patterns.is_evidence(latest) { "yes" } else { "no" },

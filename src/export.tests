@@ -46,8 +46,11 @@ test "the exported table has nothing from a prompted, different or superseded an
 test "any book's answers read back from its export, marks and all" (book: Book) {
   var rows = csv.named_reader(transcriptions(book, findings(book)), ',')
   for question in book.questions {
-    if question.answers.is_empty() { expect rows.next() and rows.get("status") == "unanswered" }
-    for given in question.answers {
+    if question.answers_of(0).is_empty() {
+      expect rows.next() and rows.get("status") == "unanswered"
+    }
+
+    for given in question.answers_of(0) {
       expect rows.next()
       expect field.read(rows.get("answer") else panic("it has that column")) == given.spelling
     }
@@ -80,8 +83,11 @@ fn check_transcriptions(book: Book) {
       question.prompt,
       spelled(question.reference),
     ]
-    if question.answers.is_empty() { expected.push(start + ["", "", "", "no", "unanswered", ""]) }
-    for nth, given in question.answers {
+    if question.answers_of(0).is_empty() {
+      expected.push(start + ["", "", "", "no", "unanswered", ""])
+    }
+
+    for nth, given in question.answers_of(0) {
       (is_prompted, is_other) = (given.elicitation is :prompted, given.kinship is :different_word)
       noted: List<Text> = [
         spelled(given.spelling),
@@ -89,7 +95,7 @@ fn check_transcriptions(book: Book) {
         if is_other { "different word" } else { "same word" },
       ]
 
-      if nth < question.answers.size - 1 {
+      if nth < question.answers_of(0).size - 1 {
         expected.push(start + noted + ["no", "superseded", ""])
         continue
       }

@@ -11,7 +11,7 @@ pub data Draft {
   elicitation: Elicitation = :volunteered,
   // What the fieldworker has said that it is, if she has.
   ruling: Kinship? = none,
-  // Whether it will replace the question's latest answer, instead of following it.
+  // Whether it will replace the variant's latest answer, instead of following it.
   amends: Bool = false,
 }
 
@@ -22,8 +22,10 @@ pub type Form {
   pub readonly book: Frozen<Book>,
   pub readonly findings: Frozen<Findings>,
   pub readonly selected: Size,
+  // The selected question's variant that she's at. One past the last is a new one.
+  pub readonly variant: Size,
   pub readonly draft: Draft,
-} where selected < book.questions.size
+} where selected < book.questions.size and variant <= book.questions[selected].variants.size
   // The findings are never out of date, so an answer stops counting as soon as it's amended.
   claim @findings.value == findings_of(@book.value)
   // Nothing changes the book but recording an answer or withdrawing one.
@@ -56,9 +58,10 @@ pub fn Form.new(take book: Book) -> Form {
   claim result.book.value == old book
   claim result.shows_latest()
 
-  selected = book.questions.find_where(question => question.answers.is_empty()) else 0
-  draft = draft_of(book.questions[selected])
-  Form { findings: Frozen.of(findings_of(book)), book: Frozen.of(book), selected, draft }
+  selected = book.questions.find_where(question => question.variants.is_empty()) else 0
+  draft = draft_of(book.questions[selected].answers_of(0))
+  findings = Frozen.of(findings_of(book))
+  Form { book: Frozen.of(book), findings, selected, variant: 0, draft }
 }
 
 fn findings_of(book: Book) -> Findings {
@@ -67,8 +70,8 @@ fn findings_of(book: Book) -> Findings {
   Findings { rows: correspondences.rows(), correspondences, verdicts }
 }
 
-fn draft_of(question: Question) -> Draft {
-  answer = question.answers.last() else return Draft {}
+fn draft_of(answers: [Answer]) -> Draft {
+  answer = answers.last() else return Draft {}
   Draft {
     field: Field.new(answer.spelling),
     elicitation: answer.elicitation,
@@ -77,9 +80,9 @@ fn draft_of(question: Question) -> Draft {
   }
 }
 
-// The draft is the question's latest answer, symbol for symbol, or is blank if there's none.
+// The draft is the variant's latest answer, symbol for symbol, or is blank if there's none.
 spec fn Form.shows_latest(self) -> Bool {
-  match @book.questions[@selected].answers.last() {
+  match @answers().last() {
     some(latest) => @draft.amends
       and @draft.field.symbols == latest.spelling
       and @draft.elicitation == latest.elicitation
@@ -98,13 +101,16 @@ spec fn Form.is_blank_and_new(self) -> Bool {
 
 pub fn Form.question(self) -> read Question { @book.questions[@selected] }
 
+// Returns the answers of the variant that she's at.
+pub fn Form.answers(self) -> [Answer] { @question().answers_of(@variant) }
+
 pub fn Form.verdict(self) -> Verdict { @findings.verdicts[@selected] }
 
 // Returns what the draft would be recorded as, or none if the fieldworker has to say. Once she has
 // heard a different word here, she always has to, since it may be one that sounds like the
 // reference.
 pub fn Form.kinship(self) -> Kinship? {
-  spec recorded = @question().answers
+  spec recorded = @answers()
   spec typed = @draft.field.symbols
 
   // Her ruling stands, and without one, so does the last judgment of this very spelling.
@@ -127,7 +133,7 @@ pub fn Form.kinship(self) -> Kinship? {
   }
 
   if @draft.ruling is not none { return @draft.ruling }
-  answers = @question().answers
+  answers = @answers()
   if answers.last_where(answer => answer.spelling == @draft.field.symbols) is some(judged) {
     return judged.kinship
   }
@@ -145,7 +151,7 @@ pub fn Form.has_unrecorded_draft(self) -> Bool {
 
   // A change to one mark, or to how the answer is noted, is enough.
   claim if not result and not @draft.field.symbols.is_empty() {
-    @question().answers.last() is some(latest)
+    @answers().last() is some(latest)
       and @draft.field.symbols == latest.spelling
       and @draft.elicitation == latest.elicitation
       and (@draft.ruling is none or @draft.ruling == latest.kinship)
@@ -153,14 +159,14 @@ pub fn Form.has_unrecorded_draft(self) -> Bool {
 
   // So is a note that would keep a word out of the evidence, even before the word is typed.
   claim if not result and @draft.elicitation is :prompted {
-    @question().answers.last()?.elicitation == :prompted
+    @answers().last()?.elicitation == :prompted
   }
 
   claim if not result and @draft.ruling == :different_word {
-    @question().answers.last()?.kinship == :different_word
+    @answers().last()?.kinship == :different_word
   }
 
-  recorded = draft_of(@question())
+  recorded = draft_of(@answers())
   @draft.field.symbols != @starting_spelling()
     or @draft.elicitation != recorded.elicitation
     or @draft.ruling is some(kinship) and kinship != (recorded.ruling else :same_word)
@@ -168,7 +174,7 @@ pub fn Form.has_unrecorded_draft(self) -> Bool {
 
 // Returns what the field had before she typed in it.
 fn Form.starting_spelling(self) -> List<Symbol> {
-  if @draft.amends { draft_of(@question()).field.symbols } else { [] }
+  if @draft.amends { draft_of(@answers()).field.symbols } else { [] }
 }
 
 // Returns whether all that's unrecorded is a note for a new answer that she hasn't typed yet.
@@ -202,7 +208,7 @@ pub fn Form.discard_typing(edit self) -> Bool {
 pub fn Form.discard_draft(edit self) {
   claim @shows_latest()
 
-  @draft = draft_of(@question())
+  @draft = draft_of(@answers())
 }
 
 pub fn Form.select(edit self, question: Size) {
@@ -219,7 +225,7 @@ pub fn Form.select(edit self, question: Size) {
 
   if question == @selected { return }
   if @has_unrecorded_draft() { fail Refusal.unrecorded_draft }
-  @selected = question
+  (@selected, @variant) = (question, 0)
   @discard_draft()
 }
 
@@ -236,24 +242,22 @@ pub fn Form.ask_again(edit self) {
 pub fn Form.record(edit self) {
   // The answer goes in just as it was typed and noted, whatever the speaker's patterns are.
   claim if succeeds {
-    @question().answers.last() is some(answer)
+    @answers().last() is some(answer)
       and answer.spelling == old @draft.field.symbols
       and answer.elicitation == old @draft.elicitation
       and (old @draft.ruling is none or old @draft.ruling == answer.kinship)
   }
 
   // It's judged as the form showed it, and is refused only for want of a letter or a ruling.
-  claim if succeeds { @question().answers.last()?.kinship == (old self).kinship() }
+  claim if succeeds { @answers().last()?.kinship == (old self).kinship() }
   claim fails
     == ((old self).kinship() is none
       or every symbol in old @draft.field.symbols { symbol.is_boundary() })
 
   // No answer becomes the same word unless she said so, it was judged so before, or it's plain.
-  claim if succeeds
-      and @question().answers.last() is some(answer)
-      and answer.kinship is :same_word {
+  claim if succeeds and @answers().last() is some(answer) and answer.kinship is :same_word {
     old @draft.ruling == :same_word
-      or (any judged in (old self).question().answers {
+      or (any judged in (old self).answers() {
         judged.spelling == answer.spelling and judged.kinship is :same_word
       })
       or is_plainly_same_word(align(@question().reference, answer.spelling))
@@ -261,10 +265,8 @@ pub fn Form.record(edit self) {
 
   // It replaces at most the answer that she was amending.
   claim if succeeds {
-    @question().answers[..@question().answers.size - 1]
-      == (old self).question().answers[
-        ..(old self).question().answers.size - if old @draft.amends { 1 } else { 0 }
-      ]
+    @answers()[..@answers().size - 1]
+      == (old self).answers()[..(old self).answers().size - if old @draft.amends { 1 } else { 0 }]
   }
 
   claim differs_only_at(@book.questions, old @book.questions, old @selected)
@@ -279,25 +281,23 @@ pub fn Form.record(edit self) {
 
 // A speaker who was prompted has still heard the word, so that note passes to a new answer.
 pub fn Form.withdraw(edit self) {
-  require not @question().answers.is_empty()
+  require not @answers().is_empty()
 
-  claim @question().answers
-    == (old self).question().answers[..(old self).question().answers.size - 1]
+  claim @answers() == (old self).answers()[..(old self).answers().size - 1]
   claim differs_only_at(@book.questions, old @book.questions, old @selected)
 
   // A new answer that she has begun isn't the one that's withdrawn.
   claim if not old @draft.amends and (old self).has_unrecorded_draft() {
     identical(@draft, old @draft)
   } else if old @draft.elicitation is :prompted
-      or (old self).question().answers.last()?.elicitation == :prompted {
+      or (old self).answers().last()?.elicitation == :prompted {
     @draft.elicitation is :prompted and @is_blank_and_new()
   } else {
     @shows_latest()
   }
 
   keeps_draft = not @draft.amends and @has_unrecorded_draft()
-  was_prompted =
-    @draft.elicitation is :prompted or @question().answers.last()?.elicitation == :prompted
+  was_prompted = @draft.elicitation is :prompted or @answers().last()?.elicitation == :prompted
   @apply(:withdraw)
   if keeps_draft { return }
   if was_prompted { @draft = Draft { elicitation: :prompted } } else { @discard_draft() }
@@ -309,7 +309,7 @@ pub spec fn differs_only_at(now: [Question], before: [Question], changed: Int) -
 
 fn Form.apply(edit self, change: Change) {
   var changed = copy @book.value
-  changed.questions[@selected].apply(change)
+  changed.questions[@selected].apply(@variant, change)
   @findings = Frozen.of(findings_of(changed))
   @book = Frozen.of(changed)
 }

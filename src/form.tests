@@ -16,7 +16,7 @@ test "an unusual answer is recorded as it was typed, and kept when it's asked ag
   expect form.verdict() == :ask_again
   form.ask_again()
   form.enter("mu:s")
-  expect form.question().answers == [answer("maus"), answer("muːs")]
+  expect form.answers() == [answer("maus"), answer("muːs")]
   expect form.verdict() == :no_departure
 }
 
@@ -26,17 +26,17 @@ test "marking an earlier answer as prompted takes away the pattern that rested o
   form.select(0)
   form.toggle_elicitation()
   form.record()
-  expect form.question().answers == [answer("huːs", :prompted)]
+  expect form.answers() == [answer("huːs", :prompted)]
   expect form.findings.verdicts[3] == :no_departure
 }
 
 test "an answer that isn't plainly the same word waits for a ruling" {
   var form = at_mouse()
   expect form.enter("rat") fails Refusal.needs_ruling
-  expect form.question().answers.is_empty()
+  expect form.answers().is_empty()
   form.rule(:different_word)
   form.record()
-  expect form.question().answers == [answer("rat", kinship: :different_word)]
+  expect form.answers() == [answer("rat", kinship: :different_word)]
 }
 
 test "an answer that's amended into another word needs a new ruling" {
@@ -50,7 +50,7 @@ test "a different word that sounds alike doesn't become the same word unasked" {
   form.rule(:different_word)
   form.enter("mo:s")
   form.enter(":")
-  expect form.question().answers == [answer("moːsː", kinship: :different_word)]
+  expect form.answers() == [answer("moːsː", kinship: :different_word)]
   form.ask_again()
   expect form.enter("mo:s") fails Refusal.needs_ruling
 }
@@ -88,7 +88,7 @@ test "she isn't asked twice about one spelling" {
   var form = Form.new(Book { questions: [asked("muːs", [answer("myːsli", kinship: kinship)])] })
   form.ask_again()
   form.enter("my:sli")
-  expect form.question().answers == List.filled(2, answer("myːsli", kinship: kinship))
+  expect form.answers() == List.filled(2, answer("myːsli", kinship: kinship))
 }
 
 test "another word for the thing waits for a ruling, even if it has much the same shape" {

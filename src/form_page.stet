@@ -31,7 +31,9 @@ fn question_list(form: Form) {
     ui.row(gap: 1, () => {
       ui.label(sign(form.findings.verdicts[at]), style: styles.advice)
       ui.label(question.prompt, width: :fill)
-      if question.answers.last() is some(answer) { ui.label(listed(answer), width: :at_most(14)) }
+      if question.answers_of(0).last() is some(answer) {
+        ui.label(listed(answer), width: :at_most(14))
+      }
     })
   })
 }
@@ -56,7 +58,7 @@ fn captioned(caption: Str, children: fn()) {
 }
 
 fn draft_fields(form: Form) {
-  answers = form.question().answers
+  answers = form.answers()
   earlier = answers[..answers.size - if form.draft.amends { 1 } else { 0 }]
   if not earlier.is_empty() {
     captioned(
@@ -97,7 +99,7 @@ fn analysis(form: Form) {
     return aligned(question.reference, form.draft.field.symbols, [])
   }
 
-  answer = question.answers.last() else return aligned(question.reference, [], [])
+  answer = form.answers().last() else return aligned(question.reference, [], [])
 
   departures = form.findings.correspondences.departures(question)
   aligned(

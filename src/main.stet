@@ -93,7 +93,7 @@ fn open_book(edit shelf: Shelf, options: Options, questions: List<Question>?) ->
   saved = shelf.load() catch e { fail Failure { message: "can't read the book: {e}" } }
   var book = saved else Book { questions: questions else questionnaire.built_in() }
   if questions is some(given)
-      and given != book.questions.map(asked => Question { ..asked, answers: [] }) {
+      and given != book.questions.map(asked => Question { ..asked, variants: [] }) {
     fail Failure { message: "that book was started with other questions" }
   }
 

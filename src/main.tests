@@ -36,7 +36,9 @@ fn shows(process: HostProcess, keys: Str, expected: Str) -> Bool {
 
 fn saved_spellings() -> List<Text> {
   book = storage.decode(read_file("anna/book.json") else panic("there's a book"))
-  book.questions.flat_map(question => question.answers.map(answer => spelled(answer.spelling)))
+  book.questions.flat_map(
+    question => question.all_answers().map(answer => spelled(answer.spelling))
+  )
 }
 
 fn rename_folder() {

@@ -26,7 +26,7 @@ pub data Outcome { heard: Text, words: List<Size> }
 // Returns the spellings of its words, or of as many as `limit` allows.
 pub fn Outcome.examples(self, questions: [Question], limit: Size = Size.largest()) -> Text {
   shown = @words.first_items(limit).map(word => {
-    answer = questions[word].answers.last() else panic("only answers are counted")
+    answer = questions[word].answers_of(0).last() else panic("only answers are counted")
     spelled(answer.spelling)
   })
 
@@ -59,7 +59,7 @@ fn origin_of(column: Column) -> Origin {
 
 // This says the rule again from the spec's side, so that it doesn't depend on `is_evidence`.
 spec fn may_count(questions: [Question], word: Int) -> Bool {
-  questions.get(word)?.answers.last() is some(answer)
+  questions.get(word)?.answers_of(0).last() is some(answer)
     and answer.elicitation is not :prompted
     and answer.kinship is not :different_word
 }
@@ -110,7 +110,7 @@ pub fn collect(questions: [Question]) -> Correspondences {
 
   // Every other word is counted under each sound that it shows, and under no other.
   claim every word, question in questions {
-    if may_count(questions, word) and question.answers.last() is some(latest) {
+    if may_count(questions, word) and question.answers_of(0).last() is some(latest) {
       every origin: Origin {
         every heard: Text {
           lists(result.outcomes, origin, heard, word)
@@ -125,7 +125,7 @@ pub fn collect(questions: [Question]) -> Correspondences {
     invariant rests_on_fair_words(outcomes, questions)
     invariant every _, ways in outcomes { has_no_repeats(ways) and ends_by(ways, word - 1) }
     invariant every done in 0..word {
-      if may_count(questions, done) and questions[done].answers.last() is some(latest) {
+      if may_count(questions, done) and questions[done].answers_of(0).last() is some(latest) {
         every origin: Origin {
           every heard: Text {
             lists(outcomes, origin, heard, done)
@@ -135,7 +135,7 @@ pub fn collect(questions: [Question]) -> Correspondences {
       }
     }
 
-    answer = question.answers.last() else continue
+    answer = question.answers_of(0).last() else continue
     if not is_evidence(answer) { continue }
     add_sounds(edit outcomes, align(question.reference, answer.spelling), word)
     prove every origin, ways in outcomes {
@@ -234,10 +234,10 @@ pub fn Correspondences.departures(self, question: Question) -> List<Departure> {
     @pattern(departure.origin) == departure.usual and departure.heard != departure.usual.heard
   }
 
-  claim if question.answers.last()?.kinship != :same_word { result.is_empty() }
+  claim if question.answers_of(0).last()?.kinship != :same_word { result.is_empty() }
 
   // It's about a sound that this answer has, at the column that it names.
-  claim if question.answers.last() is some(latest) {
+  claim if question.answers_of(0).last() is some(latest) {
     every departure in result {
       align(question.reference, latest.spelling).get(departure.column) is some(column)
         and departure.origin == origin_of(column)
@@ -246,7 +246,7 @@ pub fn Correspondences.departures(self, question: Question) -> List<Departure> {
   }
 
   // Every sound that breaks a pattern is found.
-  claim if question.answers.last() is some(latest) and latest.kinship is :same_word {
+  claim if question.answers_of(0).last() is some(latest) and latest.kinship is :same_word {
     every at, column in align(question.reference, latest.spelling) {
       if @pattern(origin_of(column)) is some(usual) and usual.heard != sounds.name(column.heard) {
         any departure in result { departure.column == at }
@@ -258,7 +258,7 @@ pub fn Correspondences.departures(self, question: Question) -> List<Departure> {
   claim every at in 1..result.size { result[at - 1].column < result[at].column }
 
   var found = List<Departure>()
-  answer = question.answers.last() else return found
+  answer = question.answers_of(0).last() else return found
   if answer.kinship is :different_word { return found }
   for at, column in align(question.reference, answer.spelling) {
     (origin, heard) = (origin_of(column), sounds.name(column.heard))
@@ -275,19 +275,20 @@ pub type Verdict = unanswered | no_departure | ask_again | unusual
 
 pub fn Correspondences.verdict(self, question: Question) -> Verdict {
   claim (result is :ask_again)
-    == (not @departures(question).is_empty() and not question.is_confirmed())
-  claim (result is :unusual) == (not @departures(question).is_empty() and question.is_confirmed())
-  claim (result is :unanswered) == question.answers.is_empty()
+    == (not @departures(question).is_empty() and not question.variants[0].is_confirmed())
+  claim (result is :unusual)
+    == (not @departures(question).is_empty() and question.variants[0].is_confirmed())
+  claim (result is :unanswered) == question.answers_of(0).is_empty()
 
   // An odd answer that was heard only once never passes as confirmed.
-  claim if result is :unusual { question.answers.size >= 2 }
+  claim if result is :unusual { question.answers_of(0).size >= 2 }
 
   // Nobody is pressed about the sounds of a word that has nothing to do with the reference.
-  claim if question.answers.last()?.kinship == :different_word { result is :no_departure }
+  claim if question.answers_of(0).last()?.kinship == :different_word { result is :no_departure }
 
-  if question.answers.is_empty() { return :unanswered }
+  if question.answers_of(0).is_empty() { return :unanswered }
   if @departures(question).is_empty() { return :no_departure }
-  if question.is_confirmed() { :unusual } else { :ask_again }
+  if question.variants[0].is_confirmed() { :unusual } else { :ask_again }
 }
 
 // An outcome is `unsettled` while its sound has no pattern.

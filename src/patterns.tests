@@ -175,7 +175,7 @@ test "the departures and verdicts of a whole interview match the model" (seed: u
 
     expect table.departures(question).map(one => (one.column, one.heard, one.usual.heard)) == odd
 
-    earlier = question.answers[..question.answers.size - 1]
+    earlier = question.answers_of(0)[..question.answers_of(0).size - 1]
     is_repeated = earlier.any(given => confirms(given, latest.answer))
     expect table.verdict(question)
       == if odd.is_empty() { :no_departure } else if is_repeated { :unusual } else { :ask_again }

@@ -1,7 +1,7 @@
 // Questions and answers for the other tests.
 import random
 import unicode
-import ./book { Answer, Book, Elicitation, Kinship, Question }
+import ./book { Answer, Book, Elicitation, Kinship, Question, Variant }
 import ./field { read }
 import ./sounds { Position }
 import ./symbols { spelled }
@@ -14,9 +14,17 @@ pub fn answer(
   Answer { spelling: read(keys), elicitation, kinship }
 }
 
-// A question whose prompt is its reference word.
+// A question whose prompt is its reference word, with one variant or none.
 pub fn asked(reference: Str, take answers: List<Answer> = []) -> Question {
-  Question { prompt: reference, reference: read(reference), answers }
+  with_variants(reference, if answers.is_empty() { [] } else { [answers] })
+}
+
+pub fn with_variants(reference: Str, variants: [List<Answer>]) -> Question {
+  Question {
+    prompt: reference,
+    reference: read(reference),
+    variants: variants.map(answers => Variant { answers }),
+  }
 }
 
 // Three answers that make a pattern of keeping uː, and of keeping s at the end.

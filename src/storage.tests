@@ -1,5 +1,6 @@
-import ./samples { answer, asked }
+import ./samples { answer, asked, with_variants }
 
+// This is how a book was saved before there were variants.
 const saved = `{"questions":[{"prompt":"a","reference":[{"letter":"a"}],"answers":[{"spelling":`
   + `[{"letter":"o"},{"letter":"schwa","marks":["long","nasal"]}],`
   + `"elicitation":"prompted","kinship":"same_word"}]}]}`
@@ -12,4 +13,19 @@ test "a mark on a break, or one that's unknown, is refused and not dropped" {
   expect decode(saved.replace("schwa", "word_break")) fails json.Error { .. }
   expect decode(saved.replace("nasal", "creaky")) fails json.Error { .. }
   expect decode(saved.replace("marks", "mark")) fails json.Error { .. }
+}
+
+test "an old book's unanswered question has no variant" {
+  answers = each("", `,"answers":[]`)
+  text = `{"questions":[{"prompt":"a","reference":[{"letter":"a"}]` + answers + "}]}"
+  expect decode(text) == Book { questions: [asked("a")] }
+}
+
+test "a variant with no answer is refused, and so is a tenth" {
+  book = Book { questions: [with_variants("a", List.filled(9, [answer("o")]))] }
+  expect decode(encode(book)) == book
+
+  variant = encode(book).split_text(`"variants":[`)[1].split_text(`,{"answers"`)[0]
+  expect decode(encode(book).replace(variant, `{"answers":[]}`)) fails json.Error { .. }
+  expect decode(encode(book).replace("[{variant}", "[{variant},{variant}")) fails json.Error { .. }
 }

@@ -69,7 +69,7 @@ fn dialog(open: Dialog, form: Form) {
       ("2", "different word"),
     ])
     :withdrawal => {
-      latest = form.question().answers.last() else panic("there's an answer to withdraw")
+      latest = form.answers().last() else panic("there's an answer to withdraw")
       ask("Take {spelled(latest.spelling)} out of the book?", [("1", "take it out")])
     }
     :quitting => ask("What you have changed here isn't recorded.", [("1", "quit without it")])

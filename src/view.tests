@@ -49,7 +49,7 @@ fn Desk.press(edit self, keys: Str) -> Text {
   @frame_after(keys).text().replace("\u{a0}", " ").words().list().join(" ")
 }
 
-fn Desk.mouse_answers(self) -> List<book.Answer> { @app.form.book.questions[3].answers }
+fn Desk.mouse_answers(self) -> List<book.Answer> { @app.form.book.questions[3].all_answers() }
 
 test "symbols appear as they're typed, and Enter records them and goes on" {
   var desk = at_mouse()
@@ -74,7 +74,7 @@ test "an earlier answer can be amended anywhere, and its marks stay put" {
   expect desk.press("{delete}z*{home}{delete}").contains("Answer ũːz̥ │")
   expect desk.press("{end}a'{backspace}:\r").contains("Is ũːz̥ː a form of huːs?")
   _ = desk.press("1")
-  expect desk.app.form.book.questions[0].answers == [answer("ũːz̥ː")]
+  expect desk.app.form.book.questions[0].all_answers() == [answer("ũːz̥ː")]
 }
 
 test "an answer stays prompted through editing, the dialog and asking again" {
