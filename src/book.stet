@@ -46,6 +46,9 @@ pub data Book { speaker: Text = "", village: Text = "", questions: List<Question
 
 pub Book is Json { is_saved = true }
 
+// A question's index in its book, and a variant's index in that question.
+pub data VariantId { question: Size, variant: Size }
+
 pub fn Variant.latest(self) -> read Answer { @answers[@answers.size - 1] }
 
 // The index after the last variant's stands for a new one, which has no answers yet.

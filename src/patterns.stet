@@ -1,7 +1,7 @@
 // Collects how each reference sound comes out for one speaker, and finds the answers that depart
 // from that. Nothing here can change an answer.
 import ./alignment { Column, align }
-import ./book { Answer, Question }
+import ./book { Answer, Question, VariantId }
 import ./sounds { Position }
 import ./symbols { spelled }
 
@@ -20,21 +20,21 @@ pub fn Origin.place(self) -> Str {
   if self is :sound(_, position) { position.label } else { "added" }
 }
 
-// One way in which a sound comes out, and the questions whose answers show it, by their index.
-pub data Outcome { heard: Text, words: List<Size> }
+// One way in which a sound comes out, and the words that show it. A question is one word, and is
+// listed by the first of its variants that's evidence for this.
+pub data Outcome { heard: Text, words: List<VariantId> }
 
 // Returns the spellings of its words, or of as many as `limit` allows.
 pub fn Outcome.examples(self, questions: [Question], limit: Size = Size.largest()) -> Text {
   shown = @words.first_items(limit).map(word => {
-    answer = questions[word].answers_of(0).last() else panic("only answers are counted")
-    spelled(answer.spelling)
+    spelled(questions[word.question].variants[word.variant].latest().spelling)
   })
 
   shown.join(", ") + if @words.size > limit { ", …" } else { "" }
 }
 
 pub type Correspondences { pub readonly outcomes: Map<Origin, List<Outcome>> }
-  // A sound has each outcome once, and an outcome has each of its words once.
+  // A sound has each outcome once, and an outcome has each question once.
   claim every _, ways in @outcomes { has_no_repeats(ways) }
 
 // A column of an alignment in which the speaker's usual outcome wasn't heard.
@@ -58,8 +58,8 @@ fn origin_of(column: Column) -> Origin {
 }
 
 // This says the rule again from the spec's side, so that it doesn't depend on `is_evidence`.
-spec fn may_count(questions: [Question], word: Int) -> Bool {
-  questions.get(word)?.answers_of(0).last() is some(answer)
+spec fn may_count(question: Question, variant: Int) -> Bool {
+  question.variants.get(variant)?.answers.last() is some(answer)
     and answer.elicitation is not :prompted
     and answer.kinship is not :different_word
 }
@@ -67,20 +67,55 @@ spec fn may_count(questions: [Question], word: Int) -> Bool {
 spec fn rests_on_fair_words(outcomes: Map<Origin, List<Outcome>>, questions: [Question]) -> Bool {
   every _, ways in outcomes {
     every outcome in ways {
-      every word in outcome.words { may_count(questions, word) }
+      every word in outcome.words {
+        questions.get(word.question) is some(question) and may_count(question, word.variant)
+      }
     }
   }
 }
 
-// Whether the table has this word under this sound, as coming out this way.
-spec fn lists(outcomes: Map<Origin, List<Outcome>>, origin: Origin, heard: Str, word: Int) -> Bool {
+// Whether the table has this variant under this sound, as coming out this way.
+spec fn lists(
+  outcomes: Map<Origin, List<Outcome>>,
+  origin: Origin,
+  heard: Str,
+  word: VariantId,
+) -> Bool {
   outcomes.get(origin) is some(ways) and has_word(ways, heard, word)
 }
 
-spec fn has_word(ways: [Outcome], heard: Str, word: Int) -> Bool {
+spec fn has_word(ways: [Outcome], heard: Str, word: VariantId) -> Bool {
   any way in ways {
     way.heard == heard and any listed in way.words { listed == word }
   }
+}
+
+// Whether it has any variant of this question there.
+spec fn counts(
+  outcomes: Map<Origin, List<Outcome>>,
+  origin: Origin,
+  heard: Str,
+  question: Int,
+) -> Bool {
+  outcomes.get(origin) is some(ways) and has_question(ways, heard, question)
+}
+
+spec fn has_question(ways: [Outcome], heard: Str, question: Int) -> Bool {
+  any way in ways {
+    way.heard == heard and any listed in way.words { listed.question == question }
+  }
+}
+
+// Whether this variant may count, and has this sound coming out this way.
+spec fn attests(question: Question, variant: Int, origin: Origin, heard: Str) -> Bool {
+  may_count(question, variant)
+    and question.variants[variant].answers.last() is some(latest)
+    and shows(align(question.reference, latest.spelling), origin, heard)
+}
+
+spec fn first_attests(question: Question, variant: Int, origin: Origin, heard: Str) -> Bool {
+  attests(question, variant, origin, heard)
+    and every earlier in 0..variant { not attests(question, earlier, origin, heard) }
 }
 
 // Whether an alignment has this sound coming out this way.
@@ -94,13 +129,15 @@ spec fn has_no_repeats(ways: [Outcome]) -> Bool {
   every at, way in ways {
     way.words.size > 0
       and (every earlier in 0..at { ways[earlier].heard != way.heard })
-      and every next in 1..way.words.size { way.words[next - 1] < way.words[next] }
+      and every next in 1..way.words.size {
+        way.words[next - 1].question < way.words[next].question
+      }
   }
 }
 
 spec fn ends_by(ways: [Outcome], last: Int) -> Bool {
   every way in ways {
-    every word in way.words { word <= last }
+    every word in way.words { word.question <= last }
   }
 }
 
@@ -108,36 +145,33 @@ pub fn collect(questions: [Question]) -> Correspondences {
   // No prompted answer and no different word is counted anywhere in the table.
   claim rests_on_fair_words(result.outcomes, questions)
 
-  // Every other word is counted under each sound that it shows, and under no other.
-  claim every word, question in questions {
-    if may_count(questions, word) and question.answers_of(0).last() is some(latest) {
-      every origin: Origin {
-        every heard: Text {
-          lists(result.outcomes, origin, heard, word)
-            == shows(align(question.reference, latest.spelling), origin, heard)
-        }
+  // A question is counted under each sound that any other variant of it shows, and under no other.
+  // Its example is the first of those variants.
+  claim every origin: Origin {
+    every heard: Text {
+      every word: VariantId {
+        lists(result.outcomes, origin, heard, word)
+          == (questions.get(word.question) is some(question)
+            and first_attests(question, word.variant, origin, heard))
       }
     }
   }
 
   var outcomes = Map<Origin, List<Outcome>>()
-  for word, question in questions {
+  for at, question in questions {
     invariant rests_on_fair_words(outcomes, questions)
-    invariant every _, ways in outcomes { has_no_repeats(ways) and ends_by(ways, word - 1) }
-    invariant every done in 0..word {
-      if may_count(questions, done) and questions[done].answers_of(0).last() is some(latest) {
-        every origin: Origin {
-          every heard: Text {
-            lists(outcomes, origin, heard, done)
-              == shows(align(questions[done].reference, latest.spelling), origin, heard)
-          }
+    invariant every _, ways in outcomes { has_no_repeats(ways) and ends_by(ways, at - 1) }
+    invariant every origin: Origin {
+      every heard: Text {
+        every word: VariantId {
+          lists(outcomes, origin, heard, word)
+            == (word.question < at
+              and first_attests(questions[word.question], word.variant, origin, heard))
         }
       }
     }
 
-    answer = question.answers_of(0).last() else continue
-    if not is_evidence(answer) { continue }
-    add_sounds(edit outcomes, align(question.reference, answer.spelling), word)
+    add_variants(edit outcomes, question, at)
     prove every origin, ways in outcomes {
       every way in ways {
         every listed in way.words { lists(outcomes, origin, way.heard, listed) }
@@ -148,29 +182,79 @@ pub fn collect(questions: [Question]) -> Correspondences {
   Correspondences { outcomes }
 }
 
-fn add_sounds(edit outcomes: Map<Origin, List<Outcome>>, columns: [Column], word: Size) {
-  proved require every _, ways in outcomes { has_no_repeats(ways) and ends_by(ways, word) }
+fn add_variants(edit outcomes: Map<Origin, List<Outcome>>, question: Question, index: Size) {
+  proved require every _, ways in outcomes { has_no_repeats(ways) and ends_by(ways, index - 1) }
 
-  claim every _, ways in outcomes { has_no_repeats(ways) and ends_by(ways, word) }
+  claim every _, ways in outcomes { has_no_repeats(ways) and ends_by(ways, index) }
   claim every origin: Origin {
     every heard: Text {
-      every other: Int {
-        lists(outcomes, origin, heard, other)
-          == (lists(old outcomes, origin, heard, other)
-            or other == word and shows(columns, origin, heard))
+      every word: VariantId {
+        lists(outcomes, origin, heard, word)
+          == (lists(old outcomes, origin, heard, word)
+            or word.question == index and first_attests(question, word.variant, origin, heard))
       }
     }
   }
 
-  for at, column in columns {
-    invariant every _, ways in outcomes { has_no_repeats(ways) and ends_by(ways, word) }
+  for at, variant in question.variants {
+    invariant every _, ways in outcomes { has_no_repeats(ways) and ends_by(ways, index) }
     invariant every origin: Origin {
       every heard: Text {
-        every other: Int {
+        counts(outcomes, origin, heard, index)
+          == any earlier in 0..at { attests(question, earlier, origin, heard) }
+      }
+    }
+
+    invariant every origin: Origin {
+      every heard: Text {
+        every word: VariantId {
+          lists(outcomes, origin, heard, word)
+            == (lists(old outcomes, origin, heard, word)
+              or word.question == index
+                and word.variant < at
+                and first_attests(question, word.variant, origin, heard))
+        }
+      }
+    }
+
+    if not is_evidence(variant.latest()) { continue }
+    columns = align(question.reference, variant.latest().spelling)
+    add_sounds(edit outcomes, columns, VariantId { question: index, variant: at })
+  }
+}
+
+fn add_sounds(edit outcomes: Map<Origin, List<Outcome>>, columns: [Column], word: VariantId) {
+  proved require every _, ways in outcomes { has_no_repeats(ways) and ends_by(ways, word.question) }
+
+  claim every _, ways in outcomes { has_no_repeats(ways) and ends_by(ways, word.question) }
+  claim every origin: Origin {
+    every heard: Text {
+      counts(outcomes, origin, heard, word.question)
+          == (counts(old outcomes, origin, heard, word.question) or shows(columns, origin, heard))
+        and every other: VariantId {
           lists(outcomes, origin, heard, other)
             == (lists(old outcomes, origin, heard, other)
-              or other == word and shows(columns[..at], origin, heard))
+              or other == word
+                and shows(columns, origin, heard)
+                and not counts(old outcomes, origin, heard, word.question))
         }
+    }
+  }
+
+  for at, column in columns {
+    invariant every _, ways in outcomes { has_no_repeats(ways) and ends_by(ways, word.question) }
+    invariant every origin: Origin {
+      every heard: Text {
+        counts(outcomes, origin, heard, word.question)
+            == (counts(old outcomes, origin, heard, word.question)
+              or shows(columns[..at], origin, heard))
+          and every other: VariantId {
+            lists(outcomes, origin, heard, other)
+              == (lists(old outcomes, origin, heard, other)
+                or other == word
+                  and shows(columns[..at], origin, heard)
+                  and not counts(old outcomes, origin, heard, word.question))
+          }
       }
     }
 
@@ -179,22 +263,31 @@ fn add_sounds(edit outcomes: Map<Origin, List<Outcome>>, columns: [Column], word
   }
 }
 
-// Words come in order, and one that shows the same thing twice is still one word.
-fn add_word(edit outcomes: List<Outcome>, heard: Str, word: Size) {
-  proved require has_no_repeats(outcomes) and ends_by(outcomes, word)
+// Questions come in order. One that shows the same thing twice, in one variant or in two, is still
+// one word.
+fn add_word(edit outcomes: List<Outcome>, heard: Str, word: VariantId) {
+  proved require has_no_repeats(outcomes) and ends_by(outcomes, word.question)
 
-  claim has_no_repeats(outcomes) and ends_by(outcomes, word)
+  claim has_no_repeats(outcomes) and ends_by(outcomes, word.question)
   claim every sound: Text {
-    every other: Int {
+    has_question(outcomes, sound, word.question)
+      == (has_question(old outcomes, sound, word.question) or sound == heard)
+  }
+
+  claim every sound: Text {
+    every other: VariantId {
       has_word(outcomes, sound, other)
-        == (has_word(old outcomes, sound, other) or sound == heard and other == word)
+        == (has_word(old outcomes, sound, other)
+          or sound == heard
+            and other == word
+            and not has_question(old outcomes, heard, word.question))
     }
   }
 
   at = outcomes.find_where(outcome => outcome.heard == heard)
     else return outcomes.push(Outcome { heard, words: [word] })
 
-  if outcomes[at].words.last() != word { outcomes[at].words.push(word) }
+  if outcomes[at].words.last()?.question != word.question { outcomes[at].words.push(word) }
 }
 
 // The numbers are those in NOTES.md, so that a slip in the code's constants breaks a proof.

@@ -1,11 +1,17 @@
 import ./book { Elicitation, Kinship }
-import ./samples { Exchange, Pair, answer, asked, confirms, long_u_words, random_interview }
+import ./samples {
+  Exchange, Pair, answer, asked, confirms, long_u_words, random_interview, with_variants,
+}
 
 const long_u = Origin.sound("uː", :not_final)
 
 fn verdicts(questions: [Question]) -> List<Verdict> {
   table = collect(questions)
   questions.map(question => table.verdict(question))
+}
+
+fn first_variants(questions: [Size]) -> List<VariantId> {
+  questions.map(question => VariantId { question, variant: 0 })
 }
 
 fn mouse(take answers: List<Answer>) -> List<Question> { [asked("muːs", answers)] }
@@ -19,7 +25,7 @@ test "an answer that breaks a pattern is to be asked again, whenever it was give
       column: 1,
       origin: long_u,
       heard: "au",
-      usual: Outcome { heard: "uː", words: [0, 1, 2] },
+      usual: Outcome { heard: "uː", words: first_variants([0, 1, 2]) },
     },
   ]
 }
@@ -56,12 +62,33 @@ test "a prompted answer can depart, but a different word can't" {
 
 test "a word counts once, however often it's said or has the sound" {
   table = collect([asked("kuːkuːk", List.filled(3, answer("guːguːk")))])
-  expect table.outcomes[long_u] == [Outcome { heard: "uː", words: [0] }]
+  expect table.outcomes[long_u] == [Outcome { heard: "uː", words: first_variants([0]) }]
+}
+
+test "a question counts once for what its variants share, and once for each way that they differ" {
+  variants: List<List<Answer>> = [
+    [answer("hus", :prompted)],
+    [answer("hos", kinship: :different_word)],
+    [answer("haus"), answer("huːs")],
+    [answer("hyːs")],
+    [answer("huːz")],
+  ]
+
+  questions = [with_variants("huːs", variants)]
+  rows = collect(questions).rows()
+  expect rows.map(
+    row => "{row.origin.name()}>{row.outcome.heard} {row.outcome.examples(questions)}"
+  ) == ["h>h huːs", "s>s huːs", "s>z huːz", "uː>uː huːs", "uː>yː hyːs"]
+}
+
+test "nine variants of one word make no pattern" {
+  table = collect([with_variants("huːs", List.filled(9, [answer("huːs")]))])
+  expect table.rows().all(row => row.outcome.words.size == 1 and row.standing is :unsettled)
 }
 
 test "added sounds are collected, but make no pattern" {
   table = collect(List.filled(3, asked("huːs", [answer("t huːs")])))
-  expect table.outcomes[:added] == [Outcome { heard: "t", words: [0, 1, 2] }]
+  expect table.outcomes[:added] == [Outcome { heard: "t", words: first_variants([0, 1, 2]) }]
   expect table.pattern(:added) is none
 }
 
@@ -110,16 +137,17 @@ test "the table is sorted by sound, and tells patterns from exceptions" {
 }
 
 // The model of a whole interview keeps one of these for each thing that a fair word shows.
-data Sighting { origin: Origin, heard: Text, word: Size }
+data Sighting { origin: Origin, heard: Text, word: VariantId }
 
 fn source(pair: Pair) -> Origin { :sound(pair.sound, pair.position) }
 
 fn sightings(exchanges: [Exchange]) -> List<Sighting> {
   var seen = List<Sighting>()
-  for word, exchange in exchanges {
+  for question, exchange in exchanges {
     latest = exchange.latest else continue
     if latest.answer.elicitation is :prompted { continue }
     if latest.answer.kinship is :different_word { continue }
+    word = VariantId { question, variant: 0 }
     for pair in latest.pairs {
       seen.push_unique(Sighting { origin: source(pair), heard: pair.heard, word })
     }
