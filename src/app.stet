@@ -298,9 +298,11 @@ fn App.record(edit self) {
   @saving = :due
 
   var newly_doubtful = 0
-  for at, verdict in @form.findings.verdicts {
-    is_new = verdict is :ask_again and before.verdicts[at] is not :ask_again
-    if is_new and at != @form.selected { newly_doubtful += 1 }
+  for question, verdicts in @form.findings.verdicts {
+    for variant, verdict in verdicts {
+      is_new = verdict is :ask_again and before.verdicts[question].get(variant) != :ask_again
+      if is_new and (question, variant) != (@form.selected, @form.variant) { newly_doubtful += 1 }
+    }
   }
 
   if newly_doubtful > 0 {
@@ -308,14 +310,14 @@ fn App.record(edit self) {
     @notice = :news("{answers} a pattern. Press ^N to ask again.")
   }
 
-  if @form.verdict() is :ask_again { @form.ask_again() } else { @move_by(1) }
+  if @form.verdict() == :ask_again { @form.ask_again() } else { @move_by(1) }
 }
 
 fn App.ask_next_again(edit self) {
   verdicts = @form.findings.verdicts
   for distance in 1..=verdicts.size {
     at = (@form.selected + distance) % verdicts.size
-    if verdicts[at] is not :ask_again { continue }
+    if not verdicts[at].has(:ask_again) { continue }
     @form.select(at)
     return @form.ask_again()
   }

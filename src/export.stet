@@ -1,16 +1,17 @@
 // The transcriptions and the correspondences, as CSV for a spreadsheet.
 import csv
-import ./book { Answer, Book, Question }
+import ./book { Answer, Book, Question, Variant }
 import ./form { Findings, Form }
 import ./patterns { Correspondences, Departure, Row, Verdict }
-import ./symbols { spelled }
+import ./symbols { Symbol, spelled }
 import ./table_page
 
 // Without this, Excel doesn't read the file as UTF-8, and garbles every phonetic symbol.
 const byte_order_mark = "\u{feff}"
 
 const transcription_header: List<Text> = headings(
-  "speaker,village,question,prompt,reference,answer,elicitation,word,evidence,status,departures"
+  "speaker,village,question,prompt,reference,answer,elicitation,word,evidence,status,departures,"
+    + "variant"
 )
 
 const correspondence_header: List<Text> =
@@ -52,8 +53,10 @@ pub fn transcriptions(book: Book, findings: Findings) -> Text {
 
 // There's a row for each answer, and one for each question that has none.
 spec fn row_count(questions: [Question]) -> Int {
-  questions.sum(question => max(question.answers_of(0).size, 1))
+  questions.sum(question => max(answer_count(question.variants), 1))
 }
+
+spec fn answer_count(variants: [Variant]) -> Int { variants.sum(variant => variant.answers.size) }
 
 fn transcription_rows(book: Book, table: Correspondences) -> List<List<Text>> {
   claim result.size == row_count(book.questions)
@@ -79,52 +82,92 @@ fn transcription_rows(book: Book, table: Correspondences) -> List<List<Text>> {
 fn question_rows(book: Book, at: Size, table: Correspondences) -> List<List<Text>> {
   require at < book.questions.size
 
-  spec answers = book.questions[at].answers_of(0)
-  claim result.size == max(answers.size, 1)
+  spec variants = book.questions[at].variants
+  claim result.size == max(answer_count(variants), 1)
   claim every row in result {
     row.size == transcription_header.size
       and row[2] == "{at + 1}"
       and row[3] == book.questions[at].prompt
   }
 
+  // Each variant's rows follow those of the variants before it.
+  claim every index in 0..variants.size {
+    every nth, row in variant_rows(book, at, index, table) {
+      result.get(answer_count(variants[..index]) + nth) == row
+    }
+  }
+
+  question = book.questions[at]
+  if question.variants.is_empty() {
+    return [question_cells(book, at) + ["", "", "", "no", "unanswered", "", ""]]
+  }
+
+  var rows = List<List<Text>>()
+  for index in 0..question.variants.size {
+    invariant rows.size == answer_count(variants[..index])
+
+    rows.append(variant_rows(book, at, index, table))
+  }
+
+  rows
+}
+
+fn question_cells(book: Book, at: Size) -> List<Text> {
+  question = book.questions[at]
+  [book.speaker, book.village, "{at + 1}", question.prompt, spelled(question.reference)]
+}
+
+fn variant_rows(book: Book, at: Size, index: Size, table: Correspondences) -> List<List<Text>> {
+  require at < book.questions.size and index < book.questions[at].variants.size
+
+  spec given = book.questions[at].variants[index]
+  claim result.size == given.answers.size
+  claim every row in result {
+    row.size == transcription_header.size
+      and row[2] == "{at + 1}"
+      and row[3] == book.questions[at].prompt
+      and row[11] == "{index + 1}"
+  }
+
   // Every answer is there as it was recorded, even one that's superseded.
-  claim every nth, answer in answers {
+  claim every nth, answer in given.answers {
     result[nth][5] == spelled(answer.spelling)
       and result[nth][6] == answer.elicitation.name
       and result[nth][7] == answer.kinship.label
   }
 
   // No prompted answer, different word or superseded answer is passed off as evidence.
-  claim every nth, answer in answers {
+  claim every nth, answer in given.answers {
     (result[nth][8] == "yes")
-      == (nth == answers.size - 1
+      == (nth == given.answers.size - 1
         and answer.elicitation is not :prompted
         and answer.kinship is not :different_word)
   }
 
   // The latest has the status that the form gives it.
-  claim result[result.size - 1][9] == status(table.verdict(book.questions[at]))
+  claim result[result.size - 1][9] == status(table.verdict(book.questions[at].reference, given))
 
   question = book.questions[at]
-  asked: List<Text> = [
-    book.speaker,
-    book.village,
-    "{at + 1}",
-    question.prompt,
-    spelled(question.reference),
-  ]
-  answer_cells(question, table).map(cells => asked + cells)
+  asked = question_cells(book, at)
+  answer_cells(question.reference, question.variants[index], index + 1, table)
+    .map(cells => asked + cells)
 }
 
-// Returns the cells from `answer` on, for each of the question's rows.
-fn answer_cells(question: Question, table: Correspondences) -> List<List<Text>> {
-  latest = question.answers_of(0).last() else return [["", "", "", "no", status(:unanswered), ""]]
-  earlier = question.answers_of(0)[..question.answers_of(0).size - 1]
-  var rows = earlier.map(answer => as_recorded(answer) + ["no", "superseded", ""])
+// Returns the cells from `answer` on, for each of the variant's rows.
+fn answer_cells(
+  reference: [Symbol],
+  variant: Variant,
+  number: Int,
+  table: Correspondences,
+) -> List<List<Text>> {
+  latest = variant.latest()
+  earlier = variant.answers[..variant.answers.size - 1]
+  var rows = earlier.map(answer => as_recorded(answer) + ["no", "superseded", "", "{number}"])
   judged: List<Text> = [
     if patterns.is_evidence(latest) { "yes" } else { "no" },
-    status(table.verdict(question)),
-    table.departures(question).map(described).join("; "),
+    status(table.verdict(reference, variant)),
+    table.departures(reference, latest).map(described).join("; "),
+    "{number}",
   ]
 
   rows.push(as_recorded(latest) + judged)
@@ -136,7 +179,6 @@ fn as_recorded(answer: Answer) -> List<Text> {
 }
 
 table status(verdict: Verdict) -> Str {
-  :unanswered   => "unanswered"
   :no_departure => "recorded"
   :ask_again    => "ask again"
   :unusual      => "unusual but confirmed"

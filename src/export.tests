@@ -17,15 +17,15 @@ fn findings(book: Book) -> Findings { Form.new(book).findings.value }
 
 test "every answer is exported, with how it was given and judged" {
   expect transcriptions(interview(), findings(interview())).replace("\r\n", "\n") == """
-    \u{feff}speaker,village,question,prompt,reference,answer,elicitation,word,evidence,status,departures
-    Anna,Elm,1,huːs,huːs,huːs,volunteered,same word,yes,recorded,
-    Anna,Elm,2,luːs,luːs,luːs,volunteered,same word,yes,recorded,
-    Anna,Elm,3,uːs,uːs,uːs,volunteered,same word,yes,recorded,
-    Anna,Elm,4,muːs,muːs,mũːs,volunteered,same word,no,superseded,
-    Anna,Elm,4,muːs,muːs,mãus,volunteered,same word,yes,ask again,uː (non-final) is ãu and usually uː
-    Anna,Elm,5,huːt,huːt,huːt,prompted,same word,no,recorded,
-    Anna,Elm,6,butər,butər,aŋkxə,volunteered,different word,no,recorded,
-    Anna,Elm,7,iːs,iːs,,,,no,unanswered,
+    \u{feff}speaker,village,question,prompt,reference,answer,elicitation,word,evidence,status,departures,variant
+    Anna,Elm,1,huːs,huːs,huːs,volunteered,same word,yes,recorded,,1
+    Anna,Elm,2,luːs,luːs,luːs,volunteered,same word,yes,recorded,,1
+    Anna,Elm,3,uːs,uːs,uːs,volunteered,same word,yes,recorded,,1
+    Anna,Elm,4,muːs,muːs,mũːs,volunteered,same word,no,superseded,,1
+    Anna,Elm,4,muːs,muːs,mãus,volunteered,same word,yes,ask again,uː (non-final) is ãu and usually uː,1
+    Anna,Elm,5,huːt,huːt,huːt,prompted,same word,no,recorded,,1
+    Anna,Elm,6,butər,butər,aŋkxə,volunteered,different word,no,recorded,,1
+    Anna,Elm,7,iːs,iːs,,,,no,unanswered,,
 
     """
 }
@@ -46,11 +46,11 @@ test "the exported table has nothing from a prompted, different or superseded an
 test "any book's answers read back from its export, marks and all" (book: Book) {
   var rows = csv.named_reader(transcriptions(book, findings(book)), ',')
   for question in book.questions {
-    if question.answers_of(0).is_empty() {
+    if question.all_answers().is_empty() {
       expect rows.next() and rows.get("status") == "unanswered"
     }
 
-    for given in question.answers_of(0) {
+    for given in question.all_answers() {
       expect rows.next()
       expect field.read(rows.get("answer") else panic("it has that column")) == given.spelling
     }
@@ -72,6 +72,46 @@ fn read_back(text: Str, names: Str) -> List<List<Text>> {
   rows
 }
 
+// Returns the rows that a variant should have, from the answer on.
+fn expected_rows(book: Book, found: Findings, at: Size, index: Size) -> List<List<Text>> {
+  question = book.questions[at]
+  variant = question.variants[index]
+  var expected = List<List<Text>>()
+  for nth, given in variant.answers {
+    (is_prompted, is_other) = (given.elicitation is :prompted, given.kinship is :different_word)
+    noted: List<Text> = [
+      spelled(given.spelling),
+      if is_prompted { "prompted" } else { "volunteered" },
+      if is_other { "different word" } else { "same word" },
+    ]
+
+    if nth < variant.answers.size - 1 {
+      expected.push(noted + ["no", "superseded", "", "{index + 1}"])
+      continue
+    }
+
+    departures = found.correspondences.departures(question.reference, given).map(one => {
+      "{one.origin.name()} ({one.origin.place()}) is {one.heard} and usually {one.usual.heard}"
+    })
+
+    verdict: Text = match found.verdicts[at][index] {
+      :ask_again => "ask again"
+      :unusual => "unusual but confirmed"
+      else => "recorded"
+    }
+
+    judged: List<Text> = [
+      if is_prompted or is_other { "no" } else { "yes" },
+      verdict,
+      departures.join("; "),
+      "{index + 1}",
+    ]
+    expected.push(noted + judged)
+  }
+
+  expected
+}
+
 fn check_transcriptions(book: Book) {
   found = findings(book)
   var expected = List<List<Text>>()
@@ -83,45 +123,18 @@ fn check_transcriptions(book: Book) {
       question.prompt,
       spelled(question.reference),
     ]
-    if question.answers_of(0).is_empty() {
-      expected.push(start + ["", "", "", "no", "unanswered", ""])
+    if question.variants.is_empty() {
+      expected.push(start + ["", "", "", "no", "unanswered", "", ""])
     }
 
-    for nth, given in question.answers_of(0) {
-      (is_prompted, is_other) = (given.elicitation is :prompted, given.kinship is :different_word)
-      noted: List<Text> = [
-        spelled(given.spelling),
-        if is_prompted { "prompted" } else { "volunteered" },
-        if is_other { "different word" } else { "same word" },
-      ]
-
-      if nth < question.answers_of(0).size - 1 {
-        expected.push(start + noted + ["no", "superseded", ""])
-        continue
-      }
-
-      departures = found.correspondences.departures(question).map(one => {
-        "{one.origin.name()} ({one.origin.place()}) is {one.heard} and usually {one.usual.heard}"
-      })
-
-      verdict: Text = match found.verdicts[at] {
-        :ask_again => "ask again"
-        :unusual => "unusual but confirmed"
-        else => "recorded"
-      }
-
-      judged: List<Text> = [
-        if is_prompted or is_other { "no" } else { "yes" },
-        verdict,
-        departures.join("; "),
-      ]
-      expected.push(start + noted + judged)
+    for index in 0..question.variants.size {
+      for cells in expected_rows(book, found, at, index) { expected.push(start + cells) }
     }
   }
 
   names =
     "speaker village question prompt reference answer elicitation word evidence status departures"
-  expect read_back(transcriptions(book, found), names) == expected
+  expect read_back(transcriptions(book, found), "{names} variant") == expected
 }
 
 test "every column of any book's transcriptions reads back" (book: Book) {

@@ -15,7 +15,12 @@ pub data Draft {
   amends: Bool = false,
 }
 
-pub data Findings { correspondences: Correspondences, rows: List<Row>, verdicts: List<Verdict> }
+pub data Findings {
+  correspondences: Correspondences,
+  rows: List<Row>,
+  // For each question, the verdict on each of its variants.
+  verdicts: List<List<Verdict>>,
+}
 
 // The form is copied at each key, so its large parts are shared.
 pub type Form {
@@ -66,7 +71,7 @@ pub fn Form.new(take book: Book) -> Form {
 
 fn findings_of(book: Book) -> Findings {
   correspondences = patterns.collect(book.questions)
-  verdicts = book.questions.map(question => correspondences.verdict(question))
+  verdicts = book.questions.map(question => correspondences.verdicts(question))
   Findings { rows: correspondences.rows(), correspondences, verdicts }
 }
 
@@ -104,7 +109,7 @@ pub fn Form.question(self) -> read Question { @book.questions[@selected] }
 // Returns the answers of the variant that she's at.
 pub fn Form.answers(self) -> [Answer] { @question().answers_of(@variant) }
 
-pub fn Form.verdict(self) -> Verdict { @findings.verdicts[@selected] }
+pub fn Form.verdict(self) -> Verdict? { @findings.verdicts[@selected].get(@variant) }
 
 // Returns what the draft would be recorded as, or none if the fieldworker has to say. Once she has
 // heard a different word here, she always has to, since it may be one that sounds like the

@@ -27,7 +27,7 @@ test "marking an earlier answer as prompted takes away the pattern that rested o
   form.toggle_elicitation()
   form.record()
   expect form.answers() == [answer("huːs", :prompted)]
-  expect form.findings.verdicts[3] == :no_departure
+  expect form.findings.verdicts[3] == [:no_departure]
 }
 
 test "an answer that isn't plainly the same word waits for a ruling" {

@@ -31,17 +31,16 @@ fn question_list(form: Form) {
     ui.row(gap: 1, () => {
       ui.label(sign(form.findings.verdicts[at]), style: styles.advice)
       ui.label(question.prompt, width: :fill)
-      if question.answers_of(0).last() is some(answer) {
-        ui.label(listed(answer), width: :at_most(14))
+      if not question.variants.is_empty() {
+        words = question.variants.map(variant => listed(variant.latest()))
+        ui.label(words.join(" / "), width: :at_most(14))
       }
     })
   })
 }
 
-table sign(verdict: Verdict) -> Str {
-  :unanswered or :no_departure => " "
-  :ask_again                   => "?"
-  :unusual                     => "!"
+fn sign(verdicts: [Verdict]) -> Str {
+  if verdicts.has(:ask_again) { "?" } else if verdicts.has(:unusual) { "!" } else { " " }
 }
 
 // Parentheses show that an answer was prompted, and ≠ that it's a different word.
@@ -101,7 +100,7 @@ fn analysis(form: Form) {
 
   answer = form.answers().last() else return aligned(question.reference, [], [])
 
-  departures = form.findings.correspondences.departures(question)
+  departures = form.findings.correspondences.departures(question.reference, answer)
   aligned(
     question.reference,
     if answer.kinship is :same_word { answer.spelling } else { [] },
@@ -150,12 +149,13 @@ fn aligned(reference: [Symbol], answer: [Symbol], departures: [Departure]) {
 }
 
 fn advice(form: Form) {
-  match form.verdict() {
+  verdict = form.verdict() else return
+  match verdict {
     :ask_again if form.draft.amends =>
       ui.text("Worth asking again: press ^A.", style: styles.advice)
     :ask_again => ui.text("Ask again, or press Enter to go on.", style: styles.advice)
     :unusual => ui.text("Unusual, but the speaker has confirmed it.", style: styles.strong)
-    :unanswered | :no_departure => {}
+    :no_departure => {}
   }
 }
 

@@ -294,7 +294,7 @@ test "a prompted word that's withdrawn and retyped is no evidence" with scenario
     expect shows(process, "{up}{withdraw}", "0 of 60 answered")
     expect screen(process).contains("It was     prompted") and not screen(process).contains("huːz")
     finish(process, "hu:s\r\x05")
-    expect rows_of_question(1) == ["huːs,prompted,same word,no,recorded,"]
+    expect rows_of_question(1) == ["huːs,prompted,same word,no,recorded,,1"]
     expect exported("correspondences").is_empty()
   })
 }
@@ -309,11 +309,11 @@ test "the answer before a withdrawn prompted one keeps its own note" with scenar
       expect shows(process, "\x1b", "It was     volunteered")
       expect shows(process, down, "2 of 60 ─")
       finish(process, "\x05")
-      expect rows_of_question(1) == ["huːs,volunteered,same word,yes,recorded,"]
+      expect rows_of_question(1) == ["huːs,volunteered,same word,yes,recorded,,1"]
     } else {
       finish(process, "hy:s\r\x05")
       expect rows_of_question(1)
-        == ["huːs,volunteered,same word,no,superseded,", "hyːs,prompted,same word,no,recorded,"]
+        == ["huːs,volunteered,same word,no,superseded,,1", "hyːs,prompted,same word,no,recorded,,1"]
     }
   })
 }

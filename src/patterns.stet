@@ -1,9 +1,9 @@
 // Collects how each reference sound comes out for one speaker, and finds the answers that depart
 // from that. Nothing here can change an answer.
 import ./alignment { Column, align }
-import ./book { Answer, Question, VariantId }
+import ./book { Answer, Question, Variant, VariantId }
 import ./sounds { Position }
-import ./symbols { spelled }
+import ./symbols { Symbol, spelled }
 
 // A pattern takes this many words, and this many times as many as go against it.
 const min_words = 3
@@ -321,26 +321,24 @@ pub fn Correspondences.pattern(self, origin: Origin) -> read Outcome? {
 }
 
 // A prompted answer is held against the patterns like any other, but a different word isn't.
-pub fn Correspondences.departures(self, question: Question) -> List<Departure> {
+pub fn Correspondences.departures(self, reference: [Symbol], answer: Answer) -> List<Departure> {
   // Each departure is from a pattern that the speaker has.
   claim every departure in result {
     @pattern(departure.origin) == departure.usual and departure.heard != departure.usual.heard
   }
 
-  claim if question.answers_of(0).last()?.kinship != :same_word { result.is_empty() }
+  claim if answer.kinship is not :same_word { result.is_empty() }
 
   // It's about a sound that this answer has, at the column that it names.
-  claim if question.answers_of(0).last() is some(latest) {
-    every departure in result {
-      align(question.reference, latest.spelling).get(departure.column) is some(column)
-        and departure.origin == origin_of(column)
-        and departure.heard == sounds.name(column.heard)
-    }
+  claim every departure in result {
+    align(reference, answer.spelling).get(departure.column) is some(column)
+      and departure.origin == origin_of(column)
+      and departure.heard == sounds.name(column.heard)
   }
 
   // Every sound that breaks a pattern is found.
-  claim if question.answers_of(0).last() is some(latest) and latest.kinship is :same_word {
-    every at, column in align(question.reference, latest.spelling) {
+  claim if answer.kinship is :same_word {
+    every at, column in align(reference, answer.spelling) {
       if @pattern(origin_of(column)) is some(usual) and usual.heard != sounds.name(column.heard) {
         any departure in result { departure.column == at }
       }
@@ -351,9 +349,8 @@ pub fn Correspondences.departures(self, question: Question) -> List<Departure> {
   claim every at in 1..result.size { result[at - 1].column < result[at].column }
 
   var found = List<Departure>()
-  answer = question.answers_of(0).last() else return found
   if answer.kinship is :different_word { return found }
-  for at, column in align(question.reference, answer.spelling) {
+  for at, column in align(reference, answer.spelling) {
     (origin, heard) = (origin_of(column), sounds.name(column.heard))
     if @pattern(origin) is some(usual) and usual.heard != heard {
       found.push(Departure { column: at, origin, heard, usual })
@@ -364,24 +361,27 @@ pub fn Correspondences.departures(self, question: Question) -> List<Departure> {
 }
 
 // `unusual` is an answer that breaks a pattern, and that the speaker has confirmed.
-pub type Verdict = unanswered | no_departure | ask_again | unusual
+pub type Verdict = no_departure | ask_again | unusual
 
-pub fn Correspondences.verdict(self, question: Question) -> Verdict {
+// It's given one variant, so that no other variant's answers can confirm it.
+pub fn Correspondences.verdict(self, reference: [Symbol], variant: Variant) -> Verdict {
   claim (result is :ask_again)
-    == (not @departures(question).is_empty() and not question.variants[0].is_confirmed())
+    == (not @departures(reference, variant.latest()).is_empty() and not variant.is_confirmed())
   claim (result is :unusual)
-    == (not @departures(question).is_empty() and question.variants[0].is_confirmed())
-  claim (result is :unanswered) == question.answers_of(0).is_empty()
+    == (not @departures(reference, variant.latest()).is_empty() and variant.is_confirmed())
 
   // An odd answer that was heard only once never passes as confirmed.
-  claim if result is :unusual { question.answers_of(0).size >= 2 }
+  claim if result is :unusual { variant.answers.size >= 2 }
 
   // Nobody is pressed about the sounds of a word that has nothing to do with the reference.
-  claim if question.answers_of(0).last()?.kinship == :different_word { result is :no_departure }
+  claim if variant.answers.last()?.kinship == :different_word { result is :no_departure }
 
-  if question.answers_of(0).is_empty() { return :unanswered }
-  if @departures(question).is_empty() { return :no_departure }
-  if question.variants[0].is_confirmed() { :unusual } else { :ask_again }
+  if @departures(reference, variant.latest()).is_empty() { return :no_departure }
+  if variant.is_confirmed() { :unusual } else { :ask_again }
+}
+
+pub fn Correspondences.verdicts(self, question: Question) -> List<Verdict> {
+  question.variants.map(variant => @verdict(question.reference, variant))
 }
 
 // An outcome is `unsettled` while its sound has no pattern.

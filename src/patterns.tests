@@ -7,7 +7,7 @@ const long_u = Origin.sound("uː", :not_final)
 
 fn verdicts(questions: [Question]) -> List<Verdict> {
   table = collect(questions)
-  questions.map(question => table.verdict(question))
+  questions.flat_map(question => table.verdicts(question))
 }
 
 fn first_variants(questions: [Size]) -> List<VariantId> {
@@ -20,7 +20,7 @@ test "an answer that breaks a pattern is to be asked again, whenever it was give
   odd = mouse([answer("maus")])
   expect verdicts(long_u_words() + odd) == [:no_departure, :no_departure, :no_departure, :ask_again]
   expect verdicts(odd + long_u_words())[0] == :ask_again
-  expect collect(long_u_words() + odd).departures(odd[0]) == [
+  expect collect(long_u_words() + odd).departures(odd[0].reference, answer("maus")) == [
     Departure {
       column: 1,
       origin: long_u,
@@ -52,6 +52,13 @@ test "a pattern in one position says nothing of another" {
 test "asking again settles it, whichever way" {
   expect verdicts(long_u_words() + mouse([answer("maus"), answer("maus")]))[3] == :unusual
   expect verdicts(long_u_words() + mouse([answer("maus"), answer("muːs")]))[3] == :no_departure
+}
+
+test "each variant has its own verdict, and another's answers don't confirm it" {
+  odd = answer("maus")
+  question = with_variants("muːs", [[odd], [answer("muːs")], [odd, odd], [odd]])
+  expect verdicts(long_u_words() + [question])[3..]
+    == [:ask_again, :no_departure, :unusual, :ask_again]
 }
 
 test "a prompted answer can depart, but a different word can't" {
@@ -144,12 +151,16 @@ fn source(pair: Pair) -> Origin { :sound(pair.sound, pair.position) }
 fn sightings(exchanges: [Exchange]) -> List<Sighting> {
   var seen = List<Sighting>()
   for question, exchange in exchanges {
-    latest = exchange.latest else continue
-    if latest.answer.elicitation is :prompted { continue }
-    if latest.answer.kinship is :different_word { continue }
-    word = VariantId { question, variant: 0 }
-    for pair in latest.pairs {
-      seen.push_unique(Sighting { origin: source(pair), heard: pair.heard, word })
+    var shown = Set<(Origin, Text)>()
+    for variant, latest in exchange.latest {
+      if latest.answer.elicitation is :prompted { continue }
+      if latest.answer.kinship is :different_word { continue }
+      for pair in latest.pairs {
+        if shown.has((source(pair), pair.heard)) { continue }
+        shown.add((source(pair), pair.heard))
+        word = VariantId { question, variant }
+        seen.push(Sighting { origin: source(pair), heard: pair.heard, word })
+      }
     }
   }
 
@@ -188,25 +199,25 @@ test "the departures and verdicts of a whole interview match the model" (seed: u
   table = collect(exchanges.map(exchange => exchange.question))
   for exchange in exchanges {
     question = exchange.question
-    latest = exchange.latest else {
-      expect table.verdict(question) == :unanswered and table.departures(question).is_empty()
-      continue
-    }
-
-    var odd = List<(Size, Text, Text)>()
-    for at, pair in latest.pairs {
-      usual = usually(seen, source(pair)) else continue
-      if usual != pair.heard and latest.answer.kinship is :same_word {
-        odd.push((at, pair.heard, usual))
+    found = table.verdicts(question)
+    expect found.size == exchange.latest.size
+    for variant, latest in exchange.latest {
+      var odd = List<(Size, Text, Text)>()
+      for at, pair in latest.pairs {
+        usual = usually(seen, source(pair)) else continue
+        if usual != pair.heard and latest.answer.kinship is :same_word {
+          odd.push((at, pair.heard, usual))
+        }
       }
+
+      departures = table.departures(question.reference, latest.answer)
+      expect departures.map(one => (one.column, one.heard, one.usual.heard)) == odd
+
+      answers = question.variants[variant].answers
+      is_repeated = answers[..answers.size - 1].any(given => confirms(given, latest.answer))
+      expect found[variant]
+        == if odd.is_empty() { :no_departure } else if is_repeated { :unusual } else { :ask_again }
     }
-
-    expect table.departures(question).map(one => (one.column, one.heard, one.usual.heard)) == odd
-
-    earlier = question.answers_of(0)[..question.answers_of(0).size - 1]
-    is_repeated = earlier.any(given => confirms(given, latest.answer))
-    expect table.verdict(question)
-      == if odd.is_empty() { :no_departure } else if is_repeated { :unusual } else { :ask_again }
   }
 }
 

@@ -45,7 +45,8 @@ pub data Pair { sound: Text, position: Position, written: Text, heard: Text }
 // An answer that's built from its sounds, so a test knows them without aligning anything.
 pub data Utterance { pairs: List<Pair>, answer: Answer }
 
-pub data Exchange { question: Question, latest: Utterance? }
+// `latest` has the last thing that was said for each of the question's variants.
+pub data Exchange { question: Question, latest: List<Utterance> }
 
 table Sample | kept: Str | shifted: Str | stressed: Str {
   k          | "k"       | "x"          | "k"
@@ -58,11 +59,17 @@ table Sample | kept: Str | shifted: Str | stressed: Str {
 pub fn random_interview(seed: u64) -> List<Exchange> {
   var rng = random.new(seed), exchanges = List<Exchange>()
   for _ in 0..=rng.below(24) {
-    var word = List<Sample>(), said = List<Utterance>()
+    var word = List<Sample>(), variants = List<List<Utterance>>()
     for at in 0..2 + rng.below(4) { word.push(Sample.all[at % 2 * 2 + rng.below(2)]) }
-    for _ in 0..rng.below(4) { said.push(utter(word, edit rng)) }
-    question = asked(word.map(sound => sound.kept).join(""), said.map(one => one.answer))
-    exchanges.push(Exchange { question, latest: said.pop() })
+    for _ in 0..rng.below(4) {
+      var said = List<Utterance>()
+      for _ in 0..=rng.below(3) { said.push(utter(word, edit rng)) }
+      variants.push(said)
+    }
+
+    answers = variants.map(said => said.map(one => one.answer))
+    question = with_variants(word.map(sound => sound.kept).join(""), answers)
+    exchanges.push(Exchange { question, latest: variants.map(said => said[said.size - 1]) })
   }
 
   exchanges

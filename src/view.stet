@@ -42,8 +42,8 @@ pub fn show(edit app: App) {
 
 fn heading(form: Form) {
   verdicts = form.findings.verdicts
-  answered = verdicts.count(verdict => verdict is not :unanswered)
-  to_ask = verdicts.count(verdict => verdict is :ask_again)
+  answered = verdicts.count(question => not question.is_empty())
+  to_ask = verdicts.sum(question => question.count(verdict => verdict is :ask_again))
   names = [form.book.speaker, form.book.village].filter(name => not name.is_empty())
   title = if names.is_empty() { "Dialect Interview Book" } else { names.join(", ") }
   ui.row(gap: 2, padding: (1, 0), () => {

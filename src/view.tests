@@ -3,7 +3,7 @@ import csv
 import ./book { Book, Question }
 import ./export
 import ./field
-import ./samples { answer, asked, long_u_words, random_book }
+import ./samples { answer, asked, long_u_words, random_book, with_variants }
 
 const up = "\x1b[A"
 const left = "\x1b[D"
@@ -224,6 +224,19 @@ test "she's told when a later answer makes an earlier one stand out" {
   expect desk.press("hu:t\r").contains("1 other answer now breaks a pattern")
   expect desk.press(ctrl_n).contains("Recorded maus") and desk.app.form.selected == 3
   expect desk.press(up).contains("A prompted answer isn't counted")
+}
+
+test "the list has a question's variants and their most pressing sign, and the top counts each" {
+  (kept, odd) = (answer("muːs"), answer("maus"))
+  questions = long_u_words() + long_u_words() + [
+    with_variants("muːs", [[odd], [odd, odd], [odd]]),
+    with_variants("muːs", [[kept], [odd, odd]]),
+  ]
+
+  var desk = Desk { app: App.new(Book { questions }), session: ui.Session.new((80, 24)) }
+  screen = desk.press("")
+  expect screen.contains("? muːs maus / maus /…") and screen.contains("! muːs muːs / maus")
+  expect screen.contains("2 to ask again 8 of 8 answered")
 }
 
 test "the table shows the speaker's correspondences, and leaves the draft alone" {
