@@ -1,6 +1,6 @@
 // The state of the interface, and what each key does to it. There are no ports here.
 import extra/tui { Event }
-import ./book { Book }
+import ./book { Book, is_without, keeps_others }
 import ./field { BadKey }
 import ./form { Form, Refusal }
 
@@ -56,9 +56,11 @@ pub fn App.press(edit self, event: Event) -> Bool {
   spec was = old @form
   spec withdraws = old @dialog == :withdrawal and event is :key(:char('1'), _)
 
-  // While she stays at a question, only Tab or Esc on the form changes whether the draft is
+  // While she stays at a variant, only Tab or Esc on the form changes whether the draft is
   // prompted. A withdrawal may add that note, but never takes it back.
-  claim if @form.selected == was.selected and @form.draft.elicitation != was.draft.elicitation {
+  claim if @form.selected == was.selected
+      and (@form.variant == was.variant or withdraws)
+      and @form.draft.elicitation != was.draft.elicitation {
     withdraws and @form.draft.elicitation is :prompted
       or old @dialog is none and old @page is :form and event is :key(:tab | :escape, _)
   }
@@ -73,8 +75,13 @@ pub fn App.press(edit self, event: Event) -> Bool {
 
   // A withdrawal leaves the earlier answers alone, and a new one that she has begun.
   claim if @form.book != was.book and withdraws {
-    @form.answers() == was.answers()[..was.answers().size - 1]
+    (was.answers().size == 1 or @form.answers() == was.answers()[..was.answers().size - 1])
       and (was.draft.amends or not was.has_unrecorded_draft() or identical(@form.draft, was.draft))
+  }
+
+  // A new answer doesn't pass to the variant that takes the place of one that's removed.
+  claim if @form.book != was.book and withdraws and was.answers().size == 1 {
+    @form.draft.amends or @form.is_at_new_variant()
   }
 
   // Tab on the form always changes whether the draft is prompted.
@@ -117,13 +124,31 @@ pub fn App.press(edit self, event: Event) -> Bool {
       and answer.elicitation == was.draft.elicitation
   }
 
-  // At another question, it starts as that one's latest answer was, even if she's asking again.
-  claim if @form.selected != was.selected and @form.answers().last() is some(latest) {
+  // Only Esc or a withdrawal takes her to another of its variants while a draft is unrecorded.
+  claim if @form.selected == was.selected
+      and @form.variant != was.variant
+      and was.has_unrecorded_draft() {
+    withdraws or event is :key(:escape, _)
+  }
+
+  // At another question or variant, it starts as that one's latest answer was, even if she's asking
+  // again.
+  claim if (@form.selected != was.selected or @form.variant != was.variant)
+      and @form.answers().last() is some(latest) {
     @form.draft.elicitation == latest.elicitation
   }
 
   // No key reaches the answers to any question but the one that she's at.
   claim form.differs_only_at(@form.book.questions, was.book.questions, was.selected)
+
+  // Nor does any key reach another variant of that question.
+  claim if @form.book != was.book and @form.book.questions.get(was.selected) is some(now) {
+    if withdraws and was.answers().size == 1 {
+      is_without(now.variants, was.question().variants, was.variant)
+    } else {
+      keeps_others(now.variants, was.question().variants, was.variant)
+    }
+  }
 
   // Enter never ignores a draft that has a letter. It records it, or asks for a ruling.
   claim if event is :key(:enter, :plain)
@@ -194,6 +219,8 @@ fn App.press_on_form(edit self, event: Event) -> Bool {
   match event {
     :key(:char('a'), :ctrl) => @form.ask_again()
     :key(:char('n'), :ctrl) => @ask_next_again()
+    :key(:char('o'), :ctrl) => @form.start_variant()
+    :key(:char('f'), :ctrl) => @form.next_variant()
     :key(:char('d'), :ctrl) => @toggle_kinship()
     :key(:char('x'), :ctrl) => if not @form.answers().is_empty() { @dialog = :withdrawal }
     :key(:enter, :plain) => @enter()
@@ -248,8 +275,10 @@ fn App.press_in_dialog(edit self, dialog: Dialog, event: Event) -> Bool {
 }
 
 // She may only want to retype the word, so it takes a second Esc to discard her notes on it.
+// That includes the note that a new variant started out with.
 fn App.discard(edit self) {
-  if @form.discard_typing() and @form.has_unrecorded_draft() {
+  is_prompted_variant = @form.is_at_new_variant() and @form.draft.elicitation is :prompted
+  if @form.discard_typing() and (@form.has_unrecorded_draft() or is_prompted_variant) {
     @notice = :news("Your note is kept. Press Esc again to discard that too.")
   } else {
     @form.discard_draft()

@@ -1,7 +1,10 @@
 // The form that the fieldworker fills in: the question that she's at, and the answer that she's
 // typing. What she types reaches the book only when she records it.
 import ./alignment { align, is_plainly_same_word }
-import ./book { Answer, Book, Change, Elicitation, Kinship, Question, Spelling }
+import ./book {
+  Answer, Book, Change, Elicitation, Kinship, Question, Spelling, is_without, keeps_others,
+  max_variants,
+}
 import ./field { Field }
 import ./patterns { Correspondences, Row, Verdict }
 import ./symbols { Symbol }
@@ -30,19 +33,35 @@ pub type Form {
   // The selected question's variant that she's at. One past the last is a new one.
   pub readonly variant: Size,
   pub readonly draft: Draft,
-} where selected < book.questions.size and variant <= book.questions[selected].variants.size
+}
+  where selected < book.questions.size
+    and variant <= book.questions[selected].variants.size
+    and variant < max_variants
   // The findings are never out of date, so an answer stops counting as soon as it's amended.
   claim @findings.value == findings_of(@book.value)
   // Nothing changes the book but recording an answer or withdrawing one.
   claim every method except [record, withdraw, apply] { @book == old @book }
   // A draft stays prompted through editing, a ruling, recording and asking again.
-  claim every method except [toggle_elicitation, select, discard_draft, withdraw] {
-    @draft.elicitation == old @draft.elicitation
-  }
+  claim every method except [
+    toggle_elicitation,
+    select,
+    select_variant,
+    next_variant,
+    start_variant,
+    discard_draft,
+    withdraw,
+  ] { @draft.elicitation == old @draft.elicitation }
   // Typing or noting a new answer never turns it into one that replaces the last.
-  claim every method except [select, discard_draft, ask_again, record, withdraw] {
-    @draft.amends == old @draft.amends
-  }
+  claim every method except [
+    select,
+    select_variant,
+    next_variant,
+    start_variant,
+    discard_draft,
+    ask_again,
+    record,
+    withdraw,
+  ] { @draft.amends == old @draft.amends }
   // Only she can rule that it's the same word, and her ruling never passes to another spelling.
   claim every method except [rule] {
     if @draft.ruling == :same_word and not @shows_latest() {
@@ -52,10 +71,12 @@ pub type Form {
     }
   }
 
-pub table Refusal  | message: Str {
-  no_spelling      | "An answer needs a letter. To take one out of the book, press ^X."
-  needs_ruling     | "Say first whether it's the same word."
-  unrecorded_draft | "Press Enter to record this first, or Esc to discard it."
+pub table Refusal   | message: Str {
+  no_spelling       | "An answer needs a letter. To take one out of the book, press ^X."
+  needs_ruling      | "Say first whether it's the same word."
+  unrecorded_draft  | "Press Enter to record this first, or Esc to discard it."
+  no_answer         | "Record an answer first, and then add another variant."
+  too_many_variants | "A question can't have more than nine variants."
 }
 
 // A book opens at its first question that has no answer.
@@ -64,10 +85,14 @@ pub fn Form.new(take book: Book) -> Form {
   claim result.shows_latest()
 
   selected = book.questions.find_where(question => question.variants.is_empty()) else 0
-  draft = draft_of(book.questions[selected].answers_of(0))
+  variant = last_variant(book.questions[selected])
+  draft = draft_of(book.questions[selected].answers_of(variant))
   findings = Frozen.of(findings_of(book))
-  Form { book: Frozen.of(book), findings, selected, variant: 0, draft }
+  Form { book: Frozen.of(book), findings, selected, variant, draft }
 }
+
+// At a question with no answer, this is its new first variant.
+fn last_variant(question: Question) -> Size { max(question.variants.size - 1, 0) }
 
 fn findings_of(book: Book) -> Findings {
   correspondences = patterns.collect(book.questions)
@@ -85,14 +110,16 @@ fn draft_of(answers: [Answer]) -> Draft {
   }
 }
 
-// The draft is the variant's latest answer, symbol for symbol, or is blank if there's none.
+// The draft is the variant's latest answer, symbol for symbol, or is blank if the question has
+// no answer.
 spec fn Form.shows_latest(self) -> Bool {
   match @answers().last() {
     some(latest) => @draft.amends
       and @draft.field.symbols == latest.spelling
       and @draft.elicitation == latest.elicitation
       and @draft.ruling == latest.kinship
-    none => not @draft.amends
+    none => @question().variants.is_empty()
+      and not @draft.amends
       and @draft.field.symbols.is_empty()
       and @draft.elicitation is :volunteered
       and @draft.ruling is none
@@ -111,11 +138,17 @@ pub fn Form.answers(self) -> [Answer] { @question().answers_of(@variant) }
 
 pub fn Form.verdict(self) -> Verdict? { @findings.verdicts[@selected].get(@variant) }
 
+pub fn Form.is_at_new_variant(self) -> Bool { @variant == @question().variants.size }
+
+// Returns all of the question's answers. This variant's come once more at the end, so that its own
+// judgment of a spelling outranks another variant's.
+fn Form.judged_answers(self) -> List<Answer> { @question().all_answers() + @answers() }
+
 // Returns what the draft would be recorded as, or none if the fieldworker has to say. Once she has
 // heard a different word here, she always has to, since it may be one that sounds like the
 // reference.
 pub fn Form.kinship(self) -> Kinship? {
-  spec recorded = @answers()
+  spec recorded = @judged_answers()
   spec typed = @draft.field.symbols
 
   // Her ruling stands, and without one, so does the last judgment of this very spelling.
@@ -138,7 +171,7 @@ pub fn Form.kinship(self) -> Kinship? {
   }
 
   if @draft.ruling is not none { return @draft.ruling }
-  answers = @answers()
+  answers = @judged_answers()
   if answers.last_where(answer => answer.spelling == @draft.field.symbols) is some(judged) {
     return judged.kinship
   }
@@ -165,16 +198,28 @@ pub fn Form.has_unrecorded_draft(self) -> Bool {
   // So is a note that would keep a word out of the evidence, even before the word is typed.
   claim if not result and @draft.elicitation is :prompted {
     @answers().last()?.elicitation == :prompted
+      or @is_at_new_variant() and has_prompted_variant(@question())
   }
 
   claim if not result and @draft.ruling == :different_word {
     @answers().last()?.kinship == :different_word
   }
 
-  recorded = draft_of(@answers())
   @draft.field.symbols != @starting_spelling()
-    or @draft.elicitation != recorded.elicitation
-    or @draft.ruling is some(kinship) and kinship != (recorded.ruling else :same_word)
+    or @draft.elicitation != @starting_elicitation()
+    or @draft.ruling is some(kinship) and kinship != (@answers().last()?.kinship else :same_word)
+}
+
+spec fn has_prompted_variant(question: Question) -> Bool {
+  any variant in question.variants { variant.answers.last()?.elicitation == :prompted }
+}
+
+// A speaker who was prompted for one variant has heard a word for the thing, so a new variant
+// starts out as prompted too.
+fn Form.starting_elicitation(self) -> Elicitation {
+  if @answers().last() is some(latest) { return latest.elicitation }
+  was_prompted = @question().variants.any(variant => variant.latest().elicitation is :prompted)
+  if was_prompted { :prompted } else { :volunteered }
 }
 
 // Returns what the field had before she typed in it.
@@ -210,18 +255,24 @@ pub fn Form.discard_typing(edit self) -> Bool {
   true
 }
 
+// A new variant is no more than its draft, so the form goes back to the last one that's recorded.
 pub fn Form.discard_draft(edit self) {
   claim @shows_latest()
+  claim @variant
+    == if (old self).is_at_new_variant() { last_variant(@question()) } else { old @variant }
 
+  if @is_at_new_variant() { @variant = last_variant(@question()) }
   @draft = draft_of(@answers())
 }
 
 pub fn Form.select(edit self, question: Size) {
   require question < @book.questions.size
 
-  // Going back to an answer puts its very symbols in the field.
+  // Going back to a question puts the very symbols of its last variant in the field.
   claim if succeeds {
-    @selected == question and (question == old @selected or @shows_latest())
+    @selected == question
+      and (question == old @selected
+        or @shows_latest() and @variant >= @question().variants.size - 1)
   }
 
   // She can always move, unless that would lose what she has typed.
@@ -230,11 +281,49 @@ pub fn Form.select(edit self, question: Size) {
 
   if question == @selected { return }
   if @has_unrecorded_draft() { fail Refusal.unrecorded_draft }
-  (@selected, @variant) = (question, 0)
+  (@selected, @variant) = (question, last_variant(@book.questions[question]))
   @discard_draft()
 }
 
-// Starts another answer to this question. A speaker who has been prompted has heard the word, so
+pub fn Form.select_variant(edit self, variant: Size) {
+  require variant < @question().variants.size
+
+  claim fails == (old self).has_unrecorded_draft()
+  claim if fails { identical(self, old self) } else { @variant == variant and @shows_latest() }
+
+  if @has_unrecorded_draft() { fail Refusal.unrecorded_draft }
+  @variant = variant
+  @discard_draft()
+}
+
+// After the last variant comes the first.
+pub fn Form.next_variant(edit self) {
+  if @has_unrecorded_draft() { fail Refusal.unrecorded_draft }
+  count = @question().variants.size
+  if count > 0 {
+    @select_variant(if @variant + 1 < count { @variant + 1 } else { 0 })
+  }
+}
+
+pub fn Form.start_variant(edit self) {
+  claim fails == ((old self).has_unrecorded_draft() or @question().variants.size is 0 | 9)
+  claim if fails {
+    identical(self, old self)
+  } else {
+    @is_at_new_variant()
+      and @is_blank_and_new()
+      and (@draft.elicitation is :prompted) == has_prompted_variant(@question())
+  }
+
+  if @has_unrecorded_draft() { fail Refusal.unrecorded_draft }
+  count = @question().variants.size
+  if count == 0 { fail Refusal.no_answer }
+  if count == max_variants { fail Refusal.too_many_variants }
+  @variant = count
+  @draft = Draft { elicitation: @starting_elicitation() }
+}
+
+// Starts another answer for this variant. A speaker who has been prompted has heard the word, so
 // the new answer starts out as prompted too.
 pub fn Form.ask_again(edit self) {
   claim if succeeds { @is_blank_and_new() }
@@ -262,7 +351,7 @@ pub fn Form.record(edit self) {
   // No answer becomes the same word unless she said so, it was judged so before, or it's plain.
   claim if succeeds and @answers().last() is some(answer) and answer.kinship is :same_word {
     old @draft.ruling == :same_word
-      or (any judged in (old self).answers() {
+      or (any judged in (old self).question().all_answers() {
         judged.spelling == answer.spelling and judged.kinship is :same_word
       })
       or is_plainly_same_word(align(@question().reference, answer.spelling))
@@ -275,6 +364,11 @@ pub fn Form.record(edit self) {
   }
 
   claim differs_only_at(@book.questions, old @book.questions, old @selected)
+  claim if succeeds {
+    @variant == old @variant
+      and keeps_others(@question().variants, (old self).question().variants, @variant)
+  }
+
   claim if fails { identical(self, old self) } else { @shows_latest() }
 
   spelling = Spelling.of(@draft.field.symbols) else fail Refusal.no_spelling
@@ -288,7 +382,20 @@ pub fn Form.record(edit self) {
 pub fn Form.withdraw(edit self) {
   require not @answers().is_empty()
 
-  claim @answers() == (old self).answers()[..(old self).answers().size - 1]
+  spec had = (old self).answers()
+  spec variants = (old self).question().variants
+
+  // The variant goes with its only answer. She's then at the last one, or else at a new one, so
+  // that what she types next can't go to another variant.
+  claim if had.size == 1 {
+    is_without(@question().variants, variants, old @variant)
+      and (@is_at_new_variant() or @shows_latest() and @variant == @question().variants.size - 1)
+  } else {
+    keeps_others(@question().variants, variants, old @variant)
+      and @variant == old @variant
+      and @answers() == had[..had.size - 1]
+  }
+
   claim differs_only_at(@book.questions, old @book.questions, old @selected)
 
   // A new answer that she has begun isn't the one that's withdrawn.
@@ -303,7 +410,9 @@ pub fn Form.withdraw(edit self) {
 
   keeps_draft = not @draft.amends and @has_unrecorded_draft()
   was_prompted = @draft.elicitation is :prompted or @answers().last()?.elicitation == :prompted
+  removes_variant = @answers().size == 1
   @apply(:withdraw)
+  if removes_variant { @variant = @question().variants.size }
   if keeps_draft { return }
   if was_prompted { @draft = Draft { elicitation: :prompted } } else { @discard_draft() }
 }

@@ -1,4 +1,4 @@
-import ./samples { answer, asked, long_u_words }
+import ./samples { answer, asked, long_u_words, with_variants }
 
 // A form at "mouse", after three words that make a pattern.
 fn at_mouse() -> Form {
@@ -95,4 +95,50 @@ test "another word for the thing waits for a ruling, even if it has much the sam
   (reference, heard) = each(("fuos", "bei"), ("huːs", "hei"), ("geis", "xitsː"))
   var form = Form.new(Book { questions: [asked(reference)] })
   expect form.enter(heard) fails Refusal.needs_ruling
+}
+
+fn at_house(variants: [List<Answer>]) -> Form {
+  Form.new(Book { questions: [with_variants("huːs", variants)] })
+}
+
+test "a spelling is judged from the answers of every variant" {
+  var form = at_house([[answer("hoːs", kinship: :different_word)], [answer("hyːsli")]])
+  form.start_variant()
+  form.enter("ho:s")
+  expect form.answers() == [answer("hoːs", kinship: :different_word)]
+  form.start_variant()
+  form.enter("hy:sli")
+  expect form.answers() == [answer("hyːsli")]
+  form.start_variant()
+  expect form.enter("hu:s") fails Refusal.needs_ruling
+}
+
+test "where two variants disagree about a spelling, each keeps its own ruling" {
+  rulings = Kinship.all.map(kinship => answer("hoːs", kinship: kinship))
+  at = each(0, 1)
+  var form = at_house([[rulings[0]], [rulings[1]]])
+  form.select_variant(at)
+  form.ask_again()
+  form.enter("ho:s")
+  expect form.answers() == [rulings[at], rulings[at]]
+}
+
+test "a new variant is prompted just if some variant's latest answer is" {
+  (freely, prompted) = (answer("huːs"), answer("hyːs", :prompted))
+  var form = at_house([[freely, prompted], [freely]])
+  form.start_variant()
+  expect form.draft == Draft { elicitation: :prompted } and not form.has_unrecorded_draft()
+  form = at_house([[prompted, freely], [freely]])
+  form.start_variant()
+  expect form.draft == Draft {}
+}
+
+test "an answer that she has begun outlasts its variant, and doesn't go to the next one" {
+  var form = at_house([[answer("haus")], [answer("hyːs")]])
+  form.next_variant()
+  form.ask_again()
+  form.edit_spelling((edit field) => field.type_text("hu:s"))
+  form.withdraw()
+  form.record()
+  expect form.question() == with_variants("huːs", [[answer("hyːs")], [answer("huːs")]])
 }

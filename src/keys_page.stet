@@ -13,6 +13,8 @@ const commands: List<(Text, Text)> = [
   ("^A", "ask again"),
   ("^N", "next to ask again"),
   ("^X", "withdraw the answer"),
+  ("^O", "another variant"),
+  ("^F", "next variant"),
   ("^T", "correspondences"),
   ("^E", "export"),
 ]

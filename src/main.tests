@@ -11,6 +11,8 @@ import ./samples { asked }
 const quit = "\x11"
 const up = "\x1b[A"
 const down = "\x1b[B"
+const another_variant = "\x0f"
+const next_variant = "\x06"
 const withdraw = "\x181"
 const questions_csv = "prompt,reference\nhouse,hu:s\nmouse,mu:s\n"
 
@@ -415,5 +417,80 @@ test "a comma or a semicolon is still a mark in a reference, and typing is as it
     expect shows(process, "xe::s", "Answer     xes ")
     book = storage.decode(read_file("anna/book.json") else panic("there's a book"))
     expect book.questions.map(question => spelled(question.reference)) == ["xęːs", "s huˑs"]
+  })
+}
+
+test "a second variant is kept beside the first, and the two are one word" with scenarios {
+  on_machine(() => {
+    process = open_form()
+    expect shows(process, "hu:s\r{up}{another_variant}hy:s\r", "huːs / hyːs")
+    expect screen(process).contains("2 of 60 ─") and screen(process).contains("1 of 60 answered")
+    finish(process, "\x05")
+    expect rows_of_question(1) == [
+      "huːs,volunteered,same word,yes,recorded,,1",
+      "hyːs,volunteered,same word,yes,recorded,,2",
+    ]
+    expect exported("correspondences") == [
+      ",,h,word-initial,h,1,unsettled,huːs",
+      ",,s,word-final,s,1,unsettled,huːs",
+      ",,uː,non-final,uː,1,unsettled,huːs",
+      ",,uː,non-final,yː,1,unsettled,hyːs",
+    ]
+  })
+}
+
+test "three variants of one question don't make a pattern" with scenarios {
+  on_machine(() => {
+    process = open_form()
+    variants = "hu:s\r{up}{another_variant}hu:z\r{up}{another_variant}hu:s=\r"
+    expect shows(process, "{variants}mu:s\r\x05", "Exported")
+    expect exported("correspondences").has(`,,uː,non-final,uː,2,unsettled,"huːs, muːs"`)
+    expect shows(process, "lu:s\r\x0e", "There's nothing to ask again.")
+    finish(process, "\x05")
+    expect exported("correspondences")[3..] == [
+      `,,s,word-final,s,3,unsettled,"huːs, muːs, luːs"`,
+      ",,s,word-final,z,1,unsettled,huːz",
+      ",,s,word-final,ʃ,1,unsettled,huːʃ",
+      `,,uː,non-final,uː,3,pattern,"huːs, muːs, luːs"`,
+    ]
+  })
+}
+
+const odd_fist = "hu:s\rmu:s\rlu:s\rfu:s=t\r{up}{another_variant}faus=t\r"
+
+test "a variant that breaks a pattern is asked again and confirmed by itself" with scenarios {
+  on_machine(() => {
+    process = open_form()
+    expect shows(process, odd_fist, "Ask again, or press Enter")
+    expect screen(process).contains("? fist") and screen(process).contains("1 to ask again")
+    expect shows(process, "faus=t\r", "! fist")
+    finish(process, "\x05")
+    expect rows_of_question(4) == [
+      "fuːʃt,volunteered,same word,yes,recorded,,1",
+      "fauʃt,volunteered,same word,no,superseded,,2",
+      "fauʃt,volunteered,same word,yes,unusual but confirmed,uː (non-final) is au and usually uː,2",
+    ]
+
+    expect exported("correspondences").last_items(2) == [
+      `,,uː,non-final,uː,4,pattern,"huːs, muːs, luːs, fuːʃt"`,
+      ",,uː,non-final,au,1,exception,fauʃt",
+    ]
+  })
+}
+
+test "a prompted variant is no evidence, and its note passes to a new one" with scenarios {
+  on_machine(() => {
+    process = open_form()
+    expect shows(process, "hu:s\r{up}{another_variant}\thy:s\r\x14", "unsettled")
+    expect screen(process).count("unsettled  huːs") == 3 and screen(process).count("unsettled") == 3
+    expect shows(process, "\x14{up}{another_variant}", "It was     prompted")
+    expect not screen(process).contains("Answer     h")
+    expect shows(process, "\x1b", "Answer     hyːs")
+    process.type_text(withdraw)
+    wait(500ms)
+    expect screen(process).contains("It was     prompted") and not screen(process).contains("hyːs")
+    finish(process, "hu:z\r\x05")
+    expect rows_of_question(1)
+      == ["huːs,volunteered,same word,yes,recorded,,1", "huːz,prompted,same word,no,recorded,,2"]
   })
 }

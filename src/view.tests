@@ -17,8 +17,10 @@ const escape = "\x1b"
 const ctrl_a = "\x01"
 const ctrl_c = "\x03"
 const ctrl_d = "\x04"
+const ctrl_f = "\x06"
 const ctrl_k = "\x0b"
 const ctrl_n = "\x0e"
+const ctrl_o = "\x0f"
 const ctrl_q = "\x11"
 const ctrl_t = "\x14"
 const ctrl_x = "\x18"
@@ -187,6 +189,22 @@ test "a note of prompted that she hasn't recorded yet outlasts a withdrawal too"
   expect desk.mouse_answers() == [answer("muːs", :prompted)]
 }
 
+test "a new variant that started out as prompted still is when she retypes it after Esc" {
+  var desk = at_mouse()
+  _ = desk.press("\tmu:s\r{up}{ctrl_o}\tmú:s\r{up}")
+  expect desk.press("{ctrl_o}mo{escape}").contains("Your note is kept")
+  _ = desk.press("mù:s\r")
+  expect desk.mouse_answers()
+    == [answer("muːs", :prompted), answer("múːs"), answer("mùːs", :prompted)]
+}
+
+test "a variant that isn't recorded has nothing to withdraw, and leaves no trace" {
+  var desk = at_mouse()
+  expect not desk.press("mu:s\r{up}{ctrl_o}{ctrl_x}").contains("Take")
+  expect desk.press(each(escape, "mo{escape}", ctrl_f, "\r{up}")).contains("Answer muːs │")
+  expect desk.mouse_answers() == [answer("muːs")]
+}
+
 test "quitting from a dialog asks about the draft too" {
   var desk = at_mouse()
   expect desk.press("rat\r{each(ctrl_c, ctrl_q)}").contains("isn't recorded")
@@ -278,6 +296,8 @@ test "the whole chart of keys fits an ordinary terminal" {
   expect screen.contains("o>< œ")
     and screen.contains(": ◌ː long")
     and screen.contains("^X withdraw")
+    and screen.contains("^O another variant")
+    and screen.contains("^F next variant")
 }
 
 const strokes: List<Text> = [
@@ -303,8 +323,10 @@ const strokes: List<Text> = [
   escape,
   ctrl_a,
   ctrl_d,
+  ctrl_f,
   ctrl_k,
   ctrl_n,
+  ctrl_o,
   ctrl_t,
   "{ctrl_x}1",
 ]
