@@ -343,13 +343,12 @@ fn App.record(edit self) {
 }
 
 fn App.ask_next_again(edit self) {
-  verdicts = @form.findings.verdicts
-  for distance in 1..=verdicts.size {
-    at = (@form.selected + distance) % verdicts.size
-    if not verdicts[at].has(:ask_again) { continue }
-    @form.select(at)
-    return @form.ask_again()
+  next = @form.next_to_ask_again() else {
+    @notice = :news("There's nothing to ask again.")
+    return
   }
 
-  @notice = :news("There's nothing to ask again.")
+  @form.select(next.question)
+  @form.select_variant(next.variant)
+  @form.ask_again()
 }

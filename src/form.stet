@@ -2,8 +2,8 @@
 // typing. What she types reaches the book only when she records it.
 import ./alignment { align, is_plainly_same_word }
 import ./book {
-  Answer, Book, Change, Elicitation, Kinship, Question, Spelling, is_without, keeps_others,
-  max_variants,
+  Answer, Book, Change, Elicitation, Kinship, Question, Spelling, VariantId, is_without,
+  keeps_others, max_variants,
 }
 import ./field { Field }
 import ./patterns { Correspondences, Row, Verdict }
@@ -137,6 +137,21 @@ pub fn Form.question(self) -> read Question { @book.questions[@selected] }
 pub fn Form.answers(self) -> [Answer] { @question().answers_of(@variant) }
 
 pub fn Form.verdict(self) -> Verdict? { @findings.verdicts[@selected].get(@variant) }
+
+// Returns the first variant after the selected one that's worth asking again, or else the first in
+// the book.
+pub fn Form.next_to_ask_again(self) -> VariantId? {
+  var first: VariantId? = none
+  for question, verdicts in @findings.verdicts {
+    for variant, verdict in verdicts {
+      if verdict is not :ask_again { continue }
+      if (question, variant) > (@selected, @variant) { return VariantId { question, variant } }
+      if first is none { first = VariantId { question, variant } }
+    }
+  }
+
+  first
+}
 
 pub fn Form.is_at_new_variant(self) -> Bool { @variant == @question().variants.size }
 

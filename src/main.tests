@@ -478,6 +478,21 @@ test "a variant that breaks a pattern is asked again and confirmed by itself" wi
   })
 }
 
+test "two variants don't confirm each other, and Ctrl-N visits both" with scenarios {
+  on_machine(() => {
+    process = open_form()
+    expect shows(process, "{odd_fist}{another_variant}faus=t\r", "2 to ask again")
+    expect shows(process, "{up}{up}{up}", "1 of 60 ─")
+    finish(process, "\x05")
+    expect exported("correspondences").has(",,uː,non-final,au,1,exception,fauʃt")
+
+    // The stress shows which variant each answer went to.
+    finish(open_form(), "{up.repeat(4)}\x0efa'us=t\r\x0efau's=t\r\x05")
+    expect rows_of_question(4).map(row => "{row.cut(',').0} {row.split_text(",")[6]}")
+      == ["fuːʃt 1", "fauʃt 2", "fáuʃt 2", "fauʃt 3", "faúʃt 3"]
+  })
+}
+
 test "a prompted variant is no evidence, and its note passes to a new one" with scenarios {
   on_machine(() => {
     process = open_form()

@@ -244,6 +244,27 @@ test "she's told when a later answer makes an earlier one stand out" {
   expect desk.press(up).contains("A prompted answer isn't counted")
 }
 
+test "she's told when one variant makes another stand out" {
+  var desk = at_mouse()
+  _ = desk.press("{up}\t\r\tmaus\r{up}{ctrl_o}")
+  expect desk.press("\tmu:s\r").contains("1 other answer now breaks a pattern")
+}
+
+test "Ctrl-N goes round every variant that's worth asking again, in order" (seed: u64) {
+  var app = App.new(random_book(seed)), doubtful = List<(Size, Size)>()
+  for question, verdicts in app.form.findings.verdicts {
+    for variant, verdict in verdicts {
+      if verdict is :ask_again { doubtful.push((question, variant)) }
+    }
+  }
+
+  passed = doubtful.count(id => id <= (app.form.selected, app.form.variant))
+  for id in doubtful[passed..] + doubtful {
+    _ = app.press(:key(:char('n'), :ctrl))
+    expect (app.form.selected, app.form.variant) == id and not app.form.draft.amends
+  }
+}
+
 test "the list has a question's variants and their most pressing sign, and the top counts each" {
   (kept, odd) = (answer("muːs"), answer("maus"))
   questions = long_u_words() + long_u_words() + [
