@@ -13,12 +13,20 @@ import ./symbols { Symbol, spelled }
 
 const caption_width = 11
 
+// With more variants than this, a screen of 24 rows has no room for blank lines on the form.
+const few_variants = 3
+
 pub fn show(form: Form) {
   ui.row(height: :fill, () => {
     ui.panel("Questions", width: :percent(40), () => question_list(form))
     title = "{form.selected + 1} of {form.book.questions.size}"
-    ui.panel(title, width: :fill, gap: 1, padding: (1, 0), () => {
-      ui.text(form.question().prompt, style: styles.strong)
+    gap = if form.question().variants.size > few_variants { 0 } else { 1 }
+    ui.panel(title, width: :fill, gap: gap, padding: (1, 0), () => {
+      ui.column(() => {
+        ui.text(form.question().prompt, style: styles.strong)
+        variant_list(form)
+      })
+
       ui.column(() => draft_fields(form))
       analysis(form)
     })
@@ -36,6 +44,27 @@ fn question_list(form: Form) {
         ui.label(words.join(" / "), width: :at_most(14))
       }
     })
+  })
+}
+
+fn variant_list(form: Form) {
+  variants = form.question().variants
+  for at, variant in variants {
+    numbered(at, at == form.variant, () => {
+      ui.label(sign([form.findings.verdicts[form.selected][at]]), style: styles.advice)
+      ui.label(listed(variant.latest()), width: :at_most(24))
+    })
+  }
+
+  if form.is_at_new_variant() and not variants.is_empty() {
+    numbered(form.variant, true, () => ui.label("  new variant", style: styles.muted))
+  }
+}
+
+fn numbered(variant: Size, is_selected: Bool, children: fn()) {
+  ui.row(gap: 1, style: if is_selected { styles.strong } else { styles.plain }, () => {
+    ui.label("{if is_selected { "▸" } else { " " }} {variant + 1}")
+    children()
   })
 }
 

@@ -483,11 +483,13 @@ test "two variants don't confirm each other, and Ctrl-N visits both" with scenar
     process = open_form()
     expect shows(process, "{odd_fist}{another_variant}faus=t\r", "2 to ask again")
     expect shows(process, "{up}{up}{up}", "1 of 60 ─")
-    finish(process, "\x05")
+    expect shows(process, "\x0e", "▸ 2 ? fauʃt") and screen(process).contains("4 of 60 ─")
+    expect shows(process, "\x0e", "▸ 3 ? fauʃt")
+    expect shows(process, "\x05", "Exported")
     expect exported("correspondences").has(",,uː,non-final,au,1,exception,fauʃt")
 
     // The stress shows which variant each answer went to.
-    finish(open_form(), "{up.repeat(4)}\x0efa'us=t\r\x0efau's=t\r\x05")
+    finish(process, "\x0efa'us=t\r\x0efau's=t\r\x05")
     expect rows_of_question(4).map(row => "{row.cut(',').0} {row.split_text(",")[6]}")
       == ["fuːʃt 1", "fauʃt 2", "fáuʃt 2", "fauʃt 3", "faúʃt 3"]
   })
@@ -501,8 +503,7 @@ test "a prompted variant is no evidence, and its note passes to a new one" with 
     expect shows(process, "\x14{up}{another_variant}", "It was     prompted")
     expect not screen(process).contains("Answer     h")
     expect shows(process, "\x1b", "Answer     hyːs")
-    process.type_text(withdraw)
-    wait(500ms)
+    expect shows(process, withdraw, "▸ 2   new variant")
     expect screen(process).contains("It was     prompted") and not screen(process).contains("hyːs")
     finish(process, "hu:z\r\x05")
     expect rows_of_question(1)

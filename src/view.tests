@@ -278,6 +278,20 @@ test "the list has a question's variants and their most pressing sign, and the t
   expect screen.contains("2 to ask again 8 of 8 answered")
 }
 
+test "the form lists the variants with their signs, and aligns the one that's selected" {
+  var desk = at_mouse()
+  _ = desk.press("maus\rmaus\r{up}{ctrl_o}rat\r2{up}{ctrl_o}\tmy:s\r1")
+  screen = desk.press(ctrl_o)
+  expect ["│ 1 ! maus │", "│ 2 ≠rat │", "│ 3 ? (myːs) │", "│ ▸ 4 new variant │"].all(
+    row => screen.contains(row)
+  )
+  expect screen.count("▸") == 1 and not screen.contains("Heard")
+  expect desk.press(ctrl_f).contains("▸ 1 ! maus") and desk.press("").contains("Heard m au s")
+  expect desk.press("{ctrl_f}{ctrl_f}").contains("▸ 3 ?")
+    and desk.press("").contains("Heard m yː s")
+  expect desk.press(ctrl_f).contains("▸ 1") and desk.press("{up}\r").contains("▸ 3")
+}
+
 test "the table shows the speaker's correspondences, and leaves the draft alone" {
   var desk = at_mouse()
   expect desk.press("mu{ctrl_t}").contains("uː non-final uː 3 pattern huːs, luːs, uːs")
