@@ -1,5 +1,6 @@
 // One speaker's interview: the questions, and every answer as the fieldworker recorded it.
 import json { Json }
+import ./remark { Remark }
 import ./symbols { Symbol, without_outer_spaces, without_stress }
 
 pub type Spelling = List<Symbol> where it.any(symbol => not symbol.is_boundary()), "needs a letter"
@@ -16,7 +17,8 @@ pub data Answer { spelling: Spelling, elicitation: Elicitation, kinship: Kinship
 
 // One of the speaker's words for a thing, or one way of saying it. It has several answers if it was
 // asked again. They're in order, and the last one stands.
-pub data Variant { answers: List<Answer> } where answers.size > 0, "needs an answer"
+pub data Variant { answers: List<Answer>, remark: Remark = "" }
+  where answers.size > 0, "needs an answer"
 
 pub const max_variants = 9
 
@@ -59,7 +61,7 @@ pub fn Question.answers_of(self, variant: Size) -> [Answer] {
 pub fn Question.all_answers(self) -> List<Answer> { @variants.flat_map(variant => variant.answers) }
 
 // `amend` and `withdraw` are about a variant's latest answer.
-pub type Change = add(Answer) | amend(Answer) | withdraw
+pub type Change = add(Answer) | amend(Answer) | withdraw | remark(Remark)
 
 pub fn Question.apply(edit self, variant: Size, change: Change) {
   require variant < @variants.size or variant == @variants.size and change is :add(_)
@@ -72,6 +74,12 @@ pub fn Question.apply(edit self, variant: Size, change: Change) {
     :add(answer) => @answers_of(variant) == had + [answer]
     :amend(answer) => @answers_of(variant) == had[..had.size - 1] + [answer]
     :withdraw => had.size == 1 or @answers_of(variant) == had[..had.size - 1]
+    :remark(text) => @answers_of(variant) == had and @variants[variant].remark == text
+  }
+
+  // A remark stays with its variant whatever happens to the answers, and a new variant has none.
+  claim if change is not :remark(_) and not (change is :withdraw and had.size == 1) {
+    @variants[variant].remark == if had.is_empty() { "" } else { (old @variants)[variant].remark }
   }
 
   // A variant goes only with its last answer, and no other one changes.
@@ -88,6 +96,7 @@ pub fn Question.apply(edit self, variant: Size, change: Change) {
     :amend(answer) => @variants[variant].answers[count - 1] = answer
     :withdraw if count == 1 => @variants.remove(variant)
     :withdraw => @variants[variant].answers.truncate(count - 1)
+    :remark(text) => @variants[variant].remark = text
   }
 }
 

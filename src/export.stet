@@ -11,7 +11,7 @@ const byte_order_mark = "\u{feff}"
 
 const transcription_header: List<Text> = headings(
   "speaker,village,question,prompt,reference,answer,elicitation,word,evidence,status,departures,"
-    + "variant"
+    + "variant,remark"
 )
 
 const correspondence_header: List<Text> =
@@ -99,7 +99,7 @@ fn question_rows(book: Book, at: Size, table: Correspondences) -> List<List<Text
 
   question = book.questions[at]
   if question.variants.is_empty() {
-    return [question_cells(book, at) + ["", "", "", "no", "unanswered", "", ""]]
+    return [question_cells(book, at) + ["", "", "", "no", "unanswered", "", "", ""]]
   }
 
   var rows = List<List<Text>>()
@@ -144,6 +144,11 @@ fn variant_rows(book: Book, at: Size, index: Size, table: Correspondences) -> Li
         and answer.kinship is not :different_word)
   }
 
+  // The remark is there as she typed it, on the latest row alone.
+  claim every nth, row in result {
+    row[12] == if nth == result.size - 1 { given.remark } else { "" }
+  }
+
   // The latest has the status that the form gives it.
   claim result[result.size - 1][9] == status(table.verdict(book.questions[at].reference, given))
 
@@ -162,12 +167,13 @@ fn answer_cells(
 ) -> List<List<Text>> {
   latest = variant.latest()
   earlier = variant.answers[..variant.answers.size - 1]
-  var rows = earlier.map(answer => as_recorded(answer) + ["no", "superseded", "", "{number}"])
+  var rows = earlier.map(answer => as_recorded(answer) + ["no", "superseded", "", "{number}", ""])
   judged: List<Text> = [
     if patterns.is_evidence(latest) { "yes" } else { "no" },
     status(table.verdict(reference, variant)),
     table.departures(reference, latest).map(described).join("; "),
     "{number}",
+    variant.remark,
   ]
 
   rows.push(as_recorded(latest) + judged)

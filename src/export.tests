@@ -17,15 +17,15 @@ fn findings(book: Book) -> Findings { Form.new(book).findings.value }
 
 test "every answer is exported, with how it was given and judged" {
   expect transcriptions(interview(), findings(interview())).replace("\r\n", "\n") == """
-    \u{feff}speaker,village,question,prompt,reference,answer,elicitation,word,evidence,status,departures,variant
-    Anna,Elm,1,huːs,huːs,huːs,volunteered,same word,yes,recorded,,1
-    Anna,Elm,2,luːs,luːs,luːs,volunteered,same word,yes,recorded,,1
-    Anna,Elm,3,uːs,uːs,uːs,volunteered,same word,yes,recorded,,1
-    Anna,Elm,4,muːs,muːs,mũːs,volunteered,same word,no,superseded,,1
-    Anna,Elm,4,muːs,muːs,mãus,volunteered,same word,yes,ask again,uː (non-final) is ãu and usually uː,1
-    Anna,Elm,5,huːt,huːt,huːt,prompted,same word,no,recorded,,1
-    Anna,Elm,6,butər,butər,aŋkxə,volunteered,different word,no,recorded,,1
-    Anna,Elm,7,iːs,iːs,,,,no,unanswered,,
+    \u{feff}speaker,village,question,prompt,reference,answer,elicitation,word,evidence,status,departures,variant,remark
+    Anna,Elm,1,huːs,huːs,huːs,volunteered,same word,yes,recorded,,1,
+    Anna,Elm,2,luːs,luːs,luːs,volunteered,same word,yes,recorded,,1,
+    Anna,Elm,3,uːs,uːs,uːs,volunteered,same word,yes,recorded,,1,
+    Anna,Elm,4,muːs,muːs,mũːs,volunteered,same word,no,superseded,,1,
+    Anna,Elm,4,muːs,muːs,mãus,volunteered,same word,yes,ask again,uː (non-final) is ãu and usually uː,1,
+    Anna,Elm,5,huːt,huːt,huːt,prompted,same word,no,recorded,,1,
+    Anna,Elm,6,butər,butər,aŋkxə,volunteered,different word,no,recorded,,1,
+    Anna,Elm,7,iːs,iːs,,,,no,unanswered,,,
 
     """
 }
@@ -86,7 +86,7 @@ fn expected_rows(book: Book, found: Findings, at: Size, index: Size) -> List<Lis
     ]
 
     if nth < variant.answers.size - 1 {
-      expected.push(noted + ["no", "superseded", "", "{index + 1}"])
+      expected.push(noted + ["no", "superseded", "", "{index + 1}", ""])
       continue
     }
 
@@ -105,6 +105,7 @@ fn expected_rows(book: Book, found: Findings, at: Size, index: Size) -> List<Lis
       verdict,
       departures.join("; "),
       "{index + 1}",
+      variant.remark,
     ]
     expected.push(noted + judged)
   }
@@ -124,7 +125,7 @@ fn check_transcriptions(book: Book) {
       spelled(question.reference),
     ]
     if question.variants.is_empty() {
-      expected.push(start + ["", "", "", "no", "unanswered", "", ""])
+      expected.push(start + ["", "", "", "no", "unanswered", "", "", ""])
     }
 
     for index in 0..question.variants.size {
@@ -134,7 +135,7 @@ fn check_transcriptions(book: Book) {
 
   names =
     "speaker village question prompt reference answer elicitation word evidence status departures"
-  expect read_back(transcriptions(book, found), "{names} variant") == expected
+  expect read_back(transcriptions(book, found), "{names} variant remark") == expected
 }
 
 test "every column of any book's transcriptions reads back" (book: Book) {
@@ -152,4 +153,12 @@ test "a prompt or a name can't break out of its cell, or run as a formula" {
   check_transcriptions(book)
   expect not csv.rows(transcriptions(book, findings(book)), ',')[1]
     .any(cell => cell.starts_with("="))
+}
+
+test "a remark reads back as it was typed, and affects no pattern" {
+  var book = interview()
+  text: Text = each("=1+1", "-li, jünger", " a; \"b\", -c ", "'s Huus", "'=", "ju\u{308}nger")
+  book.questions[3].apply(0, :remark(text))
+  check_transcriptions(book)
+  expect findings(book) == findings(interview())
 }

@@ -296,7 +296,7 @@ test "a prompted word that's withdrawn and retyped is no evidence" with scenario
     expect shows(process, "{up}{withdraw}", "0 of 60 answered")
     expect screen(process).contains("It was     prompted") and not screen(process).contains("huːz")
     finish(process, "hu:s\r\x05")
-    expect rows_of_question(1) == ["huːs,prompted,same word,no,recorded,,1"]
+    expect rows_of_question(1) == ["huːs,prompted,same word,no,recorded,,1,"]
     expect exported("correspondences").is_empty()
   })
 }
@@ -311,11 +311,13 @@ test "the answer before a withdrawn prompted one keeps its own note" with scenar
       expect shows(process, "\x1b", "It was     volunteered")
       expect shows(process, down, "2 of 60 ─")
       finish(process, "\x05")
-      expect rows_of_question(1) == ["huːs,volunteered,same word,yes,recorded,,1"]
+      expect rows_of_question(1) == ["huːs,volunteered,same word,yes,recorded,,1,"]
     } else {
       finish(process, "hy:s\r\x05")
-      expect rows_of_question(1)
-        == ["huːs,volunteered,same word,no,superseded,,1", "hyːs,prompted,same word,no,recorded,,1"]
+      expect rows_of_question(1) == [
+        "huːs,volunteered,same word,no,superseded,,1,",
+        "hyːs,prompted,same word,no,recorded,,1,",
+      ]
     }
   })
 }
@@ -427,8 +429,8 @@ test "a second variant is kept beside the first, and the two are one word" with 
     expect screen(process).contains("2 of 60 ─") and screen(process).contains("1 of 60 answered")
     finish(process, "\x05")
     expect rows_of_question(1) == [
-      "huːs,volunteered,same word,yes,recorded,,1",
-      "hyːs,volunteered,same word,yes,recorded,,2",
+      "huːs,volunteered,same word,yes,recorded,,1,",
+      "hyːs,volunteered,same word,yes,recorded,,2,",
     ]
     expect exported("correspondences") == [
       ",,h,word-initial,h,1,unsettled,huːs",
@@ -466,9 +468,9 @@ test "a variant that breaks a pattern is asked again and confirmed by itself" wi
     expect shows(process, "faus=t\r", "! fist")
     finish(process, "\x05")
     expect rows_of_question(4) == [
-      "fuːʃt,volunteered,same word,yes,recorded,,1",
-      "fauʃt,volunteered,same word,no,superseded,,2",
-      "fauʃt,volunteered,same word,yes,unusual but confirmed,uː (non-final) is au and usually uː,2",
+      "fuːʃt,volunteered,same word,yes,recorded,,1,",
+      "fauʃt,volunteered,same word,no,superseded,,2,",
+      "fauʃt,volunteered,same word,yes,unusual but confirmed,uː (non-final) is au and usually uː,2,",
     ]
 
     expect exported("correspondences").last_items(2) == [
@@ -507,6 +509,28 @@ test "a prompted variant is no evidence, and its note passes to a new one" with 
     expect screen(process).contains("It was     prompted") and not screen(process).contains("hyːs")
     finish(process, "hu:z\r\x05")
     expect rows_of_question(1)
-      == ["huːs,volunteered,same word,yes,recorded,,1", "huːz,prompted,same word,no,recorded,,2"]
+      == ["huːs,volunteered,same word,yes,recorded,,1,", "huːz,prompted,same word,no,recorded,,2,"]
+  })
+}
+
+test "a book from before there were variants opens with its answers as variant 1" with scenarios {
+  word = `[{"letter":"h","marks":[]},{"letter":"u","marks":["long"]},{"letter":"s","marks":[]}]`
+  answers = `{"spelling":`
+    + word
+    + `,"elicitation":"volunteered","kinship":"same_word"},`
+    + `{"spelling":`
+    + word.replace(`"s"`, `"z"`)
+    + `,"elicitation":"prompted","kinship":"same_word"}`
+  question = `{"prompt":"house (Haus)","reference":` + word + `,"answers":[]}`
+  questions = [question.replace(`"answers":[`, `"answers":[` + answers)] + List.filled(59, question)
+  saved = `{"speaker":"","village":"","questions":[` + questions.join(",") + "]}"
+  scenarios.run(main, autostart: false, files: [("anna/book.json", saved)], () => {
+    process = open_form()
+    expect shows(process, up, "▸ 1   (huːz)")
+    finish(process, "\x05")
+    expect rows_of_question(1)
+      == ["huːs,volunteered,same word,no,superseded,,1,", "huːz,prompted,same word,no,recorded,,1,"]
+    expect exported("transcriptions").count(row => row.ends_with(",no,unanswered,,,")) == 59
+    expect exported("correspondences").is_empty() and read_file("anna/book.json") == saved
   })
 }

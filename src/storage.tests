@@ -29,3 +29,11 @@ test "a variant with no answer is refused, and so is a tenth" {
   expect decode(encode(book).replace(variant, `{"answers":[]}`)) fails json.Error { .. }
   expect decode(encode(book).replace("[{variant}", "[{variant},{variant}")) fails json.Error { .. }
 }
+
+test "any book reopens as it was saved" (book: Book) { expect decode(encode(book)) == book }
+
+test "a remark that breaks its limits is refused and not cut short" {
+  text = encode(Book { questions: [asked("a", [answer("o")])] })
+  remark: Text = each("a".repeat(201), `a\nb`)
+  expect decode(text.replace(`"remark":"`, `"remark":"` + remark)) fails json.Error { .. }
+}
