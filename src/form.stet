@@ -7,6 +7,7 @@ import ./book {
 }
 import ./field { Field }
 import ./patterns { Correspondences, Row, Verdict }
+import ./remark { Remark }
 import ./symbols { Symbol }
 
 pub data Draft {
@@ -135,6 +136,9 @@ pub fn Form.question(self) -> read Question { @book.questions[@selected] }
 
 // Returns the answers of the variant that she's at.
 pub fn Form.answers(self) -> [Answer] { @question().answers_of(@variant) }
+
+// Returns the saved remark of the variant that she's at.
+pub fn Form.remark(self) -> Remark { @question().variants.get(@variant)?.remark else "" }
 
 pub fn Form.verdict(self) -> Verdict? { @findings.verdicts[@selected].get(@variant) }
 

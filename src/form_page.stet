@@ -16,9 +16,16 @@ const caption_width = 11
 // With more variants than this, a screen of 24 rows has no room for blank lines on the form.
 const few_variants = 3
 
+// A screen of 24 rows has this many for a remark, below one row of the list of questions.
+const remark_rows = 16
+
 pub fn show(form: Form) {
   ui.row(height: :fill, () => {
-    ui.panel("Questions", width: :percent(40), () => question_list(form))
+    ui.column(width: :percent(40), () => {
+      ui.panel("Questions", height: :fill, () => question_list(form))
+      remark_panel(form)
+    })
+
     title = "{form.selected + 1} of {form.book.questions.size}"
     gap = if form.question().variants.size > few_variants { 0 } else { 1 }
     ui.panel(title, width: :fill, gap: gap, padding: (1, 0), () => {
@@ -47,12 +54,39 @@ fn question_list(form: Form) {
   })
 }
 
+// The whole remark takes its room from the list of questions, since nine variants fill the form.
+fn remark_panel(form: Form) {
+  if form.remark().is_empty() { return }
+  ui.panel("Remark on variant {form.variant + 1}", height: :fit, () => {
+    ui.with_size(height: :fit, (columns, _) => {
+      editor = laid_out("", form.remark(), columns)
+      ui.canvas(height: :fixed(editor.rows(columns).0.size), (edit frame) => {
+        (rows, _) = editor.visible_rows(frame.columns, frame.rows)
+        for at, row in rows { frame.put_row(0, at, row) }
+      })
+    })
+  })
+}
+
+// A remark wraps at its spaces, unless that would take too many rows, as long words of wide
+// characters can.
+fn laid_out(before_cursor: Str, after_cursor: Str, columns: Size) -> tui.Editor {
+  var editor = tui.Editor.new([])
+  editor.set_text(before_cursor, after_cursor)
+  if editor.rows(columns).0.size > remark_rows {
+    editor.set_text(before_cursor.replace(" ", "\u{a0}"), after_cursor.replace(" ", "\u{a0}"))
+  }
+
+  editor
+}
+
 fn variant_list(form: Form) {
   variants = form.question().variants
   for at, variant in variants {
     numbered(at, at == form.variant, () => {
       ui.label(sign([form.findings.verdicts[form.selected][at]]), style: styles.advice)
       ui.label(listed(variant.latest()), width: :at_most(24))
+      ui.label(variant.remark, style: styles.muted, width: :fill)
     })
   }
 

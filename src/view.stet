@@ -70,7 +70,9 @@ fn dialog(open: Dialog, form: Form) {
     ])
     :withdrawal => {
       latest = form.answers().last() else panic("there's an answer to withdraw")
-      ask("Take {spelled(latest.spelling)} out of the book?", [("1", "take it out")])
+      loses_remark = form.answers().size == 1 and not form.remark().is_empty()
+      warning = if loses_remark { " Its remark goes too." } else { "" }
+      ask("Take {spelled(latest.spelling)} out of the book?{warning}", [("1", "take it out")])
     }
     :quitting => ask("What you have changed here isn't recorded.", [("1", "quit without it")])
   }

@@ -1,5 +1,6 @@
 // A Session runs the view with no terminal.
 import csv
+import unicode
 import ./book { Book, Question }
 import ./export
 import ./field
@@ -290,6 +291,30 @@ test "the form lists the variants with their signs, and aligns the one that's se
   expect desk.press("{ctrl_f}{ctrl_f}").contains("▸ 3 ?")
     and desk.press("").contains("Heard m yː s")
   expect desk.press(ctrl_f).contains("▸ 1") and desk.press("{up}\r").contains("▸ 3")
+}
+
+test "a full form at 80 by 24 has nine variants, the alignment and any whole remark" {
+  letter = each("q", "語")
+  word_size = each(1, 7, 8, 14, 15, 200)
+  text = unicode.first_graphemes("{letter.repeat(word_size)} ".repeat(100), 200)
+  var question = with_variants("muːs", List.filled(9, [answer("maus", :prompted)]))
+  for at in 0..9 {
+    question.apply(at, :remark(if at == 4 { "{text}" } else { "no. {at + 1}" }))
+  }
+
+  book = Book { questions: [question] + long_u_words() }
+  var desk = Desk { app: App.new(book), session: ui.Session.new((80, 24)) }
+  screen = desk.press("{ctrl_f.repeat(5)}{ctrl_a}")
+  for number in [1, 2, 3, 4, 6, 7, 8, 9] {
+    expect screen.contains("│ {number} ? (maus) no. {number} │")
+  }
+
+  expect screen.contains("▸ 5 ? (maus) {letter}") and screen.contains("Remark on variant 5")
+  expect screen.contains("Heard m au s") and screen.contains("Usually uː")
+  expect screen.contains("Ask again, or press Enter")
+
+  lines = desk.frame_after("").text().lines().filter(line => line.starts_with("│"))
+  expect lines.sum(line => line.split_text("│")[1].count(letter)) == text.count(letter)
 }
 
 test "the table shows the speaker's correspondences, and leaves the draft alone" {
