@@ -3,6 +3,7 @@ import extra/tui { Event }
 import ./book { Book, is_without, keeps_others }
 import ./field { BadKey }
 import ./form { Form, Refusal }
+import ./remark { BadRemark }
 
 pub type Page = form | correspondences | keys
 
@@ -84,8 +85,9 @@ pub fn App.press(edit self, event: Event) -> Bool {
     @form.draft.amends or @form.is_at_new_variant()
   }
 
-  // Tab on the form always changes whether the draft is prompted.
+  // Tab on the form always changes whether the draft is prompted, unless she's editing a remark.
   claim if event is :key(:tab, held)
+      and was.draft.remark is none
       and not held.has_alt
       and old @dialog is none
       and old @page is :form {
@@ -152,6 +154,7 @@ pub fn App.press(edit self, event: Event) -> Bool {
 
   // Enter never ignores a draft that has a letter. It records it, or asks for a ruling.
   claim if event is :key(:enter, :plain)
+      and was.draft.remark is none
       and old @dialog is none
       and old @page is :form
       and was.has_unrecorded_draft()
@@ -166,7 +169,7 @@ pub fn App.press(edit self, event: Event) -> Bool {
 
   // With or without the dialog, what's recorded is the draft as she saw it. It's the same word only
   // if the form said so, or she answered 1.
-  claim if @form.book != was.book and not withdraws {
+  claim if @form.book != was.book and not withdraws and was.draft.remark is none {
     @form.book.questions.get(was.selected)?.answers_of(was.variant).last() is some(answer)
       and answer.spelling == was.draft.field.symbols
       and answer.elicitation == was.draft.elicitation
@@ -178,12 +181,39 @@ pub fn App.press(edit self, event: Event) -> Bool {
         }
   }
 
+  // Enter saves a remark just as she typed it, and she stays where she is.
+  claim if was.draft.remark is some(typed)
+      and event is :key(:enter, :plain)
+      and old @dialog is none
+      and old @page is :form {
+    @form.selected == was.selected and @form.variant == was.variant and @form.remark() == typed.text
+  }
+
+  // Editing a remark changes no answer, and recording or withdrawing an answer changes no remark,
+  // unless the variant goes.
+  claim if @form.book != was.book and not (withdraws and was.answers().size == 1) {
+    @form.book.questions.get(was.selected)?.variants.get(was.variant) is some(now)
+      and if was.draft.remark is none {
+        now.remark == was.remark()
+      } else {
+        now.answers == was.answers()
+      }
+  }
+
+  // An unsaved remark stays open at its variant until she presses Enter or Esc.
+  claim if was.has_unsaved_remark() and event is not :key(:enter | :escape, _) {
+    @form.draft.remark is not none
+      and @form.selected == was.selected
+      and @form.variant == was.variant
+  }
+
   if event is :key(:char(_) | :enter | :tab | :backspace, mods) and mods.has_alt { return true }
   @notice = none
   if @dialog is some(dialog) { return @press_in_dialog(dialog, event) }
   @press_on_page(event) catch e {
     @notice = :warning(match e {
       BadKey(key) => key.message()
+      BadRemark(problem) => problem.message
       Refusal(_) if @form.has_only_a_note() =>
         "That note is for a new answer. Type one, or press Esc to discard the note."
       Refusal(refusal) => refusal.message
@@ -216,11 +246,13 @@ fn App.toggle_page(edit self, page: Page) {
 }
 
 fn App.press_on_form(edit self, event: Event) -> Bool {
+  if @form.draft.remark is not none and @press_in_remark(event) { return true }
   match event {
     :key(:char('a'), :ctrl) => @form.ask_again()
     :key(:char('n'), :ctrl) => @ask_next_again()
     :key(:char('o'), :ctrl) => @form.start_variant()
     :key(:char('f'), :ctrl) => @form.next_variant()
+    :key(:char('r'), :ctrl) => @form.start_remark()
     :key(:char('d'), :ctrl) => @toggle_kinship()
     :key(:char('x'), :ctrl) => if not @form.answers().is_empty() { @dialog = :withdrawal }
     :key(:enter, :plain) => @enter()
@@ -245,6 +277,38 @@ fn App.press_in_field(edit self, event: Event) -> Bool {
     :key(:right, _) => field.move_to(field.cursor + 1)
     :key(:home, _) => field.move_to(0)
     :key(:end, _) => field.move_to(field.symbols.size)
+    :key(:backspace, _) | :key(:char('h'), :ctrl) => field.erase_before()
+    :key(:delete, _) => field.erase_after()
+    else => is_handled = false
+  })
+
+  is_handled
+}
+
+// Returns false for the keys that leave the variant, which guard a remark as they do any draft.
+fn App.press_in_remark(edit self, event: Event) -> Bool {
+  match event {
+    :key(:enter, :plain) => {
+      @form.save_remark()
+      @saving = :due
+    }
+    :key(:escape, _) => @form.cancel_remark()
+    :key(:tab, _) | :key(:char('d' | 'x'), :ctrl) => fail Refusal.open_remark
+    else => return @press_in_remark_field(event)
+  }
+
+  true
+}
+
+fn App.press_in_remark_field(edit self, event: Event) -> Bool {
+  var is_handled = true
+  @form.edit_remark((edit field) => match event {
+    :key(:char(key), :plain) => field.type_text("{key}")
+    :paste(text) => field.type_text(text)
+    :key(:left, _) => field.move_left()
+    :key(:right, _) => field.move_right()
+    :key(:home, _) => field.move_to_start()
+    :key(:end, _) => field.move_to_end()
     :key(:backspace, _) | :key(:char('h'), :ctrl) => field.erase_before()
     :key(:delete, _) => field.erase_after()
     else => is_handled = false

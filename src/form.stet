@@ -7,7 +7,7 @@ import ./book {
 }
 import ./field { Field }
 import ./patterns { Correspondences, Row, Verdict }
-import ./remark { Remark }
+import ./remark { Remark, RemarkField }
 import ./symbols { Symbol }
 
 pub data Draft {
@@ -17,6 +17,8 @@ pub data Draft {
   ruling: Kinship? = none,
   // Whether it will replace the variant's latest answer, instead of following it.
   amends: Bool = false,
+  // The variant's remark, while she's editing that instead of the answer.
+  remark: RemarkField? = none,
 }
 
 pub data Findings {
@@ -40,8 +42,8 @@ pub type Form {
     and variant < max_variants
   // The findings are never out of date, so an answer stops counting as soon as it's amended.
   claim @findings.value == findings_of(@book.value)
-  // Nothing changes the book but recording an answer or withdrawing one.
-  claim every method except [record, withdraw, apply] { @book == old @book }
+  // Nothing changes the book but recording an answer, withdrawing one or saving a remark.
+  claim every method except [record, withdraw, save_remark, apply] { @book == old @book }
   // A draft stays prompted through editing, a ruling, recording and asking again.
   claim every method except [
     toggle_elicitation,
@@ -78,6 +80,8 @@ pub table Refusal   | message: Str {
   unrecorded_draft  | "Press Enter to record this first, or Esc to discard it."
   no_answer         | "Record an answer first, and then add another variant."
   too_many_variants | "A question can't have more than nine variants."
+  no_variant        | "Record an answer first, and then add a remark."
+  open_remark       | "Press Enter to save the remark first, or Esc to cancel."
 }
 
 // A book opens at its first question that has no answer.
@@ -114,7 +118,7 @@ fn draft_of(answers: [Answer]) -> Draft {
 // The draft is the variant's latest answer, symbol for symbol, or is blank if the question has
 // no answer.
 spec fn Form.shows_latest(self) -> Bool {
-  match @answers().last() {
+  @draft.remark is none and match @answers().last() {
     some(latest) => @draft.amends
       and @draft.field.symbols == latest.spelling
       and @draft.elicitation == latest.elicitation
@@ -224,9 +228,17 @@ pub fn Form.has_unrecorded_draft(self) -> Bool {
     @answers().last()?.kinship == :different_word
   }
 
-  @draft.field.symbols != @starting_spelling()
+  // And so is any change to a remark.
+  claim if not result and @draft.remark is some(typed) { typed.text == @remark() }
+
+  @has_unsaved_remark()
+    or @draft.field.symbols != @starting_spelling()
     or @draft.elicitation != @starting_elicitation()
     or @draft.ruling is some(kinship) and kinship != (@answers().last()?.kinship else :same_word)
+}
+
+pub fn Form.has_unsaved_remark(self) -> Bool {
+  @draft.remark is some(typed) and typed.text != @remark()
 }
 
 spec fn has_prompted_variant(question: Question) -> Bool {
@@ -248,7 +260,10 @@ fn Form.starting_spelling(self) -> List<Symbol> {
 
 // Returns whether all that's unrecorded is a note for a new answer that she hasn't typed yet.
 pub fn Form.has_only_a_note(self) -> Bool {
-  not @draft.amends and @draft.field.symbols.is_empty() and @has_unrecorded_draft()
+  not @draft.amends
+    and @draft.field.symbols.is_empty()
+    and @draft.remark is none
+    and @has_unrecorded_draft()
 }
 
 // A ruling that it's the same word was about one spelling, so it doesn't carry over to another.
@@ -353,6 +368,8 @@ pub fn Form.ask_again(edit self) {
 }
 
 pub fn Form.record(edit self) {
+  require @draft.remark is none
+
   // The answer goes in just as it was typed and noted, whatever the speaker's patterns are.
   claim if succeeds {
     @answers().last() is some(answer)
@@ -399,7 +416,7 @@ pub fn Form.record(edit self) {
 
 // A speaker who was prompted has still heard the word, so that note passes to a new answer.
 pub fn Form.withdraw(edit self) {
-  require not @answers().is_empty()
+  require not @answers().is_empty() and @draft.remark is none
 
   spec had = (old self).answers()
   spec variants = (old self).question().variants
@@ -434,6 +451,27 @@ pub fn Form.withdraw(edit self) {
   if removes_variant { @variant = @question().variants.size }
   if keeps_draft { return }
   if was_prompted { @draft = Draft { elicitation: :prompted } } else { @discard_draft() }
+}
+
+pub fn Form.start_remark(edit self) {
+  claim fails == ((old self).has_unrecorded_draft() or @answers().is_empty())
+  claim if fails { identical(self, old self) } else { @draft.remark?.text == @remark() }
+
+  if @has_unrecorded_draft() { fail Refusal.unrecorded_draft }
+  if @is_at_new_variant() { fail Refusal.no_variant }
+  @draft.remark = RemarkField.new(@remark())
+}
+
+pub fn Form.edit_remark<E>(edit self, change: fn(edit RemarkField) fails E) {
+  if edit @draft.remark is some(typed) { change(edit typed) }
+}
+
+pub fn Form.cancel_remark(edit self) { @draft.remark = none }
+
+pub fn Form.save_remark(edit self) {
+  typed = @draft.remark else panic("she's editing a remark")
+  @apply(:remark(typed.text))
+  @draft.remark = none
 }
 
 pub spec fn differs_only_at(now: [Question], before: [Question], changed: Int) -> Bool {

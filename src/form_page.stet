@@ -56,13 +56,16 @@ fn question_list(form: Form) {
 
 // The whole remark takes its room from the list of questions, since nine variants fill the form.
 fn remark_panel(form: Form) {
-  if form.remark().is_empty() { return }
+  if form.draft.remark is none and form.remark().is_empty() { return }
+  text = form.draft.remark?.text else form.remark()
+  cursor = form.draft.remark?.cursor else 0
   ui.panel("Remark on variant {form.variant + 1}", height: :fit, () => {
     ui.with_size(height: :fit, (columns, _) => {
-      editor = laid_out("", form.remark(), columns)
+      editor = laid_out(text[..cursor], text[cursor..], columns)
       ui.canvas(height: :fixed(editor.rows(columns).0.size), (edit frame) => {
-        (rows, _) = editor.visible_rows(frame.columns, frame.rows)
+        (rows, position) = editor.visible_rows(frame.columns, frame.rows)
         for at, row in rows { frame.put_row(0, at, row) }
+        if form.draft.remark is not none { frame.cursor = position }
       })
     })
   })
@@ -131,7 +134,7 @@ fn draft_fields(form: Form) {
 
   captioned(
     if earlier.is_empty() { "Answer" } else { "Again" },
-    () => spelling_field(form.draft.field),
+    () => spelling_field(form.draft.field, has_cursor: form.draft.remark is none),
   )
   captioned("It was", () => choice(form.draft.elicitation.name, "Tab"))
   captioned("It is", () => choice(form.kinship()?.label else "not yet judged", "^D"))
@@ -143,13 +146,13 @@ fn choice(value: Str, key: Str) {
 }
 
 // A long spelling scrolls sideways to keep the cursor in sight.
-fn spelling_field(field: Field) {
+fn spelling_field(field: Field, has_cursor: Bool) {
   ui.canvas(height: :fixed(1), (edit frame) => {
     cursor = tui.display_width(spelled(field.symbols[..field.cursor]))
     hidden = max(cursor + 1 - frame.columns, 0)
     frame.put(0, 0, " ".repeat(frame.columns), tui.Style { underline: true })
     frame.put(-hidden, 0, spelled(field.symbols), styles.strong)
-    frame.cursor = (cursor - hidden, 0)
+    if has_cursor { frame.cursor = (cursor - hidden, 0) }
   })
 }
 
@@ -157,7 +160,7 @@ fn spelling_field(field: Field) {
 // types for a new question.
 fn analysis(form: Form) {
   question = form.question()
-  if form.has_unrecorded_draft() {
+  if form.draft.remark is none and form.has_unrecorded_draft() {
     return aligned(question.reference, form.draft.field.symbols, [])
   }
 

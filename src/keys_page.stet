@@ -15,6 +15,7 @@ const commands: List<(Text, Text)> = [
   ("^X", "withdraw the answer"),
   ("^O", "another variant"),
   ("^F", "next variant"),
+  ("^R", "edit the remark"),
   ("^T", "correspondences"),
   ("^E", "export"),
 ]

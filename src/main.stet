@@ -174,12 +174,21 @@ fn run_on_screen(edit window: Window) {
 
 // However the screen closed, whatever isn't on the disk is printed instead of being lost.
 fn close_book(edit shelf: Shelf, edit app: App) {
-  if app.form.has_unrecorded_draft() {
+  number = app.form.selected + 1
+  which: LogLine = if app.form.variant > 0 {
+    "{number}, variant {app.form.variant + 1}"
+  } else {
+    "{number}"
+  }
+
+  if app.form.has_unsaved_remark() and app.form.draft.remark is some(remark) {
+    Log.line("remark not saved for question {which}: {system.unquoted_line(remark.text)}")
+  } else if app.form.has_unrecorded_draft() {
     draft = app.form.draft
     given: LogLine = if draft.elicitation is :prompted { "prompted" } else { "volunteered" }
     other: LogLine = if draft.ruling == :different_word { ", different word" } else { "" }
     typed = spelled(draft.field.symbols)
-    Log.line("not recorded for question {app.form.selected + 1}: {typed} ({given}{other})")
+    Log.line("not recorded for question {which}: {typed} ({given}{other})")
   }
 
   save_changes(edit shelf, edit app)

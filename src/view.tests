@@ -18,11 +18,13 @@ const escape = "\x1b"
 const ctrl_a = "\x01"
 const ctrl_c = "\x03"
 const ctrl_d = "\x04"
+const ctrl_e = "\x05"
 const ctrl_f = "\x06"
 const ctrl_k = "\x0b"
 const ctrl_n = "\x0e"
 const ctrl_o = "\x0f"
 const ctrl_q = "\x11"
+const ctrl_r = "\x12"
 const ctrl_t = "\x14"
 const ctrl_x = "\x18"
 
@@ -317,6 +319,62 @@ test "a full form at 80 by 24 has nine variants, the alignment and any whole rem
   expect lines.sum(line => line.split_text("│")[1].count(letter)) == text.count(letter)
 }
 
+test "a remark is edited in place, Esc cancels that, and an empty one removes it" {
+  var desk = at_mouse()
+  expect desk.press("{up}{ctrl_r}Old\r").contains("▸ 1 uːs Old │")
+  (start, row) = desk.frame_after(ctrl_r).cursor else panic("the remark has the cursor")
+  expect desk.frame_after("{home}{delete}bo{right}").cursor == (start, row)
+  expect desk.press("").contains("│bold │") and desk.press("").contains("Answer uːs │")
+  expect desk.press(escape).contains("│Old │") and desk.app.form.remark() == "Old"
+  expect not desk.press("{ctrl_r}{backspace.repeat(3)}\r").contains("Remark")
+  expect desk.app.form.book == at_mouse().app.form.book
+}
+
+test "a paste goes into a remark just as it is, or not at all" {
+  var desk = at_mouse()
+  _ = desk.press("{up}{ctrl_r}")
+  desk.session.send_event(:paste(" a: ju\u{308}nger "))
+  (text, reason) = each(("old\n", "one line"), ("{"x".repeat(190)}", "200 characters"))
+  desk.session.send_event(:paste(text))
+  expect desk.press("").contains(reason)
+  _ = desk.press("\r")
+  expect desk.app.form.remark() == " a: ju\u{308}nger "
+}
+
+test "an unsaved remark isn't lost by any other key" {
+  var desk = at_mouse()
+  _ = desk.press("maus\r{ctrl_r}old")
+  before = desk.app.form
+  key = each(
+    up,
+    "\x1b[B",
+    page_up,
+    "\t",
+    ctrl_a,
+    ctrl_d,
+    ctrl_e,
+    ctrl_f,
+    ctrl_n,
+    ctrl_o,
+    ctrl_r,
+    ctrl_x,
+  )
+  expect desk.press(key).contains("first, or Esc") and desk.app.form == before
+  expect desk.press(ctrl_q).contains("isn't recorded") and not desk.app.has_quit
+  _ = desk.press("{escape}{ctrl_t}x\r{escape}\r")
+  expect desk.app.form.remark() == "old"
+
+  // The form is still ready to ask again.
+  _ = desk.press("maus\r")
+  expect desk.mouse_answers() == [answer("maus"), answer("maus")]
+}
+
+test "a remark that she hasn't changed doesn't hold her up, or follow her" {
+  var desk = at_mouse()
+  expect desk.press("{up}{ctrl_r}{up}").contains("2 of 5 ─") and desk.app.form.draft.remark is none
+  expect desk.press("{ctrl_o}{ctrl_r}").contains("Record an answer first")
+}
+
 test "the table shows the speaker's correspondences, and leaves the draft alone" {
   var desk = at_mouse()
   expect desk.press("mu{ctrl_t}").contains("uː non-final uː 3 pattern huːs, luːs, uːs")
@@ -358,6 +416,7 @@ test "the whole chart of keys fits an ordinary terminal" {
     and screen.contains("^X withdraw")
     and screen.contains("^O another variant")
     and screen.contains("^F next variant")
+    and screen.contains("^R edit the remark")
 }
 
 const strokes: List<Text> = [
@@ -387,6 +446,7 @@ const strokes: List<Text> = [
   ctrl_k,
   ctrl_n,
   ctrl_o,
+  ctrl_r,
   ctrl_t,
   "{ctrl_x}1",
 ]
