@@ -13,6 +13,7 @@ const up = "\x1b[A"
 const down = "\x1b[B"
 const another_variant = "\x0f"
 const next_variant = "\x06"
+const edit_remark = "\x12"
 const withdraw = "\x181"
 const questions_csv = "prompt,reference\nhouse,hu:s\nmouse,mu:s\n"
 
@@ -532,5 +533,89 @@ test "a book from before there were variants opens with its answers as variant 1
       == ["huːs,volunteered,same word,no,superseded,,1,", "huːz,prompted,same word,no,recorded,,1,"]
     expect exported("transcriptions").count(row => row.ends_with(",no,unanswered,,,")) == 59
     expect exported("correspondences").is_empty() and read_file("anna/book.json") == saved
+  })
+}
+
+// Returns a question's exported rows as their answer, word, evidence, status, variant and remark.
+fn variants_of_question(number: Int) -> List<Text> {
+  rows = csv.rows(read_file("anna/transcriptions.csv") else panic("it was exported"), ',')
+  rows
+    .filter(row => row[2] == "{number}")
+    .map(row => [5, 7, 8, 9, 11, 12].map(at => row[at]).join("|"))
+}
+
+test "remarks come back as they were typed, after asking again and reopening" with scenarios {
+  remark = `Old; "Grosi's" word, s= a<`
+  on_machine(() => {
+    process = open_form()
+    expect shows(process, "hu:s\r{up}{edit_remark}{remark}\r", remark)
+    finish(process, "\x01hu:z\r{up}{another_variant}hei\x04\r{up}{edit_remark}-li, jünger\r")
+    finish(open_form(), "\x05")
+    expect variants_of_question(1) == [
+      "huːs|same word|no|superseded|1|",
+      "huːz|same word|yes|recorded|1|{remark}",
+      "hei|different word|no|recorded|2|'-li, jünger",
+    ]
+  })
+}
+
+test "a remark takes 200 letters, and neither it nor a variant comes before an answer"
+    with scenarios {
+  on_machine(() => {
+    process = open_form()
+    expect shows(process, "hu:s\r{edit_remark}", "Record an answer first, and then add a remark.")
+    expect shows(process, another_variant, "Record an answer first, and then add another variant.")
+    expect shows(process, "{up}{edit_remark}{"ü".repeat(200)}x", "more than 200 characters")
+    finish(process, "\r\x05")
+    expect variants_of_question(1) == ["huːs|same word|yes|recorded|1|{"ü".repeat(200)}"]
+  })
+}
+
+test "withdrawing a variant takes its remark alone, and there's room for nine" with scenarios {
+  on_machine(() => {
+    process = open_form()
+    process.type_text("hu:s\r{up}{edit_remark}old\r{another_variant}hy:s\r{up}{edit_remark}town\r")
+    process.type_text("{another_variant}hu~:s\r{up}{edit_remark}rare\r{down}{up}")
+    expect shows(process, "{next_variant}{next_variant}", "▸ 2   hyːs town")
+    expect shows(
+      process,
+      "t{each(next_variant, another_variant, edit_remark)}",
+      "record this first",
+    )
+    expect screen(process).contains("▸ 2") and screen(process).contains("Answer     hyːst")
+    expect shows(process, "\x1b", "Answer     hyːs ")
+    expect shows(process, "\x18", "Take hyːs out of the book? Its remark goes")
+    expect shows(process, "1", "Answer     hũːs")
+
+    kept: List<Text> = ["huːs|same word|yes|recorded|1|old", "hũːs|same word|yes|recorded|2|rare"]
+    finish(process, "\x05")
+    expect variants_of_question(1) == kept
+    reopened = open_form()
+    expect shows(reopened, "\x05", "Exported") and variants_of_question(1) == kept
+
+    more = "{up}{another_variant}hu:z\r".repeat(7)
+    expect shows(reopened, "{more}{up}{another_variant}", "more than nine variants")
+    expect screen(reopened).contains("▸ 9   huːz")
+  })
+}
+
+test "a remark or a variant that a signal interrupts is printed, and not saved" with scenarios {
+  (keys, sign, printed) = each(
+    ("{edit_remark}very old", "very old", "remark not saved for question 1: very old"),
+    (
+      "{another_variant}hy:s",
+      "hyːs",
+      "not recorded for question 1, variant 2: \"hyːs\" (volunteered)",
+    ),
+  )
+
+  on_machine(() => {
+    process = start()
+    expect shows(process, "hu:s\r{up}", "▸ 1   huːs")
+    saved = read_file("anna/book.json")
+    expect shows(process, keys, sign)
+    process.signal(:term)
+    expect process.wait_for_exit(10s) is not none
+    expect process.terminal_output().contains(printed) and read_file("anna/book.json") == saved
   })
 }

@@ -71,7 +71,24 @@ fn large_book() {
   expect_in_file("large/transcriptions.csv", ",5000,cottage,")
 }
 
+// Every question has nine variants, each with the longest remark.
+fn book_full_of_variants() {
+  word = `[{"letter":"h"},{"letter":"u","marks":["long"]},{"letter":"s"}]`
+  answer = `{"elicitation":"volunteered","kinship":"same_word","spelling":` + word + "}"
+  variant = `{"answers":[` + answer + `],"remark":"` + "very old, ".repeat(20) + `"}`
+  variants = List.filled(9, variant).join(",")
+  question =
+    `{"stet_version":2,"prompt":"house","reference":` + word + `,"variants":[` + variants + "]}"
+  io.make_folders("full")
+  io.save("full/book.json", `{"questions":[` + List.filled(5000, question).join(",") + "]}")
+
+  interview("full", [("\x01haus\r", "in 5000 words"), ("\x05", "Exported")])
+  expect_in_file("full/transcriptions.csv", `is au and usually uː","9","very old, `)
+  expect_in_file("full/correspondences.csv", "uː,non-final,uː,5000,pattern")
+}
+
 fn main() {
   first_interview()
   large_book()
+  book_full_of_variants()
 }
