@@ -85,23 +85,18 @@ fn laid_out(before_cursor: Str, after_cursor: Str, columns: Size) -> tui.Editor 
 
 fn variant_list(form: Form) {
   variants = form.question().variants
-  for at, variant in variants {
-    numbered(at, at == form.variant, () => {
+  if variants.is_empty() { return }
+
+  // It scrolls to the selected one if the screen is too small for them all.
+  count = max(variants.size, form.variant + 1)
+  _ = ui.list("variants", count, form.variant, takes_focus: false, height: :at_most(count), at => {
+    ui.row(gap: 1, () => {
+      ui.label("{if at == form.variant { "▸" } else { " " }} {at + 1}")
+      variant = variants.get(at) else return ui.label("  new variant", style: styles.muted)
       ui.label(sign([form.findings.verdicts[form.selected][at]]), style: styles.advice)
       ui.label(listed(variant.latest()), width: :at_most(24))
       ui.label(variant.remark, style: styles.muted, width: :fill)
     })
-  }
-
-  if form.is_at_new_variant() and not variants.is_empty() {
-    numbered(form.variant, true, () => ui.label("  new variant", style: styles.muted))
-  }
-}
-
-fn numbered(variant: Size, is_selected: Bool, children: fn()) {
-  ui.row(gap: 1, style: if is_selected { styles.strong } else { styles.plain }, () => {
-    ui.label("{if is_selected { "▸" } else { " " }} {variant + 1}")
-    children()
   })
 }
 
@@ -172,7 +167,9 @@ fn analysis(form: Form) {
     if answer.kinship is :same_word { answer.spelling } else { [] },
     departures,
   )
-  ui.column(() => {
+
+  // This has only the rows that are left, so that it can't crowd out a variant or the alignment.
+  ui.column(height: :fill, () => {
     advice(form)
     for departure in departures { ui.text(explained(departure, form.book.questions)) }
     if not patterns.is_evidence(answer) {

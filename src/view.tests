@@ -319,6 +319,32 @@ test "a full form at 80 by 24 has nine variants, the alignment and any whole rem
   expect lines.sum(line => line.split_text("│")[1].count(letter)) == text.count(letter)
 }
 
+test "a long prompt and many departures leave the selected variant and its alignment in sight" {
+  prompt = "What do you call the building that a family lives in? ".repeat(2)
+  crowded = Question {
+    ..with_variants("huːs", List.filled(9, [answer("xauʃ", :prompted)])),
+    prompt,
+  }
+
+  book = Book { questions: [crowded] + List.filled(3, asked("huːs", [answer("huːs")])) }
+  var desk = Desk { app: App.new(book), session: ui.Session.new((80, 24)) }
+  for number in 1..=9 {
+    screen = desk.press(ctrl_n)
+    expect screen.contains("▸ {number} ? (xauʃ)") and screen.contains("Usually h uː s")
+    expect screen.contains("It is not yet judged") and screen.contains("Ask again")
+  }
+}
+
+test "each new variant is listed with all of those before it" {
+  var desk = at_mouse()
+  _ = desk.press("\rhu:t\r")
+  for count in 2..=9 {
+    expect desk.press(ctrl_o).contains("│ 1 huːt │")
+    screen = desk.press("hu:t\r")
+    for number in 1..=count { expect screen.contains(" {number} huːt │") }
+  }
+}
+
 test "a remark is edited in place, Esc cancels that, and an empty one removes it" {
   var desk = at_mouse()
   expect desk.press("{up}{ctrl_r}Old\r").contains("▸ 1 uːs Old │")
