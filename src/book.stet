@@ -25,28 +25,37 @@ pub const max_variants = 9
 pub data Question { prompt: Text, reference: Spelling, variants: List<Variant> = [] }
   where variants.size <= max_variants, "has too many variants"
 
-pub Question is Json {
-  version = 2
-
-  fn upgrade(take old: QuestionV1) -> Question {
-    variants: List<Variant> = if old.answers.is_empty() {
-      []
-    } else {
-      [Variant { answers: old.answers }]
-    }
-
-    Question { prompt: old.prompt, reference: old.reference, variants }
-  }
-}
-
-// A question as it was saved before there were variants.
-data QuestionV1 { prompt: Text, reference: Spelling, answers: List<Answer> = [] }
-pub QuestionV1 is Json
-
 pub data Book { speaker: Text = "", village: Text = "", questions: List<Question> }
   where questions.size > 0, "needs a question"
 
 pub Book is Json { is_saved = true }
+
+// A book as it was saved before there were variants.
+pub data OldBook { speaker: Text = "", village: Text = "", questions: List<OldQuestion> }
+  where questions.size > 0, "needs a question"
+
+pub data OldQuestion { prompt: Text, reference: Spelling, answers: List<Answer> = [] }
+
+pub OldBook is Json { is_saved = true }
+
+pub fn OldBook.upgraded(self) -> Book {
+  // Each question's answers are its first variant, and nothing else changes.
+  claim result.speaker == @speaker and result.village == @village
+  claim result.questions.size == @questions.size and every at, was in @questions {
+    result.questions[at].prompt == was.prompt
+      and result.questions[at].reference == was.reference
+      and result.questions[at].answers_of(0) == was.answers
+      and result.questions[at].variants.size <= 1
+  }
+
+  questions = @questions.map(was => Question {
+    prompt: was.prompt,
+    reference: was.reference,
+    variants: if was.answers.is_empty() { [] } else { [Variant { answers: was.answers }] },
+  })
+
+  Book { speaker: @speaker, village: @village, questions }
+}
 
 // A question's index in its book, and a variant's index in that question.
 pub data VariantId { question: Size, variant: Size }

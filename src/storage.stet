@@ -1,18 +1,36 @@
 // A book's folder on the disk.
 import io
 import json
-import ./book { Book }
+import ./book { Book, OldBook }
 import ./export
 import ./form { Findings }
 
 fn book_file(folder: Path) -> Path { "{folder}/book.json" }
 
 // Each mark is saved inside its symbol and by its name, so no handling of Unicode can move it.
-pub fn encode(book: Book) -> Text { json.encode(book) }
+pub fn encode(book: Book) -> Text {
+  claim json.spells(result, book)
 
-pub fn decode(saved: [u8]) -> Book { json.decode_saved<Book>(saved) }
+  json.encode(book)
+}
 
-pub proof fn reopens_as_saved(book: Book) { claim decode(encode(book)) == book }
+// An old book is read as a type of its own. With a `version` on Question, the claims here and on
+// `encode` couldn't be proved, since a question has Sets in it.
+pub fn decode(saved: [u8]) -> Book {
+  // What `encode` wrote reads back as the same book.
+  claim every book: Book {
+    if json.spells(saved, book) { succeeds and result == book }
+  }
+
+  json.decode_saved<Book>(saved) catch as_new {
+    old_book = json.decode_saved<OldBook>(saved) catch as_old {
+      // Only the layout that it was saved in says what's wrong with it.
+      fail if saved.contains(`"variants":`) { as_new } else { as_old }
+    }
+
+    old_book.upgraded()
+  }
+}
 
 // Makes the folder if it's new, and keeps other runs out of it until the result is dropped.
 pub fn reserve(folder: Path) -> io.Lock {

@@ -15,6 +15,16 @@ test "a mark on a break, or one that's unknown, is refused and not dropped" {
   expect decode(saved.replace("marks", "mark")) fails json.Error { .. }
 }
 
+test "a damaged book is refused for its own fault, in either layout" {
+  text = each("{saved}", encode(decode(saved)))
+  _ = decode(text.replace("prompted", "whispered")) catch e {
+    expect e.path.ends_with("elicitation")
+    return
+  }
+
+  panic("it was read")
+}
+
 test "an old book's unanswered question has no variant" {
   answers = each("", `,"answers":[]`)
   text = `{"questions":[{"prompt":"a","reference":[{"letter":"a"}]` + answers + "}]}"

@@ -77,8 +77,7 @@ fn book_full_of_variants() {
   answer = `{"elicitation":"volunteered","kinship":"same_word","spelling":` + word + "}"
   variant = `{"answers":[` + answer + `],"remark":"` + "very old, ".repeat(20) + `"}`
   variants = List.filled(9, variant).join(",")
-  question =
-    `{"stet_version":2,"prompt":"house","reference":` + word + `,"variants":[` + variants + "]}"
+  question = `{"prompt":"house","reference":` + word + `,"variants":[` + variants + "]}"
   io.make_folders("full")
   io.save("full/book.json", `{"questions":[` + List.filled(5000, question).join(",") + "]}")
 
