@@ -108,6 +108,8 @@ spec fn has_question(ways: [Outcome], heard: Str, question: Int) -> Bool {
 
 // Whether this variant may count, and has this sound coming out this way.
 spec fn attests(question: Question, variant: Int, origin: Origin, heard: Str) -> Bool {
+  opaque
+
   may_count(question, variant)
     and question.variants[variant].answers.last() is some(latest)
     and shows(align(question.reference, latest.spelling), origin, heard)
@@ -196,7 +198,7 @@ fn add_variants(edit outcomes: Map<Origin, List<Outcome>>, question: Question, i
     }
   }
 
-  for at, variant in question.variants {
+  for at in 0..question.variants.size {
     invariant every _, ways in outcomes { has_no_repeats(ways) and ends_by(ways, index) }
     invariant every origin: Origin {
       every heard: Text {
@@ -217,9 +219,37 @@ fn add_variants(edit outcomes: Map<Origin, List<Outcome>>, question: Question, i
       }
     }
 
-    if not is_evidence(variant.latest()) { continue }
-    columns = align(question.reference, variant.latest().spelling)
-    add_sounds(edit outcomes, columns, VariantId { question: index, variant: at })
+    add_variant(edit outcomes, question, VariantId { question: index, variant: at })
+  }
+}
+
+fn add_variant(edit outcomes: Map<Origin, List<Outcome>>, question: Question, word: VariantId) {
+  proved require every _, ways in outcomes { has_no_repeats(ways) and ends_by(ways, word.question) }
+
+  claim every _, ways in outcomes { has_no_repeats(ways) and ends_by(ways, word.question) }
+  claim every origin: Origin {
+    every heard: Text {
+      counts(outcomes, origin, heard, word.question)
+        == (counts(old outcomes, origin, heard, word.question)
+          or attests(question, word.variant, origin, heard))
+    }
+  }
+
+  claim every origin: Origin {
+    every heard: Text {
+      every other: VariantId {
+        lists(outcomes, origin, heard, other)
+          == (lists(old outcomes, origin, heard, other)
+            or other == word
+              and attests(question, word.variant, origin, heard)
+              and not counts(old outcomes, origin, heard, word.question))
+      }
+    }
+  }
+
+  answer = question.variants[word.variant].latest()
+  if is_evidence(answer) {
+    add_sounds(edit outcomes, align(question.reference, answer.spelling), word)
   }
 }
 
