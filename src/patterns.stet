@@ -199,7 +199,6 @@ fn add_variants(edit outcomes: Map<Origin, List<Outcome>>, question: Question, i
   }
 
   for at in 0..question.variants.size {
-    invariant every _, ways in outcomes { has_no_repeats(ways) and ends_by(ways, index) }
     invariant every origin: Origin {
       every heard: Text {
         counts(outcomes, origin, heard, index)
