@@ -22,7 +22,7 @@
 - A prompted answer that breaks a pattern is worth asking again, though it's no evidence.
 - A question has up to nine variants, numbered in the order first recorded. Each has its own answers and its own verdict, and exists only once it's recorded.
 - Another variant can be started only at a question that has an answer. It starts out as prompted if any variant's latest answer is prompted. While it's blank and has only that note, she can leave it without Esc.
-- Going to a question selects its last variant, and so does Esc on a blank new one. Ctrl-N goes on from the selected variant, in order of question and variant.
+- Going to a question selects its last variant, and so does Esc on a new one. If she has typed a word there that's prompted or marked as different, the first Esc clears only the spelling. Ctrl-N goes on from the selected variant, in order of question and variant.
 - Only a variant's latest answer counts, even if it's prompted and an earlier one wasn't.
 - An answer that's amended is judged afresh, unless it's marked as a different word. Once a question has had a different word, in any variant, the form asks about each new spelling for it. A spelling that was judged before keeps its ruling.
 - Asking again after a prompted answer starts out as prompted, since the speaker has heard the word.
@@ -48,4 +48,4 @@
 - The table on the screen has at most ten examples in a row, and cuts short a cell that's too wide. The export has them all.
 - The transcriptions go by question, variant and answer. An answer is superseded if its variant has a later one, and only the latest row has the remark.
 - A book from before there were variants opens with each question's answers as variant 1.
-- An exported cell that a spreadsheet would run as a formula, such as the prompt "-li", gets a ' before it.
+- An exported cell that a spreadsheet would run as a formula, such as the prompt or remark "-li", gets a ' before it.
