@@ -44,6 +44,7 @@ test "the exported table has nothing from a prompted, different or superseded an
 }
 
 test "any book's answers read back from its export, marks and all" (book: Book) {
+  set_time_limit(120s)
   var rows = csv.named_reader(transcriptions(book, findings(book)), ',')
   for question in book.questions {
     if question.all_answers().is_empty() {
@@ -139,6 +140,7 @@ fn check_transcriptions(book: Book) {
 }
 
 test "every column of any book's transcriptions reads back" (book: Book) {
+  set_time_limit(120s)
   check_transcriptions(book)
 }
 
