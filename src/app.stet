@@ -87,7 +87,7 @@ pub fn App.press(edit self, event: Event) -> Bool {
 
   // Tab on the form always changes whether the draft is prompted, unless she's editing a remark.
   claim if event is :key(:tab, held)
-      and was.draft.remark is none
+      and was.draft.focus is :answer
       and not held.has_alt
       and old @dialog is none
       and old @page is :form {
@@ -154,7 +154,7 @@ pub fn App.press(edit self, event: Event) -> Bool {
 
   // Enter never ignores a draft that has a letter. It records it, or asks for a ruling.
   claim if event is :key(:enter, :plain)
-      and was.draft.remark is none
+      and was.draft.focus is :answer
       and old @dialog is none
       and old @page is :form
       and was.has_unrecorded_draft()
@@ -169,7 +169,7 @@ pub fn App.press(edit self, event: Event) -> Bool {
 
   // With or without the dialog, what's recorded is the draft as she saw it. It's the same word only
   // if the form said so, or she answered 1.
-  claim if @form.book != was.book and not withdraws and was.draft.remark is none {
+  claim if @form.book != was.book and not withdraws and was.draft.focus is :answer {
     @form.book.questions.get(was.selected)?.answers_of(was.variant).last() is some(answer)
       and answer.spelling == was.draft.field.symbols
       and answer.elicitation == was.draft.elicitation
@@ -182,7 +182,7 @@ pub fn App.press(edit self, event: Event) -> Bool {
   }
 
   // Enter saves a remark just as she typed it, and she stays where she is.
-  claim if was.draft.remark is some(typed)
+  claim if was.draft.focus is :remark(typed)
       and event is :key(:enter, :plain)
       and old @dialog is none
       and old @page is :form {
@@ -193,7 +193,7 @@ pub fn App.press(edit self, event: Event) -> Bool {
   // unless the variant goes.
   claim if @form.book != was.book and not (withdraws and was.answers().size == 1) {
     @form.book.questions.get(was.selected)?.variants.get(was.variant) is some(now)
-      and if was.draft.remark is none {
+      and if was.draft.focus is :answer {
         now.remark == was.remark()
       } else {
         now.answers == was.answers()
@@ -202,7 +202,7 @@ pub fn App.press(edit self, event: Event) -> Bool {
 
   // An unsaved remark stays open at its variant until she presses Enter or Esc.
   claim if was.has_unsaved_remark() and event is not :key(:enter | :escape, _) {
-    @form.draft.remark is not none
+    @form.draft.focus is :remark(_)
       and @form.selected == was.selected
       and @form.variant == was.variant
   }
@@ -246,7 +246,7 @@ fn App.toggle_page(edit self, page: Page) {
 }
 
 fn App.press_on_form(edit self, event: Event) -> Bool {
-  if @form.draft.remark is not none and @press_in_remark(event) { return true }
+  if @form.draft.focus is :remark(_) and @press_in_remark(event) { return true }
   match event {
     :key(:char('a'), :ctrl) => @form.ask_again()
     :key(:char('n'), :ctrl) => @ask_next_again()
@@ -292,7 +292,7 @@ fn App.press_in_remark(edit self, event: Event) -> Bool {
       @form.save_remark()
       @saving = :due
     }
-    :key(:escape, _) => @form.cancel_remark()
+    :key(:escape, _) => @form.focus_on_answer()
     :key(:tab, _) | :key(:char('d' | 'x'), :ctrl) => fail Refusal.open_remark
     else => return @press_in_remark_field(event)
   }

@@ -10,6 +10,9 @@ import ./patterns { Correspondences, Row, Verdict }
 import ./remark { Remark, RemarkField }
 import ./symbols { Symbol }
 
+// What she's editing. The answer's field stays as it is while another one is open.
+pub type Focus = answer | remark(RemarkField)
+
 pub data Draft {
   field: Field = Field.new(),
   elicitation: Elicitation = :volunteered,
@@ -17,8 +20,7 @@ pub data Draft {
   ruling: Kinship? = none,
   // Whether it will replace the variant's latest answer, instead of following it.
   amends: Bool = false,
-  // The variant's remark, while she's editing that instead of the answer.
-  remark: RemarkField? = none,
+  focus: Focus = :answer,
 }
 
 pub data Findings {
@@ -118,7 +120,7 @@ fn draft_of(answers: [Answer]) -> Draft {
 // The draft is the variant's latest answer, symbol for symbol, or is blank if the question has
 // no answer.
 spec fn Form.shows_latest(self) -> Bool {
-  @draft.remark is none and match @answers().last() {
+  @draft.focus is :answer and match @answers().last() {
     some(latest) => @draft.amends
       and @draft.field.symbols == latest.spelling
       and @draft.elicitation == latest.elicitation
@@ -229,7 +231,7 @@ pub fn Form.has_unrecorded_draft(self) -> Bool {
   }
 
   // And so is any change to a remark.
-  claim if not result and @draft.remark is some(typed) { typed.text == @remark() }
+  claim if not result and @draft.focus is :remark(typed) { typed.text == @remark() }
 
   @has_unsaved_remark()
     or @draft.field.symbols != @starting_spelling()
@@ -238,7 +240,7 @@ pub fn Form.has_unrecorded_draft(self) -> Bool {
 }
 
 pub fn Form.has_unsaved_remark(self) -> Bool {
-  @draft.remark is some(typed) and typed.text != @remark()
+  @draft.focus is :remark(typed) and typed.text != @remark()
 }
 
 spec fn has_prompted_variant(question: Question) -> Bool {
@@ -262,7 +264,7 @@ fn Form.starting_spelling(self) -> List<Symbol> {
 pub fn Form.has_only_a_note(self) -> Bool {
   not @draft.amends
     and @draft.field.symbols.is_empty()
-    and @draft.remark is none
+    and @draft.focus is :answer
     and @has_unrecorded_draft()
 }
 
@@ -368,7 +370,7 @@ pub fn Form.ask_again(edit self) {
 }
 
 pub fn Form.record(edit self) {
-  require @draft.remark is none
+  require @draft.focus is :answer
 
   // The answer goes in just as it was typed and noted, whatever the speaker's patterns are.
   claim if succeeds {
@@ -416,7 +418,7 @@ pub fn Form.record(edit self) {
 
 // A speaker who was prompted has still heard the word, so that note passes to a new answer.
 pub fn Form.withdraw(edit self) {
-  require not @answers().is_empty() and @draft.remark is none
+  require not @answers().is_empty() and @draft.focus is :answer
 
   spec had = (old self).answers()
   spec variants = (old self).question().variants
@@ -455,23 +457,27 @@ pub fn Form.withdraw(edit self) {
 
 pub fn Form.start_remark(edit self) {
   claim fails == ((old self).has_unrecorded_draft() or @answers().is_empty())
-  claim if fails { identical(self, old self) } else { @draft.remark?.text == @remark() }
+  claim if fails {
+    identical(self, old self)
+  } else {
+    @draft.focus is :remark(typed) and typed.text == @remark()
+  }
 
   if @has_unrecorded_draft() { fail Refusal.unrecorded_draft }
   if @is_at_new_variant() { fail Refusal.no_variant }
-  @draft.remark = RemarkField.new(@remark())
+  @draft.focus = :remark(RemarkField.new(@remark()))
 }
 
 pub fn Form.edit_remark<E>(edit self, change: fn(edit RemarkField) fails E) {
-  if edit @draft.remark is some(typed) { change(edit typed) }
+  if edit @draft.focus is :remark(typed) { change(edit typed) }
 }
 
-pub fn Form.cancel_remark(edit self) { @draft.remark = none }
+pub fn Form.focus_on_answer(edit self) { @draft.focus = :answer }
 
 pub fn Form.save_remark(edit self) {
-  typed = @draft.remark else panic("she's editing a remark")
+  :remark(typed) = @draft.focus else panic("she's editing a remark")
   @apply(:remark(typed.text))
-  @draft.remark = none
+  @draft.focus = :answer
 }
 
 pub spec fn differs_only_at(now: [Question], before: [Question], changed: Int) -> Bool {

@@ -56,16 +56,17 @@ fn question_list(form: Form) {
 
 // The whole remark takes its room from the list of questions, since nine variants fill the form.
 fn remark_panel(form: Form) {
-  if form.draft.remark is none and form.remark().is_empty() { return }
-  text = form.draft.remark?.text else form.remark()
-  cursor = form.draft.remark?.cursor else 0
+  typed = if form.draft.focus is :remark(open) { some(open) } else { none }
+  if typed is none and form.remark().is_empty() { return }
+  text = typed?.text else form.remark()
+  cursor = typed?.cursor else 0
   ui.panel("Remark on variant {form.variant + 1}", height: :fit, () => {
     ui.with_size(height: :fit, (columns, _) => {
       editor = laid_out(text[..cursor], text[cursor..], columns)
       ui.canvas(height: :fixed(editor.rows(columns).0.size), (edit frame) => {
         (rows, position) = editor.visible_rows(frame.columns, frame.rows)
         for at, row in rows { frame.put_row(0, at, row) }
-        if form.draft.remark is not none { frame.cursor = position }
+        if typed is not none { frame.cursor = position }
       })
     })
   })
@@ -129,7 +130,7 @@ fn draft_fields(form: Form) {
 
   captioned(
     if earlier.is_empty() { "Answer" } else { "Again" },
-    () => spelling_field(form.draft.field, has_cursor: form.draft.remark is none),
+    () => spelling_field(form.draft.field, has_cursor: form.draft.focus is :answer),
   )
   captioned("It was", () => choice(form.draft.elicitation.name, "Tab"))
   captioned("It is", () => choice(form.kinship()?.label else "not yet judged", "^D"))
@@ -155,7 +156,7 @@ fn spelling_field(field: Field, has_cursor: Bool) {
 // types for a new question.
 fn analysis(form: Form) {
   question = form.question()
-  if form.draft.remark is none and form.has_unrecorded_draft() {
+  if form.draft.focus is :answer and form.has_unrecorded_draft() {
     return aligned(question.reference, form.draft.field.symbols, [])
   }
 

@@ -181,7 +181,7 @@ fn close_book(edit shelf: Shelf, edit app: App) {
     "{number}"
   }
 
-  if app.form.has_unsaved_remark() and app.form.draft.remark is some(remark) {
+  if app.form.has_unsaved_remark() and app.form.draft.focus is :remark(remark) {
     Log.line("remark not saved for question {which}: {system.unquoted_line(remark.text)}")
   } else if app.form.has_unrecorded_draft() {
     draft = app.form.draft

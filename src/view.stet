@@ -23,7 +23,7 @@ pub fn show(edit app: App) {
   ui.column(padding: (1, 0), () => {
     if app.saving is :failed(reason) { ui.text("Not saved: {reason}", style: styles.warning) }
     notice(app)
-    if app.page is :form and app.form.draft.remark is not none {
+    if app.page is :form and app.form.draft.focus is :remark(_) {
       key_line([("Enter", "save the remark"), ("Esc", "cancel"), ("^Q", "quit")])
     } else if app.page is :form {
       key_line([
@@ -59,7 +59,7 @@ fn notice(app: App) {
   match app.notice {
     some(:news(text)) => ui.text(text)
     some(:warning(text)) => ui.text(text, style: styles.warning)
-    none if app.page is :form and app.form.draft.remark is not none => ui.label("")
+    none if app.page is :form and app.form.draft.focus is :remark(_) => ui.label("")
     none => if app.page is :form { keys_page.hint(app.form.draft.field) }
   }
 }

@@ -397,7 +397,8 @@ test "an unsaved remark isn't lost by any other key" {
 
 test "a remark that she hasn't changed doesn't hold her up, or follow her" {
   var desk = at_mouse()
-  expect desk.press("{up}{ctrl_r}{up}").contains("2 of 5 ─") and desk.app.form.draft.remark is none
+  expect desk.press("{up}{ctrl_r}{up}").contains("2 of 5 ─")
+    and desk.app.form.draft.focus is :answer
   expect desk.press("{ctrl_o}{ctrl_r}").contains("Record an answer first")
 }
 
