@@ -1,5 +1,6 @@
 // One speaker's interview: the questions, and every answer as the fieldworker recorded it.
 import json { Json }
+import ./alignment { align, is_plainly_same_word }
 import ./remark { Remark }
 import ./symbols { Symbol, without_outer_spaces, without_stress }
 
@@ -120,6 +121,54 @@ pub spec fn is_without(now: [Variant], before: [Variant], removed: Int) -> Bool 
   now.size == before.size - 1 and every at in 0..now.size {
     now[at] == before[if at < removed { at } else { at + 1 }]
   }
+}
+
+// What the fieldworker has said of one spelling, about a corrected reference.
+pub data Ruling { spelling: Spelling, kinship: Kinship }
+
+// A new reference for a question, with the rulings that she has made on it so far.
+pub data Correction { reference: Spelling, rulings: List<Ruling> = [] }
+
+// Returns what an answer is to the corrected reference, or none if she has to say. A form of the
+// old reference needn't be one of the new, which may be another word altogether.
+fn Question.kinship_after(self, correction: Correction, answer: Answer) -> Kinship? {
+  if answer.kinship is :different_word
+      or are_plainly_one_word(@reference, correction.reference)
+      or is_plainly_same_word(align(correction.reference, answer.spelling)) {
+    return answer.kinship
+  }
+
+  correction.rulings.first_where(ruling => ruling.spelling == answer.spelling)?.kinship
+}
+
+fn are_plainly_one_word(first: [Symbol], second: [Symbol]) -> Bool {
+  is_plainly_same_word(align(first, second)) and is_plainly_same_word(align(second, first))
+}
+
+// Returns the next spelling that she has to rule on. That includes prompted and superseded answers,
+// since Tab or a withdrawal can make them evidence.
+pub fn Question.needs_ruling(self, correction: Correction) -> Spelling? {
+  for variant in @variants {
+    for answer in variant.answers {
+      if @kinship_after(correction, answer) is none { return answer.spelling }
+    }
+  }
+
+  none
+}
+
+pub fn Question.corrected(self, correction: Correction) -> Question {
+  require @needs_ruling(correction) is none
+
+  variants = @variants.map(variant => Variant {
+    ..variant,
+    answers: variant.answers.map(answer => Answer {
+      ..answer,
+      kinship: @kinship_after(correction, answer) else panic("she has ruled on it"),
+    }),
+  })
+
+  Question { prompt: @prompt, reference: correction.reference, variants }
 }
 
 // Returns whether the speaker was asked again, and gave an answer that they had given before.
