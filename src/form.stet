@@ -2,16 +2,16 @@
 // typing. What she types reaches the book only when she records it.
 import ./alignment { align, is_plainly_same_word }
 import ./book {
-  Answer, Book, Change, Elicitation, Kinship, Question, Spelling, VariantId, is_without,
-  keeps_others, max_variants,
+  Answer, Book, Change, Correction, Elicitation, Kinship, Question, Ruling, Spelling, VariantId,
+  is_without, keeps_others, max_variants,
 }
 import ./field { Field }
 import ./patterns { Correspondences, Row, Verdict }
 import ./remark { Remark, RemarkField }
-import ./symbols { Symbol }
+import ./symbols { Symbol, without_outer_spaces }
 
 // What she's editing. The answer's field stays as it is while another one is open.
-pub type Focus = answer | remark(RemarkField)
+pub type Focus = answer | remark(RemarkField) | reference(Field)
 
 pub data Draft {
   field: Field = Field.new(),
@@ -44,8 +44,11 @@ pub type Form {
     and variant < max_variants
   // The findings are never out of date, so an answer stops counting as soon as it's amended.
   claim @findings.value == findings_of(@book.value)
-  // Nothing changes the book but recording an answer, withdrawing one or saving a remark.
-  claim every method except [record, withdraw, save_remark, apply] { @book == old @book }
+  // Nothing changes the book but recording an answer, withdrawing one, or saving a remark or a
+  // reference.
+  claim every method except [record, withdraw, save_remark, save_reference, apply] {
+    @book == old @book
+  }
   // A draft stays prompted through editing, a ruling, recording and asking again.
   claim every method except [
     toggle_elicitation,
@@ -84,7 +87,12 @@ pub table Refusal   | message: Str {
   too_many_variants | "A question can't have more than nine variants."
   no_variant        | "Record an answer first, and then add a remark."
   open_remark       | "Press Enter to save the remark first, or Esc to cancel."
+  open_reference    | "Press Enter to save the reference first, or Esc to cancel."
+  no_reference      | "A reference word needs a letter. To keep the old one, press Esc."
 }
+
+// A corrected reference can't be saved until she has said whether this is a form of it.
+pub data InDoubt { spelling: Spelling }
 
 // A book opens at its first question that has no answer.
 pub fn Form.new(take book: Book) -> Form {
@@ -234,6 +242,7 @@ pub fn Form.has_unrecorded_draft(self) -> Bool {
   claim if not result and @draft.focus is :remark(typed) { typed.text == @remark() }
 
   @has_unsaved_remark()
+    or @has_unsaved_reference()
     or @draft.field.symbols != @starting_spelling()
     or @draft.elicitation != @starting_elicitation()
     or @draft.ruling is some(kinship) and kinship != (@answers().last()?.kinship else :same_word)
@@ -241,6 +250,10 @@ pub fn Form.has_unrecorded_draft(self) -> Bool {
 
 pub fn Form.has_unsaved_remark(self) -> Bool {
   @draft.focus is :remark(typed) and typed.text != @remark()
+}
+
+pub fn Form.has_unsaved_reference(self) -> Bool {
+  @draft.focus is :reference(typed) and typed.symbols != @question().reference
 }
 
 spec fn has_prompted_variant(question: Question) -> Bool {
@@ -478,6 +491,35 @@ pub fn Form.save_remark(edit self) {
   :remark(typed) = @draft.focus else panic("she's editing a remark")
   @apply(:remark(typed.text))
   @draft.focus = :answer
+}
+
+pub fn Form.start_reference(edit self) {
+  if @has_unrecorded_draft() { fail Refusal.unrecorded_draft }
+  @draft.focus = :reference(Field.new(@question().reference))
+}
+
+pub fn Form.edit_reference<E>(edit self, change: fn(edit Field) fails E) {
+  if edit @draft.focus is :reference(typed) { change(edit typed) }
+}
+
+pub fn Form.save_reference(edit self, rulings: [Ruling]) {
+  :reference(typed) = @draft.focus else panic("she's editing the reference")
+  reference = Spelling.of(without_outer_spaces(typed.symbols)) else fail Refusal.no_reference
+  correction = Correction { reference, rulings }
+  if @question().needs_ruling(correction) is some(spelling) { fail InDoubt { spelling } }
+
+  var changed = copy @book.value
+  changed.questions[@selected] = @question().corrected(correction)
+  @findings = Frozen.of(findings_of(changed))
+  @book = Frozen.of(changed)
+  @draft.focus = :answer
+
+  // The draft's ruling that it's the same word was about the old reference.
+  if @draft.amends {
+    @draft.ruling = @answers().last()?.kinship
+  } else if @draft.ruling == :same_word {
+    @draft.ruling = none
+  }
 }
 
 pub spec fn differs_only_at(now: [Question], before: [Question], changed: Int) -> Bool {

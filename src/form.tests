@@ -142,3 +142,57 @@ test "an answer that she has begun outlasts its variant, and doesn't go to the n
   form.record()
   expect form.question() == with_variants("huːs", [[answer("hyːs")], [answer("huːs")]])
 }
+
+fn Form.retype_reference(edit self, keys: Str) {
+  @start_reference()
+  @edit_reference((edit typed) => {
+    typed = Field.new()
+    typed.type_text(keys)
+  })
+}
+
+test "the findings follow a reference once it's saved, which is without its outer spaces" {
+  var form = at_mouse()
+  form.enter("maus")
+  form.retype_reference("  maus ")
+  expect form.verdict() == :ask_again and form.has_unrecorded_draft()
+  form.save_reference([])
+  expect form.question() == Question { ..asked("maus", [answer("maus")]), prompt: "muːs" }
+    and not form.has_unrecorded_draft()
+  expect form.verdict() == :no_departure
+}
+
+test "a reference with no letter is refused, and stays open" {
+  var form = at_mouse()
+  form.retype_reference(each("", " ", " . "))
+  before = form
+  expect form.save_reference([]) fails Refusal.no_reference
+  expect form == before
+}
+
+test "a reference can't be started over a draft" {
+  var form = at_mouse()
+  if each(true, false) { form.toggle_elicitation() } else { form.retype_reference("mus") }
+  expect form.start_reference() fails Refusal.unrecorded_draft
+}
+
+test "saving a reference leaves her at a new variant, with the note that it started with" {
+  var form = at_house([[answer("huːs", :prompted)]])
+  form.start_variant()
+  form.retype_reference("hus")
+  form.save_reference([])
+  expect form.is_at_new_variant() and form.draft == Draft { elicitation: :prompted }
+}
+
+test "an answer that she rules out stops counting, and the draft doesn't bring it back" {
+  var form = at_house([[answer("huːs")]])
+  if each(true, false) { form.ask_again() }
+  form.rule(:same_word)
+  form.retype_reference("heim")
+  spelling = answer("huːs").spelling
+  expect form.save_reference([]) fails InDoubt { spelling }
+  form.save_reference([Ruling { spelling, kinship: :different_word }])
+  expect form.answers() == [answer("huːs", kinship: :different_word)]
+  expect form.findings.rows.is_empty() and not form.has_unrecorded_draft()
+  expect form.kinship() != :same_word
+}
