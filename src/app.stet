@@ -1,13 +1,15 @@
 // The state of the interface, and what each key does to it. There are no ports here.
 import extra/tui { Event }
-import ./book { Book, is_without, keeps_others }
-import ./field { BadKey }
-import ./form { Form, Refusal }
+import ./book { Book, Ruling, Spelling, is_without, keeps_others }
+import ./field { BadKey, Field }
+import ./form { Form, InDoubt, Refusal }
 import ./remark { BadRemark }
 
 pub type Page = form | correspondences | keys
 
-pub type Dialog = ruling | withdrawal | quitting
+// `correction` asks about a recorded spelling before a reference is saved. It holds her rulings on
+// the ones before, so those go with it if she leaves.
+pub type Dialog = ruling | correction(Spelling, List<Ruling>) | withdrawal | quitting
 
 pub type Notice = news(Text) | warning(Text)
 
@@ -247,12 +249,14 @@ fn App.toggle_page(edit self, page: Page) {
 
 fn App.press_on_form(edit self, event: Event) -> Bool {
   if @form.draft.focus is :remark(_) and @press_in_remark(event) { return true }
+  if @form.draft.focus is :reference(_) and @press_in_reference(event) { return true }
   match event {
     :key(:char('a'), :ctrl) => @form.ask_again()
     :key(:char('n'), :ctrl) => @ask_next_again()
     :key(:char('o'), :ctrl) => @form.start_variant()
     :key(:char('f'), :ctrl) => @form.next_variant()
     :key(:char('r'), :ctrl) => @form.start_remark()
+    :key(:char('g'), :ctrl) => @form.start_reference()
     :key(:char('d'), :ctrl) => @toggle_kinship()
     :key(:char('x'), :ctrl) => if not @form.answers().is_empty() { @dialog = :withdrawal }
     :key(:enter, :plain) => @enter()
@@ -269,8 +273,13 @@ fn App.press_on_form(edit self, event: Event) -> Bool {
 }
 
 fn App.press_in_field(edit self, event: Event) -> Bool {
-  var is_handled = true
-  @form.edit_spelling((edit field) => match event {
+  var is_handled = false
+  @form.edit_spelling((edit field) => is_handled = press_in_spelling(edit field, event))
+  is_handled
+}
+
+fn press_in_spelling(edit field: Field, event: Event) -> Bool {
+  match event {
     :key(:char(key), :plain) => field.type_text("{key}")
     :paste(text) => field.paste(text)
     :key(:left, _) => field.move_to(field.cursor - 1)
@@ -279,10 +288,32 @@ fn App.press_in_field(edit self, event: Event) -> Bool {
     :key(:end, _) => field.move_to(field.symbols.size)
     :key(:backspace, _) | :key(:char('h'), :ctrl) => field.erase_before()
     :key(:delete, _) => field.erase_after()
-    else => is_handled = false
-  })
+    else => return false
+  }
+
+  true
+}
+
+// Returns false for the keys that leave the variant, which guard a reference as they do any draft.
+fn App.press_in_reference(edit self, event: Event) -> Bool {
+  var is_handled = true
+  match event {
+    :key(:enter, :plain) => @save_reference([])
+    :key(:escape, _) => @form.focus_on_answer()
+    :key(:tab, _) | :key(:char('d' | 'x' | 'r'), :ctrl) => fail Refusal.open_reference
+    else => @form.edit_reference((edit field) => is_handled = press_in_spelling(edit field, event))
+  }
 
   is_handled
+}
+
+fn App.save_reference(edit self, take rulings: List<Ruling>) {
+  @form.save_reference(rulings) catch InDoubt { spelling } {
+    @dialog = :correction(spelling, rulings)
+    return
+  }
+
+  @saving = :due
 }
 
 // Returns false for the keys that leave the variant, which guard a remark as they do any draft.
@@ -324,6 +355,15 @@ fn App.press_in_dialog(edit self, dialog: Dialog, event: Event) -> Bool {
     (_, :key(:escape, _)) => {}
     (:ruling, :key(:char('1'), :plain)) => @record_as(:same_word)
     (:ruling, :key(:char('2'), :plain)) => @record_as(:different_word)
+    (:correction(spelling, rulings), :key(:char(key), :plain)) if key is '1' | '2' => {
+      kinship: book.Kinship = if key == '1' { :same_word } else { :different_word }
+      @dialog = none
+      @save_reference(rulings + [Ruling { spelling, kinship }]) catch _ {
+        panic("the reference lacked only rulings")
+      }
+
+      return true
+    }
     (:withdrawal, :key(:char('1'), :plain)) => @withdraw()
     (:quitting, :key(:char('1'), :plain) | :key(:char('q' | 'c'), :ctrl)) => @has_quit = true
     (_, :key(:char('q' | 'c'), :ctrl)) => {

@@ -23,7 +23,11 @@ pub fn show(form: Form) {
   ui.row(height: :fill, () => {
     ui.column(width: :percent(40), () => {
       ui.panel("Questions", height: :fill, () => question_list(form))
-      remark_panel(form)
+      if form.draft.focus is :reference(typed) {
+        reference_panel(typed)
+      } else {
+        remark_panel(form)
+      }
     })
 
     title = "{form.selected + 1} of {form.book.questions.size}"
@@ -52,6 +56,12 @@ fn question_list(form: Form) {
       }
     })
   })
+}
+
+// The alignment goes on showing the saved reference, so the one that she's typing has its own
+// place.
+fn reference_panel(typed: Field) {
+  ui.panel("Reference word", height: :fit, () => spelling_field(typed, has_cursor: true))
 }
 
 // The whole remark takes its room from the list of questions, since nine variants fill the form.

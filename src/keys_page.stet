@@ -16,6 +16,7 @@ const commands: List<(Text, Text)> = [
   ("^O", "another variant"),
   ("^F", "next variant"),
   ("^R", "edit the remark"),
+  ("^G", "edit the reference"),
   ("^T", "correspondences"),
   ("^E", "export"),
 ]

@@ -6,7 +6,7 @@ import ./form { Form }
 import ./form_page
 import ./keys_page
 import ./styles { key_line }
-import ./symbols { spelled }
+import ./symbols { Symbol, spelled, without_outer_spaces }
 import ./table_page
 
 pub fn show(edit app: App) {
@@ -25,6 +25,8 @@ pub fn show(edit app: App) {
     notice(app)
     if app.page is :form and app.form.draft.focus is :remark(_) {
       key_line([("Enter", "save the remark"), ("Esc", "cancel"), ("^Q", "quit")])
+    } else if app.page is :form and app.form.draft.focus is :reference(_) {
+      key_line([("Enter", "save the reference"), ("Esc", "cancel"), ("^Q", "quit")])
     } else if app.page is :form {
       key_line([
         ("Enter", "record"),
@@ -59,18 +61,22 @@ fn notice(app: App) {
   match app.notice {
     some(:news(text)) => ui.text(text)
     some(:warning(text)) => ui.text(text, style: styles.warning)
-    none if app.page is :form and app.form.draft.focus is :remark(_) => ui.label("")
-    none => if app.page is :form { keys_page.hint(app.form.draft.field) }
+    none if app.page is :form => match app.form.draft.focus {
+      :answer => keys_page.hint(app.form.draft.field)
+      :reference(typed) => keys_page.hint(typed)
+      :remark(_) => ui.label("")
+    }
+    none => {}
   }
 }
 
 fn dialog(open: Dialog, form: Form) {
-  typed = spelled(form.draft.field.symbols)
   match open {
-    :ruling => ask("Is {typed} a form of {spelled(form.question().reference)}?", [
-      ("1", "same word"),
-      ("2", "different word"),
-    ])
+    :ruling => ask_for_ruling(form.draft.field.symbols, form.question().reference)
+    :correction(spelling, _) => {
+      :reference(typed) = form.draft.focus else panic("she's editing the reference")
+      ask_for_ruling(spelling, without_outer_spaces(typed.symbols))
+    }
     :withdrawal => {
       latest = form.answers().last() else panic("there's an answer to withdraw")
       loses_remark = form.answers().size == 1 and not form.remark().is_empty()
@@ -79,6 +85,13 @@ fn dialog(open: Dialog, form: Form) {
     }
     :quitting => ask("What you have changed here isn't recorded.", [("1", "quit without it")])
   }
+}
+
+fn ask_for_ruling(answer: [Symbol], reference: [Symbol]) {
+  ask("Is {spelled(answer)} a form of {spelled(reference)}?", [
+    ("1", "same word"),
+    ("2", "different word"),
+  ])
 }
 
 fn ask(question: Str, choices: [(Str, Str)]) {

@@ -20,6 +20,7 @@ const ctrl_c = "\x03"
 const ctrl_d = "\x04"
 const ctrl_e = "\x05"
 const ctrl_f = "\x06"
+const ctrl_g = "\x07"
 const ctrl_k = "\x0b"
 const ctrl_n = "\x0e"
 const ctrl_o = "\x0f"
@@ -380,6 +381,7 @@ test "an unsaved remark isn't lost by any other key" {
     ctrl_d,
     ctrl_e,
     ctrl_f,
+    ctrl_g,
     ctrl_n,
     ctrl_o,
     ctrl_r,
@@ -400,6 +402,71 @@ test "a remark that she hasn't changed doesn't hold her up, or follow her" {
   expect desk.press("{up}{ctrl_r}{up}").contains("2 of 5 ─")
     and desk.app.form.draft.focus is :answer
   expect desk.press("{ctrl_o}{ctrl_r}").contains("Record an answer first")
+}
+
+fn Desk.reference(self) -> Text { spelled(@app.form.question().reference) }
+
+test "a reference is edited like an answer, and the alignment follows only once it's saved" {
+  var desk = at_mouse()
+  (start, row) = desk.frame_after(ctrl_g).cursor else panic("the reference has the cursor")
+  expect desk.press("").contains("│muːs │") and desk.press("").contains("Enter save the reference")
+  expect desk.frame_after(home).cursor == (start - 4, row)
+  expect desk.press("{right}{delete}e").contains("= ə < ɛ")
+  expect desk.press("{end}2").contains("“2” isn't a phonetic key")
+  desk.session.send_event(:paste("li \n"))
+  expect desk.press("").contains("│mesli │") and desk.press("").contains("Reference m uː s │")
+  expect desk.app.saving is :saved
+
+  screen = desk.press("\r")
+  expect screen.contains("Reference m e s l i │") and not screen.contains("Reference word")
+  expect screen.contains("4 of 5 ─") and desk.app.saving is :due
+}
+
+test "an unsaved reference isn't lost by any other key" {
+  var desk = at_mouse()
+  _ = desk.press("maus\r{ctrl_g}{left}{backspace}au")
+  before = desk.app.form
+  moves: List<Text> = [up, "\x1b[B", page_up, ctrl_a, ctrl_f, ctrl_n, ctrl_o]
+  key = each(moves + ["\t", ctrl_d, ctrl_e, ctrl_g, ctrl_r, ctrl_x])
+  expect desk.press(key).contains("first, or Esc") and desk.app.form == before
+  expect desk.press(ctrl_q).contains("isn't recorded") and not desk.app.has_quit
+  _ = desk.press("{escape}{ctrl_t}x\r{escape}\r")
+  expect desk.reference() == "maus" and desk.mouse_answers() == [answer("maus")]
+}
+
+test "a reference that she hasn't changed refuses the keys for the answer, but lets her move" {
+  var desk = at_mouse()
+  _ = desk.press("{up}{ctrl_r}{ctrl_g}")
+  before = desk.app.form
+  expect desk.press(each("\t", ctrl_d, ctrl_r, ctrl_x)).contains("save the reference first")
+  expect desk.app.form == before and desk.app.dialog is none
+  expect desk.press(up).contains("2 of 5 ─") and desk.app.form.draft.focus is :answer
+}
+
+test "the form asks about each recorded spelling before it saves another reference word" {
+  var desk = at_mouse()
+  _ = desk.press("mu:s\r{up}{ctrl_o}ratsli\r1")
+  before = desk.app.form.book
+  expect desk.press("{ctrl_g}{backspace.repeat(3)}rats \r").contains("Is muːs a form of rats?")
+  expect desk.press("a\r1").contains("Is ratsli a form of rats?") and desk.app.form.book == before
+
+  // Leaving the dialog drops the ruling that she has made.
+  expect desk.press(each(escape, "{ctrl_q}{escape}")).contains("│rats │")
+  expect desk.app.form.book == before and desk.press("\r").contains("Is muːs a form of rats?")
+
+  expect desk.press("21").contains("│ 1 ≠muːs │") and desk.app.form.variant == 1
+  expect desk.mouse_answers() == [answer("muːs", kinship: :different_word), answer("ratsli")]
+  expect desk.reference() == "rats" and not desk.press(ctrl_t).contains("muːs")
+}
+
+test "a reference can be edited on a form that's full" {
+  var question = with_variants("muːs", List.filled(9, [answer("maus", :prompted)]))
+  question.apply(8, :remark("語".repeat(200)))
+  book = Book { questions: [question] + long_u_words() }
+  var desk = Desk { app: App.new(book), session: ui.Session.new((80, 24)) }
+  screen = desk.press("{ctrl_g}{"a".repeat(40)}xy")
+  expect screen.contains("aaxy │") and screen.count("? (maus)") == 9
+  expect screen.contains("Heard m au s") and screen.contains("Usually uː")
 }
 
 test "the table shows the speaker's correspondences, and leaves the draft alone" {
@@ -444,6 +511,7 @@ test "the whole chart of keys fits an ordinary terminal" {
     and screen.contains("^O another variant")
     and screen.contains("^F next variant")
     and screen.contains("^R edit the remark")
+    and screen.contains("^G edit the reference")
 }
 
 const strokes: List<Text> = [
@@ -470,6 +538,7 @@ const strokes: List<Text> = [
   ctrl_a,
   ctrl_d,
   ctrl_f,
+  ctrl_g,
   ctrl_k,
   ctrl_n,
   ctrl_o,
