@@ -94,7 +94,10 @@ fn open_book(edit shelf: Shelf, options: Options, questions: List<Question>?) ->
   var book = saved else Book { questions: questions else questionnaire.built_in() }
   if questions is some(given)
       and given != book.questions.map(asked => Question { ..asked, variants: [] }) {
-    fail Failure { message: "that book was started with other questions" }
+    // The book may have been started with this very file.
+    has_same_prompts = given.map(asked => asked.prompt) == book.questions.map(asked => asked.prompt)
+    hint: LogLine = if has_same_prompts { ", or has had a reference word corrected" } else { "" }
+    fail Failure { message: "that book was started with other questions{hint}" }
   }
 
   if not options.rename { check_names(book, options) }
@@ -183,6 +186,8 @@ fn close_book(edit shelf: Shelf, edit app: App) {
 
   if app.form.has_unsaved_remark() and app.form.draft.focus is :remark(remark) {
     Log.line("remark not saved for question {which}: {system.unquoted_line(remark.text)}")
+  } else if app.form.has_unsaved_reference() and app.form.draft.focus is :reference(typed) {
+    Log.line("reference not saved for question {number}: {spelled(typed.symbols)}")
   } else if app.form.has_unrecorded_draft() {
     draft = app.form.draft
     given: LogLine = if draft.elicitation is :prompted { "prompted" } else { "volunteered" }

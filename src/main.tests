@@ -14,6 +14,9 @@ const down = "\x1b[B"
 const another_variant = "\x0f"
 const next_variant = "\x06"
 const edit_remark = "\x12"
+const edit_reference = "\x07"
+const left = "\x1b[D"
+const erase = "\x7f"
 const withdraw = "\x181"
 const questions_csv = "prompt,reference\nhouse,hu:s\nmouse,mu:s\n"
 
@@ -599,9 +602,11 @@ test "withdrawing a variant takes its remark alone, and there's room for nine" w
   })
 }
 
-test "a remark or a variant that a signal interrupts is printed, and not saved" with scenarios {
+test "a remark, a variant or a reference that a signal interrupts is printed, and not saved"
+    with scenarios {
   (keys, sign, printed) = each(
     ("{edit_remark}very old", "very old", "remark not saved for question 1: very old"),
+    ("{edit_reference}li", "huːsli", "reference not saved for question 1: \"huːsli\""),
     (
       "{another_variant}hy:s",
       "hyːs",
@@ -617,5 +622,170 @@ test "a remark or a variant that a signal interrupts is printed, and not saved" 
     process.signal(:term)
     expect process.wait_for_exit(10s) is not none
     expect process.terminal_output().contains(printed) and read_file("anna/book.json") == saved
+  })
+}
+
+const faulty_csv = "prompt,reference\nhouse,hu:s\nmouse,mu:s\nlouse,lus\nfist,fu:st\n"
+const four_answers = "hu:s\rmu:s\rlu:s\rfaus=t\r"
+const lengthen_vowel = "{edit_reference}{left}:\r"
+
+fn open_faulty() -> HostProcess {
+  write_file("q.csv", faulty_csv)
+  open_form("--questions q.csv")
+}
+
+// Returns the reference in each of a question's exported rows.
+fn exported_references(number: Int) -> List<Text> {
+  rows = exported("transcriptions").map(row => row.split_text(","))
+  rows.filter(cells => cells[2] == "{number}").map(cells => "{cells[4]}")
+}
+
+fn rows_of_sound(sound: Str) -> List<Text> {
+  exported("correspondences").filter(row => row.starts_with(",,{sound},"))
+}
+
+fn check_louse_is_long(process: HostProcess) {
+  expect screen(process).contains("3 of 4 ─") and screen(process).contains("Reference  l  uː  s")
+  expect screen(process).contains("1 to ask again") and screen(process).contains("? fist")
+  finish(process, "\x05")
+  expect rows_of_sound("u").is_empty()
+    and rows_of_sound("uː")
+      == [`,,uː,non-final,uː,3,pattern,"huːs, muːs, luːs"`, ",,uː,non-final,au,1,exception,fauʃt"]
+}
+
+test "a corrected reference brings out a pattern, also after reopening" with scenarios {
+  on_machine(() => {
+    process = open_faulty()
+    expect shows(process, "{four_answers}\x0e", "There's nothing to ask again.")
+    expect shows(process, "{up}{lengthen_vowel}", "1 to ask again")
+    check_louse_is_long(process)
+
+    reopened = open_form()
+    expect shows(reopened, "{down}{down}", "3 of 4 ─")
+    check_louse_is_long(reopened)
+  })
+}
+
+test "a questionnaire is left alone, and is compared with the corrected references" with scenarios {
+  on_machine(() => {
+    finish(open_faulty(), "{four_answers}{up}{lengthen_vowel}")
+    saved = read_file("anna/book.json")
+    expect run_command("anna --questions q.csv --speaker Anna") == refused(
+      "that book was started with other questions, or has had a reference word corrected"
+    )
+    expect read_file("q.csv") == faulty_csv and read_file("anna/book.json") == saved
+
+    write_file("q.csv", faulty_csv.replace("louse,lus", "louse,lu:s"))
+    finish(open_form("--questions q.csv"))
+    expect read_file("anna/book.json") == saved
+  })
+}
+
+test "a corrected reference can leave nothing to ask again, in this book alone" with scenarios {
+  on_machine(() => {
+    process = open_form()
+    expect shows(process, four_answers, "Ask again")
+    expect shows(process, "{edit_reference}{erase.repeat(4)}faust\r\x05", "Exported")
+    expect not screen(process).contains("to ask again")
+    expect exported_references(4) == ["faust"]
+    expect rows_of_question(4) == ["fauʃt,volunteered,same word,yes,recorded,,1,"]
+    expect rows_of_sound("uː") == [`,,uː,non-final,uː,3,pattern,"huːs, muːs, luːs"`]
+    expect rows_of_sound("au") == [",,au,non-final,au,1,unsettled,fauʃt"]
+    finish(process)
+    expect shows(start_command("beat", has_terminal: true), down.repeat(3), "f  uː  s  t")
+  })
+}
+
+test "correcting a reference keeps the variants, and the one that's selected" with scenarios {
+  on_machine(() => {
+    process = open_faulty()
+    process.type_text("{down}{down}lu:s\r{up}{edit_remark}old\r{another_variant}bibi\r2{up}")
+    process.type_text("{another_variant}\tly:s\r1{up}{next_variant}{next_variant}")
+    expect shows(process, "\x05", "Exported") and exported_references(3) == ["lus", "lus", "lus"]
+    before = rows_of_question(3)
+    expect before == [
+      "luːs,volunteered,same word,yes,recorded,,1,old",
+      "bibi,volunteered,different word,no,recorded,,2,",
+      "lyːs,prompted,same word,no,recorded,,3,",
+    ]
+
+    expect shows(process, lengthen_vowel, "l  uː  s") and screen(process).contains("▸ 2   ≠bibi")
+    finish(process, "\x05")
+    expect exported_references(3) == ["luːs", "luːs", "luːs"] and rows_of_question(3) == before
+    expect exported("correspondences") == [
+      ",,l,word-initial,l,1,unsettled,luːs",
+      ",,s,word-final,s,1,unsettled,luːs",
+      ",,uː,non-final,uː,1,unsettled,luːs",
+    ]
+  })
+}
+
+test "an unanswered question's reference can be replaced, and judges the next answer"
+    with scenarios {
+  on_machine(() => {
+    process = open_form()
+    keys = "{down.repeat(14)}{edit_reference}{erase.repeat(4)}hoube=t \r"
+    expect shows(process, keys, "h  ou  b  ə  t") and screen(process).contains("0 of 60 answered")
+    expect shows(process, "houbt\r", "1 of 60 answered")
+    finish(process, "\x05")
+    expect exported_references(15) == ["houbət"]
+    expect rows_of_sound("ə") == [",,ə,non-final,∅,1,unsettled,houbt"]
+  })
+}
+
+test "a reference's marks stay on their letter after reopening" with scenarios {
+  on_machine(() => {
+    finish(open_form(), "{down.repeat(5)}{edit_reference}{left}{left}~':\r")
+    finish(open_form(), "\x05")
+    expect exported_references(6) == ["hã́ːnd"]
+  })
+}
+
+test "an unsaved reference is guarded, and Esc leaves the book as it was" with scenarios {
+  on_machine(() => {
+    process = open_form()
+    saved = read_file("anna/book.json")
+    expect shows(process, "hu{edit_reference}", "record this first")
+    expect not screen(process).contains("Reference word")
+    process.type_text("\x1b")
+    wait(500ms)
+    expect shows(process, "{edit_reference}{erase.repeat(3)}\r", "A reference word needs a letter")
+    expect shows(process, "hus", "│hus ")
+    expect shows(process, each(down, "\t", "\x04", edit_remark, "\x05"), "first, or Esc")
+    expect shows(process, quit, "isn't recorded")
+    process.type_text("\x1b")
+    wait(500ms)
+    expect screen(process).contains("│hus ") and not screen(process).contains("isn't recorded")
+    expect shows(process, "\x1b", "^T")
+    expect not screen(process).contains("Reference word") and screen(process).contains("h  uː  s")
+    finish(process)
+    expect screen(open_form()).contains("h  uː  s") and read_file("anna/book.json") == saved
+    expect read_file("anna/transcriptions.csv") is none
+  })
+}
+
+test "a form of the old reference is no evidence for another word" with scenarios {
+  on_machine(() => {
+    process = open_form()
+    keys = "{down.repeat(14)}xopf\r{up}{edit_reference}{erase.repeat(4)}hoube=t\r"
+    expect shows(process, keys, "Is xopf a form of houbət?")
+    finish(process, "2")
+    finish(open_form(), "\x05")
+    expect exported_references(15) == ["houbət"] and exported("correspondences").is_empty()
+    expect rows_of_question(15) == ["xopf,volunteered,different word,no,recorded,,1,"]
+  })
+}
+
+test "a reference that can't be saved is shown as that, and tried again" with scenarios {
+  on_machine(() => {
+    process = open_faulty()
+    main_host().edit_disk(disk => disk.free_bytes = 0)
+    expect shows(process, "{down}{down}{lengthen_vowel}", "Not saved")
+    main_host().edit_disk(disk => disk.free_bytes = 1 << 20)
+    expect becomes_true(5s, () => not screen(process).contains("Not saved"))
+    process.signal(:kill)
+    _ = process.wait_for_exit(1s)
+    finish(open_form(), "\x05")
+    expect exported_references(3) == ["luːs"]
   })
 }
