@@ -1,7 +1,7 @@
 // A Session runs the view with no terminal.
 import csv
 import unicode
-import ./book { Book, Question }
+import ./book { Book, Question, Spelling }
 import ./export
 import ./field
 import ./samples { answer, asked, long_u_words, random_book, with_variants }
@@ -457,6 +457,41 @@ test "the form asks about each recorded spelling before it saves another referen
   expect desk.press("21").contains("│ 1 ≠muːs │") and desk.app.form.variant == 1
   expect desk.mouse_answers() == [answer("muːs", kinship: :different_word), answer("ratsli")]
   expect desk.reference() == "rats" and not desk.press(ctrl_t).contains("muːs")
+}
+
+test "a correction changes one reference, and only the rulings that she's asked for" (
+  seed: u64,
+  which: u8,
+  word: Spelling,
+) {
+  set_time_limit(120s)
+  book = random_book(seed)
+  at = which % book.questions.size
+  var app = App.new(book), expected = copy book
+  app.form.select(at)
+  variant = app.form.variant
+  _ = app.press(:key(:char('g'), :ctrl))
+  app.form.edit_reference((edit typed) => typed = field.Field.new(word))
+  _ = app.press(:key(:enter, :plain))
+
+  expected.questions[at].reference = field.read(spelled(word).trim())
+  var ruled = List<Spelling>()
+  while app.dialog is some(:correction(spelling, _)) {
+    expect app.form.book.value == book and not ruled.has(spelling)
+    ruled.push(spelling)
+    is_same = ruled.size % 2 == 0
+    for edit given in expected.questions[at].variants {
+      for edit one in given.answers {
+        if one.spelling == spelling and not is_same { one.kinship = :different_word }
+      }
+    }
+
+    _ = app.press(:key(:char(if is_same { '1' } else { '2' }), :plain))
+  }
+
+  expect app.form.book.value == expected and app.form.findings == Form.new(expected).findings
+  expect (app.form.selected, app.form.variant) == (at, variant)
+  expect not app.form.has_unrecorded_draft() and app.saving is :due
 }
 
 test "a reference can be edited on a form that's full" {

@@ -84,6 +84,16 @@ fn book_full_of_variants() {
   interview("full", [("\x01haus\r", "in 5000 words"), ("\x05", "Exported")])
   expect_in_file("full/transcriptions.csv", `is au and usually uː","9","very old, `)
   expect_in_file("full/correspondences.csv", "uː,non-final,uː,5000,pattern")
+
+  // The new reference is another word, so each of the question's two spellings needs a ruling.
+  interview("full", [
+    ("\x07\x7f\x7f\x7fheim\r", "Is huːs a form of heim?"),
+    ("2", "Is haus a form of heim?"),
+    ("2", "h  ei  m"),
+    ("\x05", "Exported"),
+  ])
+  expect_in_file("full/transcriptions.csv", `"heim","haus","volunteered","different word","no"`)
+  expect_in_file("full/correspondences.csv", "uː,non-final,uː,4999,pattern")
 }
 
 fn main() {
