@@ -1,9 +1,10 @@
 // The state of the interface, and what each key does to it. There are no ports here.
 import extra/tui { Event }
-import ./book { Book, Ruling, Spelling, is_without, keeps_others }
+import ./book { Book, Ruling, Spelling, follows_rulings, is_without, keeps_others, keeps_words }
 import ./field { BadKey, Field }
 import ./form { Form, InDoubt, Refusal }
 import ./remark { BadRemark }
+import ./symbols { without_outer_spaces }
 
 pub type Page = form | correspondences | keys
 
@@ -87,7 +88,8 @@ pub fn App.press(edit self, event: Event) -> Bool {
     @form.draft.amends or @form.is_at_new_variant()
   }
 
-  // Tab on the form always changes whether the draft is prompted, unless she's editing a remark.
+  // Tab on the form always changes whether the draft is prompted, unless she's editing a remark or
+  // the reference.
   claim if event is :key(:tab, held)
       and was.draft.focus is :answer
       and not held.has_alt
@@ -145,9 +147,12 @@ pub fn App.press(edit self, event: Event) -> Bool {
   // No key reaches the answers to any question but the one that she's at.
   claim form.differs_only_at(@form.book.questions, was.book.questions, was.selected)
 
-  // Nor does any key reach another variant of that question.
+  // Nor does any key reach another variant of that question. A corrected reference is theirs too,
+  // but leaves every spelling, note of prompted and remark alone.
   claim if @form.book != was.book and @form.book.questions.get(was.selected) is some(now) {
-    if withdraws and was.answers().size == 1 {
+    if was.draft.focus is :reference(_) {
+      keeps_words(now.variants, was.question().variants)
+    } else if withdraws and was.answers().size == 1 {
       is_without(now.variants, was.question().variants, was.variant)
     } else {
       keeps_others(now.variants, was.question().variants, was.variant)
@@ -193,7 +198,9 @@ pub fn App.press(edit self, event: Event) -> Bool {
 
   // Editing a remark changes no answer, and recording or withdrawing an answer changes no remark,
   // unless the variant goes.
-  claim if @form.book != was.book and not (withdraws and was.answers().size == 1) {
+  claim if @form.book != was.book
+      and was.draft.focus is not :reference(_)
+      and not (withdraws and was.answers().size == 1) {
     @form.book.questions.get(was.selected)?.variants.get(was.variant) is some(now)
       and if was.draft.focus is :answer {
         now.remark == was.remark()
@@ -207,6 +214,54 @@ pub fn App.press(edit self, event: Event) -> Bool {
     @form.draft.focus is :remark(_)
       and @form.selected == was.selected
       and @form.variant == was.variant
+  }
+
+  // No key changes a prompt. A reference changes only to what's in its field, without the spaces
+  // at its ends, and she stays where she is.
+  claim if @form.book != was.book and @form.book.questions.get(was.selected) is some(now) {
+    now.prompt == was.question().prompt
+      and if was.draft.focus is :reference(typed) {
+        now.reference == without_outer_spaces(typed.symbols)
+          and @form.selected == was.selected
+          and @form.variant == was.variant
+      } else {
+        now.reference == was.question().reference
+      }
+  }
+
+  // Saving it leaves no answer in doubt that she hasn't ruled on, and judges no other afresh.
+  claim if @form.book != was.book and was.draft.focus is :reference(_) {
+    match old @dialog {
+      some(:correction(spelling, rulings)) => follows_rulings(
+        @form.question(),
+        was.question(),
+        rulings + [
+          Ruling {
+            spelling,
+            kinship: if event is :key(:char('1'), _) { :same_word } else { :different_word },
+          },
+        ],
+      )
+      else => follows_rulings(@form.question(), was.question(), [])
+    }
+  }
+
+  // Enter never ignores a reference that has a letter. It saves it, or asks for a ruling.
+  claim if was.draft.focus is :reference(typed)
+      and event is :key(:enter, :plain)
+      and old @dialog is none
+      and old @page is :form
+      and Spelling.of(without_outer_spaces(typed.symbols)) is some(reference) {
+    @form.question().reference == reference or @dialog is some(:correction(_, _))
+  }
+
+  // An unsaved reference stays open at its question until it's saved, or she presses Esc on the
+  // form.
+  claim if was.has_unsaved_reference() and @form.draft.focus is not :reference(_) {
+    @saving is :due
+        and was.draft.focus is :reference(typed)
+        and @form.question().reference == without_outer_spaces(typed.symbols)
+      or event is :key(:escape, _) and old @dialog is none and old @page is :form
   }
 
   if event is :key(:char(_) | :enter | :tab | :backspace, mods) and mods.has_alt { return true }

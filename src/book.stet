@@ -145,9 +145,35 @@ fn are_plainly_one_word(first: [Symbol], second: [Symbol]) -> Bool {
   is_plainly_same_word(align(first, second)) and is_plainly_same_word(align(second, first))
 }
 
+// Whether an answer is recorded as the same word, and nothing plainly makes it a form of this one.
+pub spec fn Question.is_in_doubt(self, reference: [Symbol], answer: Answer) -> Bool {
+  answer.kinship is :same_word
+    and not is_plainly_same_word(align(reference, answer.spelling))
+    and not (is_plainly_same_word(align(@reference, reference))
+      and is_plainly_same_word(align(reference, @reference)))
+}
+
+spec fn Question.is_unsettled(self, correction: Correction, answer: Answer) -> Bool {
+  @is_in_doubt(correction.reference, answer)
+    and every ruling in correction.rulings { ruling.spelling != answer.spelling }
+}
+
 // Returns the next spelling that she has to rule on. That includes prompted and superseded answers,
 // since Tab or a withdrawal can make them evidence.
 pub fn Question.needs_ruling(self, correction: Correction) -> Spelling? {
+  // She's asked about every spelling that's in doubt and has no ruling yet, and about no other.
+  claim (result is none) == every variant in @variants {
+    every answer in variant.answers { not @is_unsettled(correction, answer) }
+  }
+
+  claim if result is some(spelling) {
+    any variant in @variants {
+      any answer in variant.answers {
+        answer.spelling == spelling and @is_unsettled(correction, answer)
+      }
+    }
+  }
+
   for variant in @variants {
     for answer in variant.answers {
       if @kinship_after(correction, answer) is none { return answer.spelling }
@@ -157,8 +183,11 @@ pub fn Question.needs_ruling(self, correction: Correction) -> Spelling? {
   none
 }
 
+// Panics if a spelling still needs a ruling.
 pub fn Question.corrected(self, correction: Correction) -> Question {
-  require @needs_ruling(correction) is none
+  claim result.prompt == @prompt and result.reference == correction.reference
+  claim keeps_words(result.variants, @variants)
+  claim follows_rulings(result, self, correction.rulings)
 
   variants = @variants.map(variant => Variant {
     ..variant,
@@ -169,6 +198,36 @@ pub fn Question.corrected(self, correction: Correction) -> Question {
   })
 
   Question { prompt: @prompt, reference: correction.reference, variants }
+}
+
+// Each variant has the remark that it had, and each answer its spelling and whether it was
+// prompted.
+pub spec fn keeps_words(now: [Variant], before: [Variant]) -> Bool {
+  now.size == before.size and every at, was in before {
+    now[at].remark == was.remark
+      and now[at].answers.size == was.answers.size
+      and every nth, answer in was.answers {
+        now[at].answers[nth].spelling == answer.spelling
+          and now[at].answers[nth].elicitation == answer.elicitation
+      }
+  }
+}
+
+// An answer that the new reference puts in doubt is what she has ruled it to be, and every other is
+// what it was. So a different word never becomes evidence.
+pub spec fn follows_rulings(now: Question, before: Question, rulings: [Ruling]) -> Bool {
+  every at, was in before.variants {
+    every nth, answer in was.answers {
+      now.variants.get(at)?.answers.get(nth) is some(judged)
+        and if before.is_in_doubt(now.reference, answer) {
+          any ruling in rulings {
+            ruling.spelling == answer.spelling and ruling.kinship == judged.kinship
+          }
+        } else {
+          judged.kinship == answer.kinship
+        }
+    }
+  }
 }
 
 // Returns whether the speaker was asked again, and gave an answer that they had given before.

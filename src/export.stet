@@ -88,6 +88,7 @@ fn question_rows(book: Book, at: Size, table: Correspondences) -> List<List<Text
     row.size == transcription_header.size
       and row[2] == "{at + 1}"
       and row[3] == book.questions[at].prompt
+      and row[4] == spelled(book.questions[at].reference)
   }
 
   // Each variant's rows follow those of the variants before it.
@@ -126,6 +127,7 @@ fn variant_rows(book: Book, at: Size, index: Size, table: Correspondences) -> Li
     row.size == transcription_header.size
       and row[2] == "{at + 1}"
       and row[3] == book.questions[at].prompt
+      and row[4] == spelled(book.questions[at].reference)
       and row[11] == "{index + 1}"
   }
 

@@ -3,7 +3,7 @@
 import ./alignment { align, is_plainly_same_word }
 import ./book {
   Answer, Book, Change, Correction, Elicitation, Kinship, Question, Ruling, Spelling, VariantId,
-  is_without, keeps_others, max_variants,
+  follows_rulings, is_without, keeps_others, keeps_words, max_variants,
 }
 import ./field { Field }
 import ./patterns { Correspondences, Row, Verdict }
@@ -238,8 +238,11 @@ pub fn Form.has_unrecorded_draft(self) -> Bool {
     @answers().last()?.kinship == :different_word
   }
 
-  // And so is any change to a remark.
+  // And so is any change to a remark or the reference.
   claim if not result and @draft.focus is :remark(typed) { typed.text == @remark() }
+  claim if not result and @draft.focus is :reference(typed) {
+    typed.symbols == @question().reference
+  }
 
   @has_unsaved_remark()
     or @has_unsaved_reference()
@@ -494,6 +497,15 @@ pub fn Form.save_remark(edit self) {
 }
 
 pub fn Form.start_reference(edit self) {
+  claim fails == (old self).has_unrecorded_draft()
+  claim if fails {
+    identical(self, old self)
+  } else {
+    @draft.focus is :reference(typed)
+      and typed.symbols == @question().reference
+      and typed.cursor == typed.symbols.size
+  }
+
   if @has_unrecorded_draft() { fail Refusal.unrecorded_draft }
   @draft.focus = :reference(Field.new(@question().reference))
 }
@@ -503,6 +515,28 @@ pub fn Form.edit_reference<E>(edit self, change: fn(edit Field) fails E) {
 }
 
 pub fn Form.save_reference(edit self, rulings: [Ruling]) {
+  spec was = (old self).question()
+
+  // It's saved as she typed it, but for the spaces at its ends.
+  claim if succeeds {
+    old @draft.focus is :reference(typed)
+      and @question().reference == without_outer_spaces(typed.symbols)
+      and @question().prompt == was.prompt
+      and keeps_words(@question().variants, was.variants)
+      and follows_rulings(@question(), was, rulings)
+  }
+
+  // It's refused only for want of a letter or a ruling.
+  claim if old @draft.focus is :reference(typed) {
+    succeeds
+      == (Spelling.of(without_outer_spaces(typed.symbols)) is some(reference)
+        and was.needs_ruling(Correction { reference, rulings }) is none)
+  }
+
+  claim differs_only_at(@book.questions, old @book.questions, old @selected)
+  claim @selected == old @selected and @variant == old @variant
+  claim if fails { identical(self, old self) } else { @draft.focus is :answer }
+
   :reference(typed) = @draft.focus else panic("she's editing the reference")
   reference = Spelling.of(without_outer_spaces(typed.symbols)) else fail Refusal.no_reference
   correction = Correction { reference, rulings }
@@ -514,11 +548,9 @@ pub fn Form.save_reference(edit self, rulings: [Ruling]) {
   @book = Frozen.of(changed)
   @draft.focus = :answer
 
-  // The draft's ruling that it's the same word was about the old reference.
-  if @draft.amends {
-    @draft.ruling = @answers().last()?.kinship
-  } else if @draft.ruling == :same_word {
-    @draft.ruling = none
+  // If she has just ruled the latest answer out, the draft mustn't go on calling it the same word.
+  if @draft.ruling == :same_word and @answers().last()?.kinship == :different_word {
+    @draft.ruling = if @draft.amends { some(:different_word) } else { none }
   }
 }
 
