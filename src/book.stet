@@ -203,6 +203,8 @@ pub fn Question.corrected(self, correction: Correction) -> Question {
 // Each variant has the remark that it had, and each answer its spelling and whether it was
 // prompted.
 pub spec fn keeps_words(now: [Variant], before: [Variant]) -> Bool {
+  opaque
+
   now.size == before.size and every at, was in before {
     now[at].remark == was.remark
       and now[at].answers.size == was.answers.size
@@ -216,6 +218,8 @@ pub spec fn keeps_words(now: [Variant], before: [Variant]) -> Bool {
 // An answer that the new reference puts in doubt is what she has ruled it to be, and every other is
 // what it was. So a different word never becomes evidence.
 pub spec fn follows_rulings(now: Question, before: Question, rulings: [Ruling]) -> Bool {
+  opaque
+
   every at, was in before.variants {
     every nth, answer in was.answers {
       now.variants.get(at)?.answers.get(nth) is some(judged)
