@@ -789,3 +789,48 @@ test "a reference that can't be saved is shown as that, and tried again" with sc
     expect exported_references(3) == ["luːs"]
   })
 }
+
+fn remove_folder() {
+  remove_file("anna/book.json")
+  expect main_host().edit_disk(disk => disk.folders.swap_remove("anna")) is not none
+}
+
+// Returns the book that was printed when the program ended, if one was.
+fn printed_book(process: HostProcess) -> Book? {
+  output = process.terminal_output()
+  start = try output.find_bytes(`{"speaker":`)
+  storage.decode(output[start..].lines()[0])
+}
+
+test "a book that has been removed is saved again at the end" with scenarios {
+  on_machine(() => {
+    process = open_form()
+    expect shows(process, "hu:s\rmu:s\r", "2 of 60 answered")
+    remove_file("anna/book.json")
+    if each(true, false) {
+      finish(process)
+    } else {
+      process.signal(:term)
+      expect process.wait_for_exit(10s) == 143
+    }
+
+    expect screen(open_form()).contains("2 of 60 answered")
+    expect saved_spellings() == ["huːs", "muːs"]
+  })
+}
+
+test "the book is printed at the end if an older copy is back, or its folder has gone"
+    with scenarios {
+  on_machine(() => {
+    process = open_form()
+    expect shows(process, "hu:s\r", "1 of 60 answered")
+    older = read_file("anna/book.json") else panic("there's a book")
+    expect shows(process, "mu:s\r", "2 of 60 answered")
+    whole = storage.decode(read_file("anna/book.json") else panic("there's a book"))
+    is_put_back = each(true, false)
+    if is_put_back { write_file("anna/book.json", older) } else { remove_folder() }
+    process.type_text(quit)
+    expect process.wait_for_exit(3s) == 1 and printed_book(process) == whole
+    expect read_file("anna/book.json") == if is_put_back { some(older) } else { none }
+  })
+}
