@@ -1,5 +1,6 @@
 // These tests run the real main on a simulated machine, where waiting takes no time.
 import csv
+import unix
 import extra/tui
 import server/scenarios {
   CommandResult, HostProcess, becomes_true, main_host, read_file, remove_file, run_command,
@@ -832,5 +833,69 @@ test "the book is printed at the end if an older copy is back, or its folder has
     process.type_text(quit)
     expect process.wait_for_exit(3s) == 1 and printed_book(process) == whole
     expect read_file("anna/book.json") == if is_put_back { some(older) } else { none }
+  })
+}
+
+// What can happen to the book's folder behind the window's back.
+type Mishap = removed | removed_on_full_disk | older_copy | emptied | unreadable | folder_gone
+
+fn befall(mishap: Mishap, older: Str) {
+  match mishap {
+    :removed => remove_file("anna/book.json")
+    :removed_on_full_disk => {
+      remove_file("anna/book.json")
+      main_host().edit_disk(disk => disk.free_bytes = 0)
+    }
+    :older_copy => write_file("anna/book.json", older)
+    :emptied => write_file("anna/book.json", "")
+    :unreadable => main_host().edit_disk(disk => disk.denied = ["anna/book.json"])
+    :folder_gone => remove_folder()
+  }
+}
+
+test "however it ends, the whole book is in its file, or else it's printed and the code is 1"
+    with scenarios {
+  mishap = each([none] + Mishap.all.map(one => some(one)))
+  (keys, signal, usual_code): (Text, unix.SignalKind?, Int) = each(
+    (quit, none, 0),
+    ("lu\x031", none, 0),
+    ("", :hup, 129),
+    ("", :int, 130),
+    ("", :quit, 131),
+    ("", :term, 143),
+  )
+
+  on_machine(() => {
+    finish(open_form("--questions q.csv"), "hu:s\r")
+    older = read_file("anna/book.json") else panic("there's a book")
+    var process = open_form()
+    expect shows(process, "mu:s\r", "2 of 2 answered")
+    whole = storage.decode(read_file("anna/book.json") else panic("there's a book"))
+
+    // A window that has changed nothing has the answers too.
+    if each(true, false) {
+      finish(process)
+      process = open_form()
+    }
+
+    if mishap is some(what) { befall(what, older) }
+    found = read_file("anna/book.json")
+    if signal is some(kind) { process.signal(kind) } else { process.type_text(keys) }
+    code = process.wait_for_exit(10s)
+    if mishap is none | some(:removed) {
+      expect code == usual_code and printed_book(process) is none
+      expect read_file("anna/book.json") == storage.encode(whole)
+    } else {
+      expect code == 1 and printed_book(process) == whole and read_file("anna/book.json") == found
+    }
+  })
+}
+
+test "a book that's as she found it needs no room on the disk at the end" with scenarios {
+  on_machine(() => {
+    finish(open_form(), "hu:s\r")
+    process = open_form()
+    main_host().edit_disk(disk => disk.free_bytes = 0)
+    finish(process)
   })
 }
