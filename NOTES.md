@@ -18,6 +18,7 @@
 11. Every variant and remark comes back exactly as I typed it, after reopening and in the export.
 12. Correcting a reference never changes an answer's spelling, whether it was prompted, a remark, or another question's reference or answers.
 13. The screen and the export always go by the reference that I last saved, also after reopening.
+14. When the program ends, every answer that I've recorded is in the book's file, or else the book is printed.
 
 ## Other rules
 - An answer plainly matches the reference if it adds no sound, each consonant is kept or has made a usual Swiss change (k to x, s to ʃ, l to u and the like), and it drops only a schwa, an n, or the t or d after an n.
@@ -37,7 +38,8 @@
 - Before a corrected reference is saved, the form asks about each spelling that's recorded as the same word and doesn't plainly match it, even a prompted or superseded one. It doesn't ask if the old and new references each plainly match the other. Esc goes back to the field, and drops the rulings so far.
 - Departures are shown only for a recorded answer, so that they can't sway a first transcription.
 - A paste is taken whole or not at all. In an answer, that's apart from line ends and tabs around it, and spaces that would start or end the answer. In a remark, nothing is dropped.
-- A failed save is shown until it works, and is tried again every 2 seconds. If it still fails at the end, the book is printed and the exit code is 1.
+- A failed save is shown until it works, and is tried again every 2 seconds. If it still fails at the end, the book is printed and the exit code is 1, even after a signal.
+- At the end, also on a signal, a missing book is saved again, though a missing folder isn't made again. A file that has been replaced or can't be read counts as a failed save, even if she has changed nothing.
 - A draft that was never recorded is printed with its notes when the program ends.
 - A book opens in one window at a time, at its first unanswered question. A damaged one is refused and left as it is.
 - If something else replaces `book.json` while it's open, that file is left alone. Saving and exporting fail until it's moved away or the window's own is back.

@@ -6,6 +6,7 @@ import io
 import screen_io { ScreenIo }
 import system
 import terminal
+import unix
 import extra/term_ui as ui
 import ./app { App, Notice }
 import ./book { Book, Question }
@@ -159,8 +160,9 @@ fn run_view(edit shelf: Shelf, edit app: App) {
   view.show(edit app)
 }
 
-// Takes over the terminal, runs the view until it ends, and then puts the terminal back.
-fn run_on_screen(edit window: Window) {
+// Takes over the terminal, runs the view until it ends, and then puts the terminal back. Returns
+// the signal that ended it, if one did.
+fn run_on_screen(edit window: Window) -> unix.SignalKind? {
   (_, received) = terminal.full_screen(time_to_stop, screen => with ScreenIo = screen.io() {
     ui.run(
       edit window,
@@ -171,12 +173,19 @@ fn run_on_screen(edit window: Window) {
     )
   })
 
-  // If a signal stopped the program, it exits by that signal once main has returned.
-  if received is some(signal) { Signals.exit_with_signal(signal) }
+  received
 }
 
 // However the screen closed, whatever isn't on the disk is printed instead of being lost.
 fn close_book(edit shelf: Shelf, edit app: App) {
+  // An earlier save counts only if the file is still as that left it.
+  claim if succeeds {
+    Shelf.save(book: app.form.book.value) returned _
+      or old app.saving is :saved and Shelf.is_intact returned true
+  } else {
+    any Console.print(printed) returned _ { printed == storage.encode(app.form.book.value) }
+  }
+
   number = app.form.selected + 1
   which: LogLine = if app.form.variant > 0 {
     "{number}, variant {app.form.variant + 1}"
@@ -196,6 +205,7 @@ fn close_book(edit shelf: Shelf, edit app: App) {
     Log.line("not recorded for question {which}: {typed} ({given}{other})")
   }
 
+  if not shelf.is_intact() { app.saving = :due }
   save_changes(edit shelf, edit app)
   if app.saving is :failed(reason) {
     Console.print(storage.encode(app.form.book.value))
@@ -219,12 +229,15 @@ fn run(options: Options) {
   var shelf = Shelf.new(folder)
   book = open_book(edit shelf, options, questions)
   var window = Window { app: App.new(book), shelf }
-  run_on_screen(edit window) catch e {
+  received = run_on_screen(edit window) catch e {
     close_book(edit window.shelf, edit window.app)
     fail Failure { message: "can't use the terminal: {e}" }
   }
 
   close_book(edit window.shelf, edit window.app)
+
+  // This replaces main's exit code, so it waits until the book is known to be saved.
+  if received is some(signal) { Signals.exit_with_signal(signal) }
 }
 
 fn main() -> u8 {

@@ -103,7 +103,7 @@ test "whatever she does, a book that another program put there is left alone" wi
     other = each(own.replace("volunteered", "prompted"), own.first_bytes(20))
     write_file("anna/book.json", other)
     process.type_text("{keys}{quit}")
-    expect process.wait_for_exit(3s) == if keys == "\x05" { 0 } else { 1 }
+    expect process.wait_for_exit(3s) == 1
     expect read_file("anna/book.json") == other and read_file("anna/transcriptions.csv") is none
   })
 }

@@ -70,6 +70,12 @@ fn read_book_file(folder: Path) -> List<u8>? {
   io.read(book_file(folder)) catch io.Error { reason: :missing, .. } { return none }
 }
 
+// Returns whether the file can be read, and is still as this window last read or saved it.
+pub fn Shelf.is_intact(self) -> Bool {
+  found = (read_book_file(@folder) catch _ { return false }) else return false
+  @seen == Frozen.of(found)
+}
+
 // Fails if the folder has a book that this window has neither read nor written.
 fn Shelf.check_is_own(edit self) {
   found = Frozen.of(read_book_file(@folder) else return)
