@@ -899,3 +899,47 @@ test "a book that's as she found it needs no room on the disk at the end" with s
     finish(process)
   })
 }
+
+// Returns the keys that go to a question of the built-in ones, by its number.
+fn go_to(number: Int) -> Text { "\x1b[5~".repeat(6) + down.repeat(number - 1) }
+
+// Records each answer at its question. The form mustn't ask whether it's the same word.
+fn record_at(process: HostProcess, answers: [(Int, Str)]) {
+  for (number, keys) in answers {
+    count = saved_spellings().size
+    process.type_text("{go_to(number)}{keys}\r")
+    expect becomes_true(3s, () => saved_spellings().size == count + 1)
+  }
+}
+
+test "an s that starts a word before a consonant has a pattern of its own" with scenarios {
+  on_machine(() => {
+    process = open_form()
+    record_at(process, [(26, "s=tier"), (31, "salts"), (35, "s=pe<k:"), (38, "s=tuol")])
+    expect shows(process, "\x0e", "There's nothing to ask again.")
+    expect shows(process, "\x05", "Exported")
+    expect rows_of_sound("s") == [
+      `,,s,initial before a consonant,ʃ,3,pattern,"ʃtier, ʃpɛkː, ʃtuol"`,
+      ",,s,word-initial,s,1,unsettled,salts",
+    ]
+
+    expect shows(process, "\x14", "initial before a consonant ʃ")
+    process.type_text("\x14")
+    record_at(process, [(51, "stein")])
+    finish(process, "\x05")
+    expect exported("transcriptions").filter(row => row.contains("ask again")) == [
+      ",,51,stone (Stein),stein,stein,volunteered,same word,yes,ask again,"
+        + "s (initial before a consonant) is s and usually ʃ,1,",
+    ]
+  })
+}
+
+test "any other sound that starts a word has one pattern, whatever follows it" with scenarios {
+  on_machine(() => {
+    process = open_form()
+    record_at(process, [(15, "xopf"), (16, "xind"), (19, "xuo"), (57, "kle:")])
+    finish(process, "\x05")
+    expect rows_of_question(57)
+      == ["kleː,volunteered,same word,yes,ask again,k (word-initial) is k and usually x,1,"]
+  })
+}
