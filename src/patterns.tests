@@ -1,4 +1,5 @@
 import ./book { Elicitation, Kinship }
+import ./questionnaire
 import ./samples {
   Exchange, Pair, answer, asked, confirms, long_u_words, random_interview, with_variants,
 }
@@ -233,4 +234,16 @@ test "a few random interviews are enough to reach every verdict" {
 test "an article before the word doesn't break a pattern" {
   shifted = ["stein", "stok", "stuol"].map(word => asked(word, [answer("ʃ{word[1..]}")]))
   expect verdicts(shifted + [asked("swiːn", [answer("s ʃwiːn")])])[3] == :no_departure
+}
+
+test "a speaker who has ʃ for s just before consonants is never asked again" (skipped: List<u8>) {
+  var questions = questionnaire.built_in()
+  for at, edit question in questions {
+    if skipped.any(number => number % 60 == at) { continue }
+    var word = spelled(question.reference)
+    for next in "p t n".words() { word = word.replace("s{next}", "ʃ{next}") }
+    question.apply(0, :add(answer(word)))
+  }
+
+  expect verdicts(questions).all(verdict => verdict is :no_departure)
 }
