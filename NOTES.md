@@ -22,6 +22,7 @@
 
 ## Other rules
 - An answer plainly matches the reference if it adds no sound, each consonant is kept or has made a usual Swiss change (k to x, s to ʃ, l to u and the like), and it drops only a schwa, an n, or the t or d after an n.
+- An s that starts a word of the reference before a consonant has the position "initial before a consonant", whatever its marks, and even if it's doubled. Any other consonant there, ʃ included, is "word-initial".
 - A prompted answer that breaks a pattern is worth asking again, though it's no evidence.
 - A question has up to nine variants, numbered in the order first recorded. Each has its own answers and its own verdict, and exists only once it's recorded.
 - Another variant can be started only at a question that has an answer. It starts out as prompted if any variant's latest answer is prompted. While it's blank and has only that note, she can leave it without Esc.

@@ -154,7 +154,7 @@ pub fn is_plainly_same_word(columns: [Column]) -> Bool {
     keeps_consonant = column.heard.any(symbol => not symbol.is_vowel())
 
     // Only at the end of a syllable does a consonant fade or turn into a vowel.
-    if is_consonant and not keeps_consonant and sound.position is :initial | :before_vowel {
+    if is_consonant and not keeps_consonant and sound.position is not :before_consonant | :final {
       return false
     }
 

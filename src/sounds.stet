@@ -2,13 +2,15 @@
 import ./symbols { Letter, Symbol, spelled, without_stress }
 
 // A dialect may treat one sound differently in each position, as when k becomes x only at the start
-// of a word. Vowels are just `final` or `not_final`.
-pub table Position | label: Str {
-  initial          | "word-initial"
-  before_vowel     | "before a vowel"
-  before_consonant | "before a consonant"
-  not_final        | "non-final"
-  final            | "word-final"
+// of a word. Vowels are just `final` or `not_final`. Only an s is `initial_before_consonant`, which
+// is where Swiss speakers have ʃ.
+pub table Position         | label: Str {
+  initial                  | "word-initial"
+  initial_before_consonant | "initial before a consonant"
+  before_vowel             | "before a vowel"
+  before_consonant         | "before a consonant"
+  not_final                | "non-final"
+  final                    | "word-final"
 }
 
 // A diphthong, an affricate or a doubled consonant is one sound of several symbols.
@@ -57,8 +59,15 @@ fn position_between(before: [Symbol], sound: Symbol, after: [Symbol]) -> Positio
   if next.letter is :word_break { return :final }
   if sound.is_vowel() { return :not_final }
 
-  previous = before.last_where(symbol => symbol.letter is not :syllable_break) else return :initial
-  if previous.letter is :word_break { return :initial }
+  previous = before.last_where(symbol => symbol.letter is not :syllable_break)?.letter
+  if previous is none | some(:word_break) {
+    return if sound.letter is :s and not next.is_vowel() {
+      :initial_before_consonant
+    } else {
+      :initial
+    }
+  }
+
   if next.is_vowel() { :before_vowel } else { :before_consonant }
 }
 

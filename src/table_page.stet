@@ -7,7 +7,7 @@ import ./styles
 
 const columns = [
   ui.TableColumn { title: "Sound", width: :fixed(5) },
-  ui.TableColumn { title: "Position", width: :fixed(18) },
+  ui.TableColumn { title: "Position", width: :fixed(26) },
   ui.TableColumn { title: "Heard", width: :fixed(6) },
   ui.TableColumn { title: "Words", width: :fixed(5), align: :right },
   ui.TableColumn { title: "Standing", width: :fixed(10) },
