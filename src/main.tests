@@ -943,3 +943,19 @@ test "any other sound that starts a word has one pattern, whatever follows it" w
       == ["kleː,volunteered,same word,yes,ask again,k (word-initial) is k and usually x,1,"]
   })
 }
+
+test "a different word that's withdrawn doesn't come back as evidence unasked" with scenarios {
+  word = each("hunt", "hund")
+  on_machine(() => {
+    process = open_form()
+    expect shows(process, "{go_to(6)}hund\x04\r", "≠hund")
+    expect shows(process, "{up}{withdraw}", "0 of 60 answered")
+    expect shows(process, "{down}{up}{word}\r", "Is {word} a form of hand?")
+    expect shows(process, "2\x05", "Exported") and exported("correspondences").is_empty()
+    expect rows_of_question(6) == ["{word},volunteered,different word,no,recorded,,1,"]
+
+    record_at(process, [(24, "hund")])
+    finish(process, "\x05")
+    expect rows_of_question(24) == ["hund,volunteered,same word,yes,recorded,,1,"]
+  })
+}
