@@ -196,3 +196,70 @@ test "an answer that she rules out stops counting, and the draft doesn't bring i
   expect form.findings.rows.is_empty() and not form.has_unrecorded_draft()
   expect form.kinship() != :same_word
 }
+
+// Each of these plainly matches hand.
+type Lookalike = hand | hund | hunt
+
+type Step =
+  | enter(Lookalike, Kinship)
+  | withdraw
+  | ask_again
+  | start_variant
+  | next_variant
+  | other_question
+  | correct_reference
+
+// A step that the form refuses does nothing.
+fn Form.take_step(edit self, step: Step) {
+  match step {
+    :enter(word, kinship) => {
+      @edit_spelling((edit typed) => typed = Field.new(answer(word.name).spelling))
+      @rule(kinship)
+      @record()
+    }
+    :withdraw => if not @answers().is_empty() { @withdraw() }
+    :ask_again => @ask_again()
+    :start_variant => @start_variant() catch :no_answer | :too_many_variants {}
+    :next_variant => @next_variant()
+    :other_question => @select(1 - @selected)
+    :correct_reference => {
+      @retype_reference("ha:nd")
+      @save_reference([])
+    }
+  }
+}
+
+fn Form.asks_about(self, word: Lookalike) -> Bool {
+  var form = copy self
+  form.ask_again()
+  form.edit_spelling((edit typed) => typed.type_text(word.name))
+  form.kinship() is none
+}
+
+test "once a different word has left a question, however it did, each new spelling needs a ruling" (
+  steps: List<Step>,
+) {
+  var form = Form.new(Book { questions: [asked("hand"), asked("hand")] })
+  var has_had_one = [false, false], has_lost_one = [false, false]
+  for step in [Step.enter(:hund, :different_word)] + steps {
+    at = form.selected
+    before = form.question().all_answers()
+    form.take_step(step)
+    now = form.book.questions[at].all_answers()
+    for given in now {
+      if given.kinship is :different_word { has_had_one[at] = true }
+    }
+
+    for given in before {
+      is_gone = now.all(other => other.spelling != given.spelling)
+      if given.kinship is :different_word and is_gone { has_lost_one[at] = true }
+    }
+
+    for word in Lookalike.all {
+      is_new =
+        form.question().all_answers().all(given => given.spelling != answer(word.name).spelling)
+      if is_new and has_lost_one[form.selected] { expect form.asks_about(word) }
+      if not is_new or not has_had_one[form.selected] { expect not form.asks_about(word) }
+    }
+  }
+}
