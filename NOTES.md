@@ -19,6 +19,7 @@
 12. Correcting a reference never changes an answer's spelling, whether it was prompted, a remark, or another question's reference or answers.
 13. The screen and the export always go by the reference that I last saved, also after reopening.
 14. When the program ends, every answer that I've recorded is in the book's file, or else the book is printed.
+15. Withdrawing a different word never lets it become evidence without my ruling, while the book stays open.
 
 ## Other rules
 - An answer plainly matches the reference if it adds no sound, each consonant is kept or has made a usual Swiss change (k to x, s to ʃ, l to u and the like), and it drops only a schwa, an n, or the t or d after an n.
@@ -29,6 +30,7 @@
 - Going to a question selects its last variant, and so does Esc on a new one. If she has typed a word there that's prompted or marked as different, the first Esc clears only the spelling. Ctrl-N goes on from the selected variant, in order of question and variant.
 - Only a variant's latest answer counts, even if it's prompted and an earlier one wasn't.
 - An answer that's amended is judged afresh, unless it's marked as a different word. Once a question has had a different word, in any variant, the form asks about each new spelling for it. A spelling that was judged before keeps its ruling. If variants disagree about it, the selected variant's own ruling stands, or else that of the last variant that has it.
+- Until she quits, a question has still had a different word that she has withdrawn, or amended into another spelling. So the form asks about each spelling that the question doesn't have now, even that one, unless she has marked it with Ctrl-D. That goes too for an answer that she marks with Ctrl-D and then withdraws without recording the mark, but not for one that she rules to be the same word after all.
 - Asking again after a prompted answer starts out as prompted, since the speaker has heard the word.
 - Withdrawing an answer discards her changes to it, but not a new answer that she has begun. If it was prompted, the form is then ready for a new answer that's prompted too, and Tab or Esc takes that note back. That goes too for a volunteered answer on which she has pressed Tab, and not yet recorded it. Earlier answers keep their own notes.
 - Withdrawing a variant's only answer removes the variant and its remark. Later ones move up, and the last is selected. But a note of prompted, or a new answer that she had begun, passes to a new variant.

@@ -38,6 +38,9 @@ pub type Form {
   // The selected question's variant that she's at. One past the last is a new one.
   pub readonly variant: Size,
   pub readonly draft: Draft,
+  // The questions from which a different word has been withdrawn, or amended into another spelling,
+  // since the book was opened.
+  pub readonly lost_different_word: Set<Size> = Set(),
 }
   where selected < book.questions.size
     and variant <= book.questions[selected].variants.size
@@ -48,6 +51,10 @@ pub type Form {
   // reference.
   claim every method except [record, withdraw, save_remark, save_reference, apply] {
     @book == old @book
+  }
+  // A different word that has left the book is never forgotten.
+  claim every method {
+    every question in old @lost_different_word { @lost_different_word.has(question) }
   }
   // A draft stays prompted through editing, a ruling, recording and asking again.
   claim every method except [
@@ -200,6 +207,7 @@ pub fn Form.kinship(self) -> Kinship? {
     result != :different_word
       and (result == :same_word)
         == (is_plainly_same_word(align(@question().reference, typed))
+          and not @lost_different_word.has(@selected)
           and every answer in recorded { answer.kinship is :same_word })
   }
 
@@ -209,6 +217,7 @@ pub fn Form.kinship(self) -> Kinship? {
     return judged.kinship
   }
 
+  if @lost_different_word.has(@selected) { return none }
   if answers.any(answer => answer.kinship is :different_word) { return none }
   if is_plainly_same_word(align(@question().reference, @draft.field.symbols)) {
     :same_word
@@ -402,13 +411,15 @@ pub fn Form.record(edit self) {
     == ((old self).kinship() is none
       or every symbol in old @draft.field.symbols { symbol.is_boundary() })
 
-  // No answer becomes the same word unless she said so, it was judged so before, or it's plain.
+  // No answer becomes the same word unless she said so, it was judged so before, or it's plain
+  // and the question has lost no different word.
   claim if succeeds and @answers().last() is some(answer) and answer.kinship is :same_word {
     old @draft.ruling == :same_word
       or (any judged in (old self).question().all_answers() {
         judged.spelling == answer.spelling and judged.kinship is :same_word
       })
       or is_plainly_same_word(align(@question().reference, answer.spelling))
+        and not (old @lost_different_word).has(@selected)
   }
 
   // It replaces at most the answer that she was amending.
@@ -428,6 +439,13 @@ pub fn Form.record(edit self) {
   spelling = Spelling.of(@draft.field.symbols) else fail Refusal.no_spelling
   kinship = @kinship() else fail Refusal.needs_ruling
   answer = Answer { spelling, elicitation: @draft.elicitation, kinship }
+  if @draft.amends
+      and @answers().last() is some(replaced)
+      and replaced.kinship is :different_word
+      and replaced.spelling != spelling {
+    @lost_different_word.add(@selected)
+  }
+
   @apply(if @draft.amends { :amend(answer) } else { :add(answer) })
   @discard_draft()
 }
@@ -452,6 +470,9 @@ pub fn Form.withdraw(edit self) {
 
   claim differs_only_at(@book.questions, old @book.questions, old @selected)
 
+  // The question goes on counting as one that has had a different word.
+  claim if had.last()?.kinship == :different_word { @lost_different_word.has(@selected) }
+
   // A new answer that she has begun isn't the one that's withdrawn.
   claim if not old @draft.amends and (old self).has_unrecorded_draft() {
     identical(@draft, old @draft)
@@ -464,6 +485,10 @@ pub fn Form.withdraw(edit self) {
 
   keeps_draft = not @draft.amends and @has_unrecorded_draft()
   was_prompted = @draft.elicitation is :prompted or @answers().last()?.elicitation == :prompted
+  was_different = @answers().last()?.kinship == :different_word
+    or @draft.amends and @draft.ruling == :different_word
+  if was_different { @lost_different_word.add(@selected) }
+
   removes_variant = @answers().size == 1
   @apply(:withdraw)
   if removes_variant { @variant = @question().variants.size }

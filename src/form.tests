@@ -263,3 +263,18 @@ test "once a different word has left a question, however it did, each new spelli
     }
   }
 }
+
+test "a ruling of different word that she hasn't recorded yet outlasts a withdrawal too" {
+  var form = Form.new(Book { questions: [asked("hand", [answer("hund")])] })
+  is_marked = each(true, false)
+  if is_marked { form.rule(:different_word) }
+  form.withdraw()
+  expect form.asks_about(:hund) == is_marked
+}
+
+test "a different word that she rules to be the same word after all leaves no doubt behind" {
+  var form =
+    Form.new(Book { questions: [asked("hand", [answer("hund", kinship: :different_word)])] })
+  form.take_step(:enter(:hund, :same_word))
+  expect not form.asks_about(:hunt)
+}
