@@ -1,8 +1,7 @@
 # Notes
 
 ## Open questions
-- **What if a reference is corrected to another word, such as kopf to houbət, when xopf is recorded as the same word?** The ticket says that Enter saves it, but xopf would then be evidence for houbət, against rule 2. Decided: the form first asks about each such spelling, as it does when recording, and saves after the last ruling.
-- **Should a different word become the same word when the corrected reference matches it, as houbt does houbət?** Decided: no. Her ruling stands until she changes it with Ctrl-D.
+- **What if she records hund as the same word, asks again, records hund as a different word, and withdraws that?** The first hund is then the latest answer, and evidence again, which rule 15 could be read to forbid. But changing an answer that she hasn't touched would go against rule 1. Decided: it keeps its ruling, and the dialog for withdrawing says that it will count as evidence, so her 1 there is the ruling.
 
 ## Rules that must always hold
 1. An answer stays exactly as I typed it, however unusual it is, until I change it myself, and whatever is ignored in comparing it.
@@ -39,6 +38,7 @@
 - A reference is edited with the keys and pastes of an answer, and saved without spaces at its ends. One with no letter is refused. Saving it keeps her at the same question and variant, and ready for a new answer if she was.
 - While a reference is being edited, Tab, Ctrl-D, Ctrl-X and Ctrl-R are refused. Once she has changed it, it's a draft like any other. Ctrl-G closes a remark that she hasn't changed.
 - Before a corrected reference is saved, the form asks about each spelling that's recorded as the same word and doesn't plainly match it, even a prompted or superseded one. It doesn't ask if the old and new references each plainly match the other. Esc goes back to the field, and drops the rulings so far.
+- A different word stays one when a corrected reference matches it, until she changes that with Ctrl-D.
 - Departures are shown only for a recorded answer, so that they can't sway a first transcription.
 - A paste is taken whole or not at all. In an answer, that's apart from line ends and tabs around it, and spaces that would start or end the answer. In a remark, nothing is dropped.
 - A failed save is shown until it works, and is tried again every 2 seconds. If it still fails at the end, the book is printed and the exit code is 1, even after a signal.

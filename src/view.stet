@@ -2,9 +2,11 @@
 import extra/term_ui as ui
 import extra/tui { Run, Style }
 import ./app { App, Dialog }
+import ./book { Answer }
 import ./form { Form }
 import ./form_page
 import ./keys_page
+import ./patterns
 import ./styles { key_line }
 import ./symbols { Symbol, spelled, without_outer_spaces }
 import ./table_page
@@ -79,8 +81,17 @@ fn dialog(open: Dialog, form: Form) {
     }
     :withdrawal => {
       latest = form.answers().last() else panic("there's an answer to withdraw")
-      loses_remark = form.answers().size == 1 and not form.remark().is_empty()
-      warning = if loses_remark { " Its remark goes too." } else { "" }
+      earlier: read Answer? = form.answers().get(form.answers().size - 2)
+      warning = match earlier {
+        none if not form.remark().is_empty() => " Its remark goes too."
+        some(answer)
+          if latest.kinship is :different_word
+            and answer.spelling == latest.spelling
+            and patterns.is_evidence(answer) =>
+              " The same spelling before it then counts as evidence."
+        else => ""
+      }
+
       ask("Take {spelled(latest.spelling)} out of the book?{warning}", [("1", "take it out")])
     }
     :quitting => ask("What you have changed here isn't recorded.", [("1", "quit without it")])

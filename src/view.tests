@@ -181,6 +181,23 @@ test "an answer is withdrawn only after she has agreed" {
   expect desk.mouse_answers().is_empty()
 }
 
+test "she's told if withdrawing a different word brings its spelling back as evidence" {
+  (earlier, note, warns) = each(
+    ("mo:s", ctrl_d, true),
+    ("\tmo:s", ctrl_d, false),
+    ("mu:s", ctrl_d, false),
+    ("mo:s", "", false),
+  )
+  var desk = Desk {
+    app: App.new(Book { questions: [asked("muːs")] }),
+    session: ui.Session.new((80, 24)),
+  }
+
+  screen = desk.press("{earlier}\r{ctrl_a}mo:s{note}\r{ctrl_x}")
+  expect screen.contains("Take moːs out of the book?")
+    and screen.contains("The same spelling") == warns
+}
+
 test "withdrawing the first answer leaves the second that she has typed" {
   var desk = at_mouse()
   _ = desk.press("maus\r\tmu:s{ctrl_x}1\r")
