@@ -23,6 +23,28 @@ test "an l that has become u isn't taken for half of a diphthong" {
   expect aligned("milx", "miux") == "m>m i>i l>u x>x"
 }
 
+test "an l that has become u isn't taken into the vowels before it" {
+  expect aligned("stuol", "ʃtuːu") == "s>ʃ t>t uo>uː l>u"
+  expect aligned("seil", "seːu") == "s>s ei>eː l>u"
+  expect aligned("seil", "seːʊ") == "s>s ei>eː l>ʊ"
+  expect aligned("teils", "teːus") == "t>t ei>eː l>u s>s"
+}
+
+test "an l is still dropped after other vowels, the reference's own, or a single u" {
+  expect aligned("stuol", "ʃtuə") == "s>ʃ t>t uo>uə l>"
+  expect aligned("seil", "seuː") == "s>s ei>euː l>" and aligned("seil", "seuˑ") == "s>s ei>euˑ l>"
+  expect aligned("poul", "pou") == "p>p ou>ou l>" and aligned("poul", "póu") == "p>p ou>óu l>"
+  expect aligned("po.ul", "pou") == "p>p o>o u>u l>"
+  expect aligned("tsiegəl", "tsiəgu") == "ts>ts ie>iə g>g ə>u l>"
+}
+
+test "a u stays in its vowel if the l is heard, comes before a vowel or follows none" {
+  expect aligned("seil", "seːul") == "s>s ei>eːu l>l"
+    and aligned("seil", "seːuw") == "s>s ei>eːu l>w"
+  expect aligned("teilən", "teːu.ən") == "t>t ei>eːu >. l> ə>ə n>n"
+  expect aligned("keirl", "keːu") == "k>k ei>eːu r> l>"
+}
+
 test "sounds can be dropped and added" {
   expect aligned("vɛnstər", "pfɛiʃtər") == "v>pf ɛ>ɛi n> s>ʃ t>t ə>ə r>r"
   expect aligned("kint", "xiŋ") == "k>x i>i n>ŋ t>"

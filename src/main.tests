@@ -959,3 +959,14 @@ test "a different word that's withdrawn doesn't come back as evidence unasked" w
     expect rows_of_question(24) == ["hund,volunteered,same word,yes,recorded,,1,"]
   })
 }
+
+test "an l that has become u after a long vowel is regular" with scenarios {
+  on_machine(() => {
+    process = open_form()
+    record_at(process, [(7, "fu:s"), (8, "blu:t"), (17, "bru:de=r"), (38, "s=tu:u")])
+    expect shows(process, "\x0e", "There's nothing to ask again.")
+    finish(process, "\x05")
+    expect rows_of_sound("uo") == [`,,uo,non-final,uː,4,pattern,"fuːs, bluːt, bruːdər, ʃtuːu"`]
+    expect rows_of_sound("l").has(",,l,word-final,u,1,unsettled,ʃtuːu")
+  })
+}
