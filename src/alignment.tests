@@ -45,6 +45,27 @@ test "a u stays in its vowel if the l is heard, comes before a vowel or follows 
   expect aligned("keirl", "keːu") == "k>k ei>eːu r> l>"
 }
 
+const vowels: List<Text> = ["a", "eː", "i", "ə", "o", "u", "uː", "ʊ"]
+
+fn run_of(picks: [u8]) -> Text { picks.map(pick => vowels[pick % vowels.size]).join("") }
+
+test "the u that ends any other vowels than the reference's is its l" (
+  own: (u8, u8?),
+  heard: (u8, List<u8>),
+) {
+  start = each("t", "sil t")
+  (l, u) = each(("l", "u"), ("l", "ʊ"), ("lː", "u̯"), ("ll", "ù"))
+  end = each("", "s", "tə", " tal")
+  reference = run_of([own.0] + [own.1].filter_map(pick => pick))
+  rest = run_of([heard.0] + heard.1.first_items(7))
+  if sounds.name(read(rest + u)) == reference { return }
+
+  // The sounds on either side are paired as they would be alone.
+  columns = aligned("{start}{reference}{l}{end}", "{start}{rest}{u}{end}")
+  after = if end.is_empty() { "" } else { " {aligned(end, end)}" }
+  expect columns == "{aligned("{start}{reference}", "{start}{rest}")} {l}>{spelled(read(u))}{after}"
+}
+
 test "sounds can be dropped and added" {
   expect aligned("vɛnstər", "pfɛiʃtər") == "v>pf ɛ>ɛi n> s>ʃ t>t ə>ə r>r"
   expect aligned("kint", "xiŋ") == "k>x i>i n>ŋ t>"
