@@ -53,6 +53,7 @@
 - An answer is confirmed when its variant has an earlier answer that differs from it at most in spaces at either end, stress and weak stress, however either was elicited.
 - Each question counts as one word, even if two have the same reference word. A word in which one sound comes out in two ways, in one variant or in several, counts once for each. Its example is its first variant that's evidence and shows that.
 - An article or another small word beside the answer counts as added sounds, and isn't paired with the reference. A compound may be written as two words.
+- Where an l follows a vowel, doesn't come before one, and is paired with no consonant, the short u or ʊ that ends two or more vowels in a row there is that l, unless they're just the reference's own, whatever their stress. A u is short if it's marked neither long nor half long. A `.` or a space ends a row.
 - Sounds that the speaker adds are listed in the table, but make no pattern and break none.
 - A draft has to be recorded or discarded before moving on, changing variant, editing a remark or a reference, or exporting, even if it's only a note of prompted or different word. An export replaces the last one, and is only written when she asks.
 - The table on the screen has at most ten examples in a row, and cuts short a cell that's too wide. The export has them all.

@@ -120,12 +120,43 @@ pub fn align(reference_word: [Symbol], answer: [Symbol]) -> List<Column> {
   claim result.flat_map(column => column.heard) == answer
   claim result.filter_map(column => column.reference) == sounds.split(reference_word)
 
-  reference = sounds.split(reference_word)
+  pair_sounds(sounds.split(reference_word), answer)
+}
+
+// The costs decide, except that an l gets the u that it has become.
+fn pair_sounds(reference: [Sound], answer: [Symbol]) -> List<Column> {
+  claim result.flat_map(column => column.heard) == answer
+  claim result.filter_map(column => column.reference) == reference
+
+  columns = best_columns(reference, answer, 0, 0)
+  for at in reverse 0..columns.size {
+    j = find_u_for_l(columns, at) else continue
+    i = columns[..at].count(column => column.reference is not none)
+    return pair_sounds(reference[..i], answer[..j])
+      + [Column { reference: reference[i], heard: answer[j..j + 1] }]
+      + best_columns(reference, answer, i + 1, j + 1)
+  }
+
+  columns
+}
+
+// Returns the cheapest way to align what's left of the two words.
+fn best_columns(
+  reference: [Sound],
+  answer: [Symbol],
+  sounds_done: Size,
+  heard_done: Size,
+) -> List<Column> {
+  require sounds_done <= reference.size and heard_done <= answer.size
+
+  claim result.flat_map(column => column.heard) == answer[heard_done..]
+  claim result.filter_map(column => column.reference) == reference[sounds_done..]
+
   moves = best_moves(reference, answer)
-  var columns = List<Column>(), i = 0, j = 0
+  var columns = List<Column>(), i = sounds_done, j = heard_done
   while i < reference.size or j < answer.size {
-    invariant columns.flat_map(column => column.heard) == answer[..j]
-    invariant columns.filter_map(column => column.reference) == reference[..i]
+    invariant columns.flat_map(column => column.heard) == answer[heard_done..j]
+    invariant columns.filter_map(column => column.reference) == reference[sounds_done..i]
 
     move = moves[i][j]
     sound = if move.takes_sound { some(reference[i]) } else { none }
@@ -135,6 +166,50 @@ pub fn align(reference_word: [Symbol], answer: [Symbol]) -> List<Column> {
   }
 
   columns
+}
+
+// If this column has an l that has become a u which isn't all that's paired with it, returns where
+// that u is in the answer. It ends two or more vowels in a row that aren't the reference's own.
+fn find_u_for_l(columns: [Column], at: Size) -> Size? {
+  if reference_letter(columns, at) != :l
+      or columns[at].reference?.position is not some(:before_consonant | :final)
+      or columns[at].heard.any(symbol => not symbol.is_vowel()) {
+    return none
+  }
+
+  // These are the reference's vowels just before the l.
+  var start = at
+  while start > 0 and columns[start - 1].reference?.position is none | some(:not_final) {
+    start -= 1
+  }
+
+  own = columns[start..at].filter_map(column => column.reference?.symbols)
+  if own.is_empty() { return none }
+
+  // The row ends with what's heard for those or for the l, or with the vowels added after that.
+  var end = at + 1
+  while end > start and (columns[end - 1].reference is none or columns[end - 1].heard.is_empty()) {
+    end -= 1
+  }
+
+  while end < columns.size and columns[end].reference is none and columns[end].heard[0].is_vowel() {
+    end += 1
+  }
+
+  if end == at + 1 and columns[at].heard.size == 1 { return none }
+
+  heard = columns[start..end].flat_map(column => column.heard)
+  row = heard[(heard.find_last_where(symbol => not symbol.is_vowel()) else -1) + 1..]
+  if row.size < 2 or not is_short_u(row[row.size - 1]) { return none }
+  for first in 0..own.size {
+    if sounds.name(own[first..].flat_map(vowel => vowel)) == sounds.name(row) { return none }
+  }
+
+  columns[..end].sum(column => column.heard.size) - 1
+}
+
+fn is_short_u(symbol: Symbol) -> Bool {
+  symbol.letter is :u | :upsilon and not symbol.marks.any(mark => mark is :long | :half_long)
 }
 
 // Returns whether the answer is plainly a form of the reference word: nothing is added, each

@@ -28,6 +28,11 @@ test "an l that has become u isn't taken into the vowels before it" {
   expect aligned("seil", "seːu") == "s>s ei>eː l>u"
   expect aligned("seil", "seːʊ") == "s>s ei>eː l>ʊ"
   expect aligned("teils", "teːus") == "t>t ei>eː l>u s>s"
+  expect aligned("milx", "miəux") == "m>m i>iə l>u x>x"
+  expect aligned("sæː.əl", "sæːu") == "s>s æː>æː ə> l>u"
+  expect aligned("seilteil", "seːuteːu") == "s>s ei>eː l>u t>t ei>eː l>u"
+  expect aligned("teils", "teːu.s") == "t>t ei>eː l>u >. s>s"
+  expect aligned("teils", "teːu də") == "t>t ei>eː l>u s> >  >d >ə"
 }
 
 test "an l is still dropped after other vowels, the reference's own, or a single u" {
@@ -35,6 +40,7 @@ test "an l is still dropped after other vowels, the reference's own, or a single
   expect aligned("seil", "seuː") == "s>s ei>euː l>" and aligned("seil", "seuˑ") == "s>s ei>euˑ l>"
   expect aligned("poul", "pou") == "p>p ou>ou l>" and aligned("poul", "póu") == "p>p ou>óu l>"
   expect aligned("po.ul", "pou") == "p>p o>o u>u l>"
+  expect aligned("pe.oul", "pe.ou") == "p>p e>e >. ou>ou l>"
   expect aligned("tsiegəl", "tsiəgu") == "ts>ts ie>iə g>g ə>u l>"
 }
 
