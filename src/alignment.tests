@@ -91,7 +91,20 @@ test "the small words around an answer don't change how it's paired" {
   }
 }
 
+test "an article's sounds are added ones, even if they're more like the reference" {
+  expect aligned("ei", "əs aː") == ">ə >s >  ei>aː"
+  expect aligned("am seː", "a m seː") == ">a >  a> m>m >  s>s eː>eː"
+}
+
+test "a word is no article if it has other marks, isn't first, or isn't one too many" {
+  expect aligned("ei", "ə̃s aː") == "ei>ə̃ >s >  >aː"
+  expect aligned("ei", "d əs aː") == ">d >  ei>ə >s >  >aː"
+  expect aligned("iːs", " es . ") == ">  iː>e s>s >  >. > "
+  expect aligned("s huːs", "s huːs") == "s>s >  h>h uː>uː s>s"
+}
+
 test "a compound that's written as two words is paired across them" {
+  expect aligned("iːstsapfə", "iːʃ tsapfə") == "iː>iː s>ʃ >  ts>ts a>a pf>pf ə>ə"
   expect aligned("kuostal", "xuə ʃtal") == "k>x uo>uə >  s>ʃ t>t a>a l>l"
   expect aligned("am seː", "am ʃeː") == "a>a m>m >  s>ʃ eː>eː"
 }

@@ -970,3 +970,17 @@ test "an l that has become u after a long vowel is regular" with scenarios {
     expect rows_of_sound("l").has(",,l,word-final,u,1,unsettled,ʃtuːu")
   })
 }
+
+test "an article isn't paired in place of its noun" with scenarios {
+  on_machine(() => {
+    process = open_form()
+    record_at(process, [(1, "hu:s="), (2, "mu:s="), (3, "lu:s=")])
+    expect shows(process, "{go_to(58)}es i:s=\r", "Is es iːʃ a form of iːs?")
+    expect shows(process, "1\x0e", "There's nothing to ask again.")
+    finish(process, "\x05")
+    expect rows_of_sound("s") == [`,,s,word-final,ʃ,4,pattern,"huːʃ, muːʃ, luːʃ, es iːʃ"`]
+    expect rows_of_sound("iː") == [",,iː,non-final,iː,1,unsettled,es iːʃ"]
+    expect rows_of_sound("∅")
+      == [",,∅,added,e,1,unsettled,es iːʃ", ",,∅,added,s,1,unsettled,es iːʃ"]
+  })
+}
