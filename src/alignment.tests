@@ -1,3 +1,4 @@
+import ./book { Spelling }
 import ./field { read }
 import ./questionnaire
 import ./samples { dialect_forms }
@@ -94,6 +95,22 @@ test "the small words around an answer don't change how it's paired" {
 test "an article's sounds are added ones, even if they're more like the reference" {
   expect aligned("ei", "əs aː") == ">ə >s >  ei>aː"
   expect aligned("am seː", "a m seː") == ">a >  a> m>m >  s>s eː>eː"
+}
+
+fn one_word(symbols: [Symbol]) -> List<Symbol> {
+  symbols.filter(symbol => symbol.letter is not :word_break)
+}
+
+test "no article changes how any word after it is paired" (one: Spelling, other: Spelling) {
+  set_time_limit(120s)
+  (reference, word) = (one_word(one), one_word(other))
+  for article in "d t s ts ds də de di dər dr ə e a əs es as ən en".words() {
+    for typed in ["{article} ", " {article}'  ", "{article}` "] {
+      added = read(typed).map(symbol => Column { reference: none, heard: [symbol] })
+      columns = align(reference, read(typed) + word)
+      expect columns == added + align(reference, word) and not is_plainly_same_word(columns)
+    }
+  }
 }
 
 test "a word is no article if it has other marks, isn't first, or isn't one too many" {
