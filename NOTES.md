@@ -19,6 +19,7 @@
 13. The screen and the export always go by the reference that I last saved, also after reopening.
 14. When the program ends, every answer that I've recorded is in the book's file, or else the book is printed.
 15. Withdrawing a different word never lets it become evidence without my ruling, while the book stays open.
+16. An article on the list never changes how the one word after it is paired with a one-word reference.
 
 ## Other rules
 - An answer plainly matches the reference if it adds no sound, each consonant is kept or has made a usual Swiss change (k to x, s to ʃ, l to u and the like), and it drops only a schwa, an n, or the t or d after an n.
@@ -52,7 +53,8 @@
 - The spaces around a questionnaire's cell aren't part of it, so a comma or semicolon that ends a reference is a mark.
 - An answer is confirmed when its variant has an earlier answer that differs from it at most in spaces at either end, stress and weak stress, however either was elicited.
 - Each question counts as one word, even if two have the same reference word. A word in which one sound comes out in two ways, in one variant or in several, counts once for each. Its example is its first variant that's evidence and shows that.
-- An article or another small word beside the answer counts as added sounds, and isn't paired with the reference. A compound may be written as two words.
+- If an answer has more words than its reference, and the first is one of the articles in README.md, with any stress but no other mark, its sounds are all added ones and only the rest is paired. A word needs a letter.
+- Any other small word beside the answer counts as added sounds unless it fits the reference better than the rest does. A compound may be written as two words.
 - Where an l follows a vowel, doesn't come before one, and is paired with no consonant, the short u or ʊ that ends two or more vowels in a row there is that l, unless they're just the reference's own, whatever their stress. A u is short if it's marked neither long nor half long. A `.` or a space ends a row.
 - Sounds that the speaker adds are listed in the table, but make no pattern and break none.
 - A draft has to be recorded or discarded before moving on, changing variant, editing a remark or a reference, or exporting, even if it's only a note of prompted or different word. An export replaces the last one, and is only written when she asks.

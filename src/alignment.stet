@@ -120,7 +120,40 @@ pub fn align(reference_word: [Symbol], answer: [Symbol]) -> List<Column> {
   claim result.flat_map(column => column.heard) == answer
   claim result.filter_map(column => column.reference) == sounds.split(reference_word)
 
-  pair_sounds(sounds.split(reference_word), answer)
+  start = article_size(reference_word, answer)
+  answer[..start].map(symbol => Column { reference: none, heard: [symbol] })
+    + pair_sounds(sounds.split(reference_word), answer[start..])
+}
+
+const articles: List<Text> =
+  "d t s ts ds də de di dər dr ə e a əs es as ən en".words().map(word => "{word}")
+
+// Returns how many of the answer's first symbols are an article and the breaks around it, which is
+// 0 if it has no article.
+fn article_size(reference: [Symbol], answer: [Symbol]) -> Size {
+  if word_count(answer) <= word_count(reference) { return 0 }
+  var start = 0
+  while start < answer.size and answer[start].is_boundary() { start += 1 }
+  var end = start
+  while end < answer.size and answer[end].letter is not :word_break { end += 1 }
+  if not articles.has(sounds.name(answer[start..end])) { return 0 }
+  while end < answer.size and answer[end].letter is :word_break { end += 1 }
+  end
+}
+
+// A word has a letter, so stray breaks make none.
+fn word_count(symbols: [Symbol]) -> Int {
+  var count = 0, is_in_word = false
+  for symbol in symbols {
+    if symbol.letter is :word_break {
+      is_in_word = false
+    } else if not symbol.is_boundary() and not is_in_word {
+      count += 1
+      is_in_word = true
+    }
+  }
+
+  count
 }
 
 // The costs decide, except that an l gets the u that it has become.
