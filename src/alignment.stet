@@ -117,7 +117,7 @@ fn longest_sound(heard: [Symbol], limit: Int) -> Size {
 
 pub fn align(reference_word: [Symbol], answer: [Symbol]) -> List<Column> {
   // The columns show the whole answer as it was typed, and every sound of the reference, in order.
-  claim result.flat_map(column => column.heard) == answer
+  claim identical(result.flat_map(column => column.heard), answer)
   claim result.filter_map(column => column.reference) == sounds.split(reference_word)
 
   start = article_size(reference_word, answer)
@@ -127,6 +127,27 @@ pub fn align(reference_word: [Symbol], answer: [Symbol]) -> List<Column> {
 
 const articles: List<Text> =
   "d t s ts ds də de di dər dr ə e a əs es as ən en".words().map(word => "{word}")
+
+spec fn is_one_word(symbols: [Symbol]) -> Bool {
+  (every symbol in symbols { symbol.letter is not :word_break })
+    and any symbol in symbols { not symbol.is_boundary() }
+}
+
+// An article's sounds are all added, and the one word after it is paired as it would be alone.
+pub proof fn article_changes_no_pairing(reference: [Symbol], answer: [Symbol], space: Size) {
+  require 0 < space < answer.size and answer[space].letter is :word_break
+  require every at in 0..space { not answer[at].is_boundary() }
+  require articles.has(sounds.name(answer[..space]))
+  require is_one_word(reference) and is_one_word(answer[space + 1..])
+
+  claim if align(reference, answer) returns whole
+      and align(reference, answer[space + 1..]) returns alone {
+    identical(
+      whole,
+      answer[..space + 1].map(symbol => Column { reference: none, heard: [symbol] }) + alone,
+    )
+  }
+}
 
 // Returns how many of the answer's first symbols are an article and the breaks around it, which is
 // 0 if it has no article.
@@ -141,10 +162,34 @@ fn article_size(reference: [Symbol], answer: [Symbol]) -> Size {
   end
 }
 
+spec fn has_second_word(symbols: [Symbol]) -> Bool {
+  any space in 1..symbols.size {
+    symbols[space].letter is :word_break
+      and not symbols[0].is_boundary()
+      and any later in space..symbols.size { not symbols[later].is_boundary() }
+  }
+}
+
 // A word has a letter, so stray breaks make none.
 fn word_count(symbols: [Symbol]) -> Int {
+  claim if is_one_word(symbols) { result == 1 }
+  claim if has_second_word(symbols) { result >= 2 }
+
   var count = 0, is_in_word = false
-  for symbol in symbols {
+  for at, symbol in symbols {
+    invariant count >= 0
+      and (count >= 1) == any earlier in 0..at { not symbols[earlier].is_boundary() }
+    invariant if is_in_word { count >= 1 }
+    invariant if every earlier in 0..at { symbols[earlier].letter is not :word_break } {
+      count == if is_in_word { 1 } else { 0 }
+    }
+
+    invariant every space in 1..at {
+      if symbols[space].letter is :word_break and not symbols[0].is_boundary() {
+        count >= 2 or not is_in_word and every later in space..at { symbols[later].is_boundary() }
+      }
+    }
+
     if symbol.letter is :word_break {
       is_in_word = false
     } else if not symbol.is_boundary() and not is_in_word {
@@ -158,7 +203,7 @@ fn word_count(symbols: [Symbol]) -> Int {
 
 // The costs decide, except that an l gets the u that it has become.
 fn pair_sounds(reference: [Sound], answer: [Symbol]) -> List<Column> {
-  claim result.flat_map(column => column.heard) == answer
+  claim identical(result.flat_map(column => column.heard), answer)
   claim result.filter_map(column => column.reference) == reference
 
   columns = best_columns(reference, answer, 0, 0)
@@ -182,13 +227,13 @@ fn best_columns(
 ) -> List<Column> {
   require sounds_done <= reference.size and heard_done <= answer.size
 
-  claim result.flat_map(column => column.heard) == answer[heard_done..]
+  claim identical(result.flat_map(column => column.heard), answer[heard_done..])
   claim result.filter_map(column => column.reference) == reference[sounds_done..]
 
   moves = best_moves(reference, answer)
   var columns = List<Column>(), i = sounds_done, j = heard_done
   while i < reference.size or j < answer.size {
-    invariant columns.flat_map(column => column.heard) == answer[heard_done..j]
+    invariant identical(columns.flat_map(column => column.heard), answer[heard_done..j])
     invariant columns.filter_map(column => column.reference) == reference[sounds_done..i]
 
     move = moves[i][j]
