@@ -286,6 +286,11 @@ spec fn is_for_the_field(event: Event) -> Bool {
 }
 
 fn App.press_on_page(edit self, event: Event) -> Bool {
+  // This part of the claims on `press` is much quicker to prove here.
+  claim if (old @form).has_unsaved_remark() and event is not :key(:enter | :escape, _) {
+    @form.draft.focus is :remark(_)
+  }
+
   match event {
     :key(:char('q' | 'c'), :ctrl) => @quit()
     :key(:char('e'), :ctrl) => @request_export()
