@@ -7,7 +7,7 @@ import server/scenarios {
   start_command, wait, write_file,
 }
 
-import ./samples { asked }
+import ./samples { answer, asked }
 
 const quit = "\x11"
 const up = "\x1b[A"
@@ -982,5 +982,23 @@ test "an article isn't paired in place of its noun" with scenarios {
     expect rows_of_sound("iː") == [",,iː,non-final,iː,1,unsettled,es iːʃ"]
     expect rows_of_sound("∅")
       == [",,∅,added,e,1,unsettled,es iːʃ", ",,∅,added,s,1,unsettled,es iːʃ"]
+  })
+}
+
+test "a saved book is aligned by today's rules, and keeps its rulings" with scenarios {
+  questions = [
+    asked("stuol", [answer("ʃtuːu")]),
+    asked("seil", [answer("seːu", kinship: :different_word)]),
+    asked("dax", [answer("d ax")]),
+  ]
+
+  saved = storage.encode(Book { questions })
+  scenarios.run(main, autostart: false, files: [("anna/book.json", saved)], () => {
+    finish(open_form(), "\x05")
+    expect rows_of_sound("s") == [",,s,initial before a consonant,ʃ,1,unsettled,ʃtuːu"]
+    expect rows_of_sound("l") == [",,l,word-final,u,1,unsettled,ʃtuːu"]
+    expect rows_of_sound("∅") == [",,∅,added,d,1,unsettled,d ax"]
+    expect rows_of_question(2) == ["seːu,volunteered,different word,no,recorded,,1,"]
+    expect read_file("anna/book.json") == saved
   })
 }

@@ -96,8 +96,28 @@ fn book_full_of_variants() {
   expect_in_file("full/correspondences.csv", "uː,non-final,uː,4999,pattern")
 }
 
+// Each of the answers has an article, an s before a consonant and an l that has become u.
+fn book_full_of_chairs() {
+  letters = `{"letter":"t"},{"letter":"u"`
+  reference = `[{"letter":"s"},` + letters + `},{"letter":"o"},{"letter":"l"}]`
+  word = `[{"letter":"schwa"},{"letter":"word_break"},{"letter":"esh"},`
+    + letters
+    + `,"marks":["long"]},{"letter":"u"}]`
+  answer = `{"elicitation":"volunteered","kinship":"same_word","spelling":` + word + "}"
+  variants = List.filled(9, `{"answers":[` + answer + "]}").join(",")
+  question = `{"prompt":"chair","reference":` + reference + `,"variants":[` + variants + "]}"
+  io.make_folders("chairs")
+  io.save("chairs/book.json", `{"questions":[` + List.filled(5000, question).join(",") + "]}")
+
+  interview("chairs", [("\x01s=tu:l\r", "in 5000 words"), ("\x05", "Exported")])
+  expect_in_file("chairs/correspondences.csv", "s,initial before a consonant,ʃ,5000,pattern")
+  expect_in_file("chairs/correspondences.csv", "l,word-final,u,5000,pattern")
+  expect_in_file("chairs/correspondences.csv", "∅,added,ə,5000,")
+}
+
 fn main() {
   first_interview()
   large_book()
   book_full_of_variants()
+  book_full_of_chairs()
 }
