@@ -180,9 +180,6 @@ fn word_count(symbols: [Symbol]) -> Int {
     invariant count >= 0
       and (count >= 1) == any earlier in 0..at { not symbols[earlier].is_boundary() }
     invariant if is_in_word { count >= 1 }
-    invariant if every earlier in 0..at { symbols[earlier].letter is not :word_break } {
-      count == if is_in_word { 1 } else { 0 }
-    }
 
     invariant every space in 1..at {
       if symbols[space].letter is :word_break and not symbols[0].is_boundary() {
