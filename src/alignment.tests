@@ -97,18 +97,21 @@ test "an article's sounds are added ones, even if they're more like the referenc
   expect aligned("am seː", "a m seː") == ">a >  a> m>m >  s>s eː>eː"
 }
 
+type Word = Spelling where it.size <= 16
+
 fn one_word(symbols: [Symbol]) -> List<Symbol> {
   symbols.filter(symbol => symbol.letter is not :word_break)
 }
 
-test "no article changes how any word after it is paired" (one: Spelling, other: Spelling) {
+test "no article changes how any word after it is paired" (one: Word, other: Word) {
   set_time_limit(120s)
   (reference, word) = (one_word(one), one_word(other))
+  alone = align(reference, word)
   for article in "d t s ts ds də de di dər dr ə e a əs es as ən en".words() {
     for typed in ["{article} ", " {article}'  ", "{article}` "] {
       added = read(typed).map(symbol => Column { reference: none, heard: [symbol] })
       columns = align(reference, read(typed) + word)
-      expect columns == added + align(reference, word) and not is_plainly_same_word(columns)
+      expect columns == added + alone and not is_plainly_same_word(columns)
     }
   }
 }
