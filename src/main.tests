@@ -8,17 +8,11 @@ import server/scenarios {
 }
 
 import ./samples { answer, asked }
+import /test/keys {
+  backspace, ctrl_a, ctrl_c, ctrl_d, ctrl_e, ctrl_f, ctrl_g, ctrl_k, ctrl_n, ctrl_o, ctrl_q, ctrl_r,
+  ctrl_t, ctrl_x, down, escape, left, page_up, up,
+}
 
-const quit = "\x11"
-const up = "\x1b[A"
-const down = "\x1b[B"
-const another_variant = "\x0f"
-const next_variant = "\x06"
-const edit_remark = "\x12"
-const edit_reference = "\x07"
-const left = "\x1b[D"
-const erase = "\x7f"
-const withdraw = "\x181"
 const questions_csv = "prompt,reference\nhouse,hu:s\nmouse,mu:s\n"
 
 fn on_machine(scene: fn()) {
@@ -67,7 +61,7 @@ test "marks stay on their symbols through a kill, reopening and more editing" wi
 
     second = start_command("anna", has_terminal: true)
     expect shows(second, "", "Anna, Elm") and screen(second).contains("hɔ̃́ːs̥")
-    second.type_text("\x1b[A\x1b[Du\r{quit}")
+    second.type_text("{up}{left}u\r{ctrl_q}")
     expect second.wait_for_exit(3s) == 0
     expect saved_spellings() == ["hɔ̃́ːus̥"]
   })
@@ -95,14 +89,14 @@ test "a window whose folder was renamed leaves a new book of that name alone" wi
 }
 
 test "whatever she does, a book that another program put there is left alone" with scenarios {
-  keys = each("mu:s\r", "\x05", "\x1b[A\t\r", "\x1b[A\x181")
+  keys = each("mu:s\r", ctrl_e, "{up}\t\r", "{up}{ctrl_x}1")
   on_machine(() => {
     process = start()
     expect shows(process, "hu:s\r", "1 of 2 answered")
     own = read_file("anna/book.json") else panic("there's a book")
     other = each(own.replace("volunteered", "prompted"), own.first_bytes(20))
     write_file("anna/book.json", other)
-    process.type_text("{keys}{quit}")
+    process.type_text("{keys}{ctrl_q}")
     expect process.wait_for_exit(3s) == 1
     expect read_file("anna/book.json") == other and read_file("anna/transcriptions.csv") is none
   })
@@ -157,7 +151,7 @@ test "a book that can't be saved is printed at the end" with scenarios {
     process = start()
     expect shows(process, "", "0 of 2")
     main_host().edit_disk(disk => disk.free_bytes = 0)
-    process.type_text("hu:s\r{quit}")
+    process.type_text("hu:s\r{ctrl_q}")
     expect process.wait_for_exit(3s) == 1
     expect process.terminal_output().contains(`"elicitation":"volunteered"`)
   })
@@ -212,13 +206,13 @@ test "it says why it can't start" with scenarios {
 test "Ctrl-E writes both files, or says why it hasn't" with scenarios {
   on_machine(() => {
     process = start()
-    expect shows(process, "hu:s\x05", "record this first")
-    expect shows(process, "\r\x05", "Exported")
+    expect shows(process, "hu:s{ctrl_e}", "record this first")
+    expect shows(process, "\r{ctrl_e}", "Exported")
     expect read_file("anna/transcriptions.csv")?.contains(",1,house,huːs,huːs,volunteered") == true
     expect read_file("anna/correspondences.csv")?.contains(",uː,non-final,uː,1,") == true
 
     main_host().edit_disk(disk => disk.free_bytes = 0)
-    expect shows(process, "\x05", "The export failed")
+    expect shows(process, ctrl_e, "The export failed")
   })
 }
 
@@ -231,7 +225,7 @@ fn open_form(options: Str = "") -> HostProcess {
 
 // Types the keys, and quits.
 fn finish(process: HostProcess, keys: Str = "") {
-  process.type_text("{keys}{quit}")
+  process.type_text("{keys}{ctrl_q}")
   expect process.wait_for_exit(3s) == 0
 }
 
@@ -260,7 +254,7 @@ test "one speaker's book doesn't get another's name" with scenarios {
     finish(open_form("--speaker Anna --village Frutigen"))
     expect run_command("anna --village Visp")
       == refused("that book's village is “Frutigen”, not “Visp”. To change that, add --rename")
-    finish(open_form("--speaker Änni --rename"), "\x05")
+    finish(open_form("--speaker Änni --rename"), ctrl_e)
     expect exported("transcriptions")[0].starts_with("Änni,Frutigen,1,house (Haus),huːs,huːs,")
   })
 }
@@ -298,9 +292,9 @@ test "a prompted word that's withdrawn and retyped is no evidence" with scenario
   on_machine(() => {
     process = open_form()
     expect shows(process, "\thu:z\r", "1 of 60 answered")
-    expect shows(process, "{up}{withdraw}", "0 of 60 answered")
+    expect shows(process, "{up}{ctrl_x}1", "0 of 60 answered")
     expect screen(process).contains("It was     prompted") and not screen(process).contains("huːz")
-    finish(process, "hu:s\r\x05")
+    finish(process, "hu:s\r{ctrl_e}")
     expect rows_of_question(1) == ["huːs,prompted,same word,no,recorded,,1,"]
     expect exported("correspondences").is_empty()
   })
@@ -309,16 +303,16 @@ test "a prompted word that's withdrawn and retyped is no evidence" with scenario
 test "the answer before a withdrawn prompted one keeps its own note" with scenarios {
   on_machine(() => {
     process = open_form()
-    expect shows(process, "hu:s\r{up}\x01\thu:z\r{up}{withdraw}\x14", "unsettled")
+    expect shows(process, "hu:s\r{up}{ctrl_a}\thu:z\r{up}{ctrl_x}1{ctrl_t}", "unsettled")
     expect screen(process).count("huːs") == 3 and screen(process).count("unsettled") == 3
-    expect shows(process, "\x14{down}", "That note is for a new answer")
+    expect shows(process, "{ctrl_t}{down}", "That note is for a new answer")
     if each(true, false) {
-      expect shows(process, "\x1b", "It was     volunteered")
+      expect shows(process, escape, "It was     volunteered")
       expect shows(process, down, "2 of 60 ─")
-      finish(process, "\x05")
+      finish(process, ctrl_e)
       expect rows_of_question(1) == ["huːs,volunteered,same word,yes,recorded,,1,"]
     } else {
-      finish(process, "hy:s\r\x05")
+      finish(process, "hy:s\r{ctrl_e}")
       expect rows_of_question(1) == [
         "huːs,volunteered,same word,no,superseded,,1,",
         "hyːs,prompted,same word,no,recorded,,1,",
@@ -331,15 +325,15 @@ test "Alt with a key doesn't throw away what she has typed, but Esc alone does" 
   on_machine(() => {
     process = open_form()
     expect shows(process, "hu:s", "Answer     huːs ")
-    for key in ["\r", "\x7f", "7", "b", "\t"] {
-      process.type_text("\x1b{key}")
+    for key in ["\r", backspace, "7", "b", "\t"] {
+      process.type_text("{escape}{key}")
       wait(500ms)
       shown = screen(process)
       expect shown.contains("1 of 60 ─") and shown.contains("Answer     huːs ")
       expect shown.contains("It was     volunteered") and saved_spellings().is_empty()
     }
 
-    process.type_text("\x1b")
+    process.type_text(escape)
     wait(500ms)
     finish(process, "hy:s\r")
     expect saved_spellings() == ["hyːs"]
@@ -352,10 +346,10 @@ test "Alt with any character, Enter, Tab or Backspace does nothing, wherever she
     ("\thu:s", "prompted"),
     ("\t{down}", "That note is for a new answer"),
     ("rat\r", "Is rat a form of"),
-    ("hu:s\r{up}\x18", "out of the book?"),
-    ("hu{quit}", "isn't recorded"),
-    ("hu:s\r\x14", "Correspondences"),
-    ("\x0b", "Commands"),
+    ("hu:s\r{up}{ctrl_x}", "out of the book?"),
+    ("hu{ctrl_q}", "isn't recorded"),
+    ("hu:s\r{ctrl_t}", "Correspondences"),
+    (ctrl_k, "Commands"),
   )
 
   on_machine(() => {
@@ -366,7 +360,7 @@ test "Alt with any character, Enter, Tab or Backspace does nothing, wherever she
     // Control characters are Ctrl-Alt with a letter. Two Escs in a row are still two Escs.
     for code in 0..256 {
       if code == 0x1b { continue }
-      process.type_text("\x1b{Char(u8(code))}")
+      process.type_text("{escape}{Char(u8(code))}")
       wait(100ms)
       expect process.terminal_output() == before and process.exit_code() is none
     }
@@ -382,8 +376,8 @@ test "a stray space or a change of stress doesn't make her ask a third time" wit
 
     reopened = open_form()
     expect screen(reopened).contains("! fist") and not screen(reopened).contains("to ask again")
-    expect shows(reopened, "\x0e", "There's nothing to ask again.")
-    finish(reopened, "\x05")
+    expect shows(reopened, ctrl_n, "There's nothing to ask again.")
+    finish(reopened, ctrl_e)
     rows = csv.rows(read_file("anna/transcriptions.csv") else panic("it was exported"), ',')
     expect rows[4..6].map(row => "{row[5]}|{row[9]}")
       == ["fauʃt |superseded", "fáuʃt|unusual but confirmed"]
@@ -430,9 +424,9 @@ test "a comma or a semicolon is still a mark in a reference, and typing is as it
 test "a second variant is kept beside the first, and the two are one word" with scenarios {
   on_machine(() => {
     process = open_form()
-    expect shows(process, "hu:s\r{up}{another_variant}hy:s\r", "huːs / hyːs")
+    expect shows(process, "hu:s\r{up}{ctrl_o}hy:s\r", "huːs / hyːs")
     expect screen(process).contains("2 of 60 ─") and screen(process).contains("1 of 60 answered")
-    finish(process, "\x05")
+    finish(process, ctrl_e)
     expect rows_of_question(1) == [
       "huːs,volunteered,same word,yes,recorded,,1,",
       "hyːs,volunteered,same word,yes,recorded,,2,",
@@ -449,11 +443,11 @@ test "a second variant is kept beside the first, and the two are one word" with 
 test "three variants of one question don't make a pattern" with scenarios {
   on_machine(() => {
     process = open_form()
-    variants = "hu:s\r{up}{another_variant}hu:z\r{up}{another_variant}hu:s=\r"
-    expect shows(process, "{variants}mu:s\r\x05", "Exported")
+    variants = "hu:s\r{up}{ctrl_o}hu:z\r{up}{ctrl_o}hu:s=\r"
+    expect shows(process, "{variants}mu:s\r{ctrl_e}", "Exported")
     expect exported("correspondences").has(`,,uː,non-final,uː,2,unsettled,"huːs, muːs"`)
-    expect shows(process, "lu:s\r\x0e", "There's nothing to ask again.")
-    finish(process, "\x05")
+    expect shows(process, "lu:s\r{ctrl_n}", "There's nothing to ask again.")
+    finish(process, ctrl_e)
     expect exported("correspondences")[3..] == [
       `,,s,word-final,s,3,unsettled,"huːs, muːs, luːs"`,
       ",,s,word-final,z,1,unsettled,huːz",
@@ -463,7 +457,7 @@ test "three variants of one question don't make a pattern" with scenarios {
   })
 }
 
-const odd_fist = "hu:s\rmu:s\rlu:s\rfu:s=t\r{up}{another_variant}faus=t\r"
+const odd_fist = "hu:s\rmu:s\rlu:s\rfu:s=t\r{up}{ctrl_o}faus=t\r"
 
 test "a variant that breaks a pattern is asked again and confirmed by itself" with scenarios {
   on_machine(() => {
@@ -471,7 +465,7 @@ test "a variant that breaks a pattern is asked again and confirmed by itself" wi
     expect shows(process, odd_fist, "Ask again, or press Enter")
     expect screen(process).contains("? fist") and screen(process).contains("1 to ask again")
     expect shows(process, "faus=t\r", "! fist")
-    finish(process, "\x05")
+    finish(process, ctrl_e)
     expect rows_of_question(4) == [
       "fuːʃt,volunteered,same word,yes,recorded,,1,",
       "fauʃt,volunteered,same word,no,superseded,,2,",
@@ -488,15 +482,15 @@ test "a variant that breaks a pattern is asked again and confirmed by itself" wi
 test "two variants don't confirm each other, and Ctrl-N visits both" with scenarios {
   on_machine(() => {
     process = open_form()
-    expect shows(process, "{odd_fist}{another_variant}faus=t\r", "2 to ask again")
+    expect shows(process, "{odd_fist}{ctrl_o}faus=t\r", "2 to ask again")
     expect shows(process, "{up}{up}{up}", "1 of 60 ─")
-    expect shows(process, "\x0e", "▸ 2 ? fauʃt") and screen(process).contains("4 of 60 ─")
-    expect shows(process, "\x0e", "▸ 3 ? fauʃt")
-    expect shows(process, "\x05", "Exported")
+    expect shows(process, ctrl_n, "▸ 2 ? fauʃt") and screen(process).contains("4 of 60 ─")
+    expect shows(process, ctrl_n, "▸ 3 ? fauʃt")
+    expect shows(process, ctrl_e, "Exported")
     expect exported("correspondences").has(",,uː,non-final,au,1,exception,fauʃt")
 
     // The stress shows which variant each answer went to.
-    finish(process, "\x0efa'us=t\r\x0efau's=t\r\x05")
+    finish(process, "{ctrl_n}fa'us=t\r{ctrl_n}fau's=t\r{ctrl_e}")
     expect rows_of_question(4).map(row => "{row.cut(',').0} {row.split_text(",")[6]}")
       == ["fuːʃt 1", "fauʃt 2", "fáuʃt 2", "fauʃt 3", "faúʃt 3"]
   })
@@ -505,14 +499,14 @@ test "two variants don't confirm each other, and Ctrl-N visits both" with scenar
 test "a prompted variant is no evidence, and its note passes to a new one" with scenarios {
   on_machine(() => {
     process = open_form()
-    expect shows(process, "hu:s\r{up}{another_variant}\thy:s\r\x14", "unsettled")
+    expect shows(process, "hu:s\r{up}{ctrl_o}\thy:s\r{ctrl_t}", "unsettled")
     expect screen(process).count("unsettled  huːs") == 3 and screen(process).count("unsettled") == 3
-    expect shows(process, "\x14{up}{another_variant}", "It was     prompted")
+    expect shows(process, "{ctrl_t}{up}{ctrl_o}", "It was     prompted")
     expect not screen(process).contains("Answer     h")
-    expect shows(process, "\x1b", "Answer     hyːs")
-    expect shows(process, withdraw, "▸ 2   new variant")
+    expect shows(process, escape, "Answer     hyːs")
+    expect shows(process, "{ctrl_x}1", "▸ 2   new variant")
     expect screen(process).contains("It was     prompted") and not screen(process).contains("hyːs")
-    finish(process, "hu:z\r\x05")
+    finish(process, "hu:z\r{ctrl_e}")
     expect rows_of_question(1)
       == ["huːs,volunteered,same word,yes,recorded,,1,", "huːz,prompted,same word,no,recorded,,2,"]
   })
@@ -532,7 +526,7 @@ test "a book from before there were variants opens with its answers as variant 1
   scenarios.run(main, autostart: false, files: [("anna/book.json", saved)], () => {
     process = open_form()
     expect shows(process, up, "▸ 1   (huːz)")
-    finish(process, "\x05")
+    finish(process, ctrl_e)
     expect rows_of_question(1)
       == ["huːs,volunteered,same word,no,superseded,,1,", "huːz,prompted,same word,no,recorded,,1,"]
     expect exported("transcriptions").count(row => row.ends_with(",no,unanswered,,,")) == 59
@@ -552,9 +546,9 @@ test "remarks come back as they were typed, after asking again and reopening" wi
   remark = `Old; "Grosi's" word, s= a<`
   on_machine(() => {
     process = open_form()
-    expect shows(process, "hu:s\r{up}{edit_remark}{remark}\r", remark)
-    finish(process, "\x01hu:z\r{up}{another_variant}hei\x04\r{up}{edit_remark}-li, jünger\r")
-    finish(open_form(), "\x05")
+    expect shows(process, "hu:s\r{up}{ctrl_r}{remark}\r", remark)
+    finish(process, "{ctrl_a}hu:z\r{up}{ctrl_o}hei{ctrl_d}\r{up}{ctrl_r}-li, jünger\r")
+    finish(open_form(), ctrl_e)
     expect variants_of_question(1) == [
       "huːs|same word|no|superseded|1|",
       "huːz|same word|yes|recorded|1|{remark}",
@@ -567,10 +561,10 @@ test "a remark takes 200 letters, and neither it nor a variant comes before an a
     with scenarios {
   on_machine(() => {
     process = open_form()
-    expect shows(process, "hu:s\r{edit_remark}", "Record an answer first, and then add a remark.")
-    expect shows(process, another_variant, "Record an answer first, and then add another variant.")
-    expect shows(process, "{up}{edit_remark}{"ü".repeat(200)}x", "more than 200 characters")
-    finish(process, "\r\x05")
+    expect shows(process, "hu:s\r{ctrl_r}", "Record an answer first, and then add a remark.")
+    expect shows(process, ctrl_o, "Record an answer first, and then add another variant.")
+    expect shows(process, "{up}{ctrl_r}{"ü".repeat(200)}x", "more than 200 characters")
+    finish(process, "\r{ctrl_e}")
     expect variants_of_question(1) == ["huːs|same word|yes|recorded|1|{"ü".repeat(200)}"]
   })
 }
@@ -578,27 +572,23 @@ test "a remark takes 200 letters, and neither it nor a variant comes before an a
 test "withdrawing a variant takes its remark alone, and there's room for nine" with scenarios {
   on_machine(() => {
     process = open_form()
-    process.type_text("hu:s\r{up}{edit_remark}old\r{another_variant}hy:s\r{up}{edit_remark}town\r")
-    process.type_text("{another_variant}hu~:s\r{up}{edit_remark}rare\r{down}{up}")
-    expect shows(process, "{next_variant}{next_variant}", "▸ 2   hyːs town")
-    expect shows(
-      process,
-      "t{each(next_variant, another_variant, edit_remark)}",
-      "record this first",
-    )
+    process.type_text("hu:s\r{up}{ctrl_r}old\r{ctrl_o}hy:s\r{up}{ctrl_r}town\r")
+    process.type_text("{ctrl_o}hu~:s\r{up}{ctrl_r}rare\r{down}{up}")
+    expect shows(process, "{ctrl_f}{ctrl_f}", "▸ 2   hyːs town")
+    expect shows(process, "t{each(ctrl_f, ctrl_o, ctrl_r)}", "record this first")
     expect screen(process).contains("▸ 2") and screen(process).contains("Answer     hyːst")
-    expect shows(process, "\x1b", "Answer     hyːs ")
-    expect shows(process, "\x18", "Take hyːs out of the book? Its remark goes")
+    expect shows(process, escape, "Answer     hyːs ")
+    expect shows(process, ctrl_x, "Take hyːs out of the book? Its remark goes")
     expect shows(process, "1", "Answer     hũːs")
 
     kept: List<Text> = ["huːs|same word|yes|recorded|1|old", "hũːs|same word|yes|recorded|2|rare"]
-    finish(process, "\x05")
+    finish(process, ctrl_e)
     expect variants_of_question(1) == kept
     reopened = open_form()
-    expect shows(reopened, "\x05", "Exported") and variants_of_question(1) == kept
+    expect shows(reopened, ctrl_e, "Exported") and variants_of_question(1) == kept
 
-    more = "{up}{another_variant}hu:z\r".repeat(7)
-    expect shows(reopened, "{more}{up}{another_variant}", "more than nine variants")
+    more = "{up}{ctrl_o}hu:z\r".repeat(7)
+    expect shows(reopened, "{more}{up}{ctrl_o}", "more than nine variants")
     expect screen(reopened).contains("▸ 9   huːz")
   })
 }
@@ -606,13 +596,9 @@ test "withdrawing a variant takes its remark alone, and there's room for nine" w
 test "a remark, a variant or a reference that a signal interrupts is printed, and not saved"
     with scenarios {
   (keys, sign, printed) = each(
-    ("{edit_remark}very old", "very old", "remark not saved for question 1: very old"),
-    ("{edit_reference}li", "huːsli", "reference not saved for question 1: \"huːsli\""),
-    (
-      "{another_variant}hy:s",
-      "hyːs",
-      "not recorded for question 1, variant 2: \"hyːs\" (volunteered)",
-    ),
+    ("{ctrl_r}very old", "very old", "remark not saved for question 1: very old"),
+    ("{ctrl_g}li", "huːsli", "reference not saved for question 1: \"huːsli\""),
+    ("{ctrl_o}hy:s", "hyːs", "not recorded for question 1, variant 2: \"hyːs\" (volunteered)"),
   )
 
   on_machine(() => {
@@ -628,7 +614,7 @@ test "a remark, a variant or a reference that a signal interrupts is printed, an
 
 const faulty_csv = "prompt,reference\nhouse,hu:s\nmouse,mu:s\nlouse,lus\nfist,fu:st\n"
 const four_answers = "hu:s\rmu:s\rlu:s\rfaus=t\r"
-const lengthen_vowel = "{edit_reference}{left}:\r"
+const lengthen_vowel = "{ctrl_g}{left}:\r"
 
 fn open_faulty() -> HostProcess {
   write_file("q.csv", faulty_csv)
@@ -648,7 +634,7 @@ fn rows_of_sound(sound: Str) -> List<Text> {
 fn check_louse_is_long(process: HostProcess) {
   expect screen(process).contains("3 of 4 ─") and screen(process).contains("Reference  l  uː  s")
   expect screen(process).contains("1 to ask again") and screen(process).contains("? fist")
-  finish(process, "\x05")
+  finish(process, ctrl_e)
   expect rows_of_sound("u").is_empty()
     and rows_of_sound("uː")
       == [`,,uː,non-final,uː,3,pattern,"huːs, muːs, luːs"`, ",,uː,non-final,au,1,exception,fauʃt"]
@@ -657,7 +643,7 @@ fn check_louse_is_long(process: HostProcess) {
 test "a corrected reference brings out a pattern, also after reopening" with scenarios {
   on_machine(() => {
     process = open_faulty()
-    expect shows(process, "{four_answers}\x0e", "There's nothing to ask again.")
+    expect shows(process, "{four_answers}{ctrl_n}", "There's nothing to ask again.")
     expect shows(process, "{up}{lengthen_vowel}", "1 to ask again")
     check_louse_is_long(process)
 
@@ -686,7 +672,7 @@ test "a corrected reference can leave nothing to ask again, in this book alone" 
   on_machine(() => {
     process = open_form()
     expect shows(process, four_answers, "Ask again")
-    expect shows(process, "{edit_reference}{erase.repeat(4)}faust\r\x05", "Exported")
+    expect shows(process, "{ctrl_g}{backspace.repeat(4)}faust\r{ctrl_e}", "Exported")
     expect not screen(process).contains("to ask again")
     expect exported_references(4) == ["faust"]
     expect rows_of_question(4) == ["fauʃt,volunteered,same word,yes,recorded,,1,"]
@@ -700,9 +686,9 @@ test "a corrected reference can leave nothing to ask again, in this book alone" 
 test "correcting a reference keeps the variants, and the one that's selected" with scenarios {
   on_machine(() => {
     process = open_faulty()
-    process.type_text("{down}{down}lu:s\r{up}{edit_remark}old\r{another_variant}bibi\r2{up}")
-    process.type_text("{another_variant}\tly:s\r1{up}{next_variant}{next_variant}")
-    expect shows(process, "\x05", "Exported") and exported_references(3) == ["lus", "lus", "lus"]
+    process.type_text("{down}{down}lu:s\r{up}{ctrl_r}old\r{ctrl_o}bibi\r2{up}")
+    process.type_text("{ctrl_o}\tly:s\r1{up}{ctrl_f}{ctrl_f}")
+    expect shows(process, ctrl_e, "Exported") and exported_references(3) == ["lus", "lus", "lus"]
     before = rows_of_question(3)
     expect before == [
       "luːs,volunteered,same word,yes,recorded,,1,old",
@@ -711,7 +697,7 @@ test "correcting a reference keeps the variants, and the one that's selected" wi
     ]
 
     expect shows(process, lengthen_vowel, "l  uː  s") and screen(process).contains("▸ 2   ≠bibi")
-    finish(process, "\x05")
+    finish(process, ctrl_e)
     expect exported_references(3) == ["luːs", "luːs", "luːs"] and rows_of_question(3) == before
     expect exported("correspondences") == [
       ",,l,word-initial,l,1,unsettled,luːs",
@@ -725,10 +711,10 @@ test "an unanswered question's reference can be replaced, and judges the next an
     with scenarios {
   on_machine(() => {
     process = open_form()
-    keys = "{down.repeat(14)}{edit_reference}{erase.repeat(4)}hoube=t \r"
+    keys = "{down.repeat(14)}{ctrl_g}{backspace.repeat(4)}hoube=t \r"
     expect shows(process, keys, "h  ou  b  ə  t") and screen(process).contains("0 of 60 answered")
     expect shows(process, "houbt\r", "1 of 60 answered")
-    finish(process, "\x05")
+    finish(process, ctrl_e)
     expect exported_references(15) == ["houbət"]
     expect rows_of_sound("ə") == [",,ə,non-final,∅,1,unsettled,houbt"]
   })
@@ -736,8 +722,8 @@ test "an unanswered question's reference can be replaced, and judges the next an
 
 test "a reference's marks stay on their letter after reopening" with scenarios {
   on_machine(() => {
-    finish(open_form(), "{down.repeat(5)}{edit_reference}{left}{left}~':\r")
-    finish(open_form(), "\x05")
+    finish(open_form(), "{down.repeat(5)}{ctrl_g}{left}{left}~':\r")
+    finish(open_form(), ctrl_e)
     expect exported_references(6) == ["hã́ːnd"]
   })
 }
@@ -746,18 +732,18 @@ test "an unsaved reference is guarded, and Esc leaves the book as it was" with s
   on_machine(() => {
     process = open_form()
     saved = read_file("anna/book.json")
-    expect shows(process, "hu{edit_reference}", "record this first")
+    expect shows(process, "hu{ctrl_g}", "record this first")
     expect not screen(process).contains("Reference word")
-    process.type_text("\x1b")
+    process.type_text(escape)
     wait(500ms)
-    expect shows(process, "{edit_reference}{erase.repeat(3)}\r", "A reference word needs a letter")
+    expect shows(process, "{ctrl_g}{backspace.repeat(3)}\r", "A reference word needs a letter")
     expect shows(process, "hus", "│hus ")
-    expect shows(process, each(down, "\t", "\x04", edit_remark, "\x05"), "first, or Esc")
-    expect shows(process, quit, "isn't recorded")
-    process.type_text("\x1b")
+    expect shows(process, each(down, "\t", ctrl_d, ctrl_r, ctrl_e), "first, or Esc")
+    expect shows(process, ctrl_q, "isn't recorded")
+    process.type_text(escape)
     wait(500ms)
     expect screen(process).contains("│hus ") and not screen(process).contains("isn't recorded")
-    expect shows(process, "\x1b", "^T")
+    expect shows(process, escape, "^T")
     expect not screen(process).contains("Reference word") and screen(process).contains("h  uː  s")
     finish(process)
     expect screen(open_form()).contains("h  uː  s") and read_file("anna/book.json") == saved
@@ -768,10 +754,10 @@ test "an unsaved reference is guarded, and Esc leaves the book as it was" with s
 test "a form of the old reference is no evidence for another word" with scenarios {
   on_machine(() => {
     process = open_form()
-    keys = "{down.repeat(14)}xopf\r{up}{edit_reference}{erase.repeat(4)}hoube=t\r"
+    keys = "{down.repeat(14)}xopf\r{up}{ctrl_g}{backspace.repeat(4)}hoube=t\r"
     expect shows(process, keys, "Is xopf a form of houbət?")
     finish(process, "2")
-    finish(open_form(), "\x05")
+    finish(open_form(), ctrl_e)
     expect exported_references(15) == ["houbət"] and exported("correspondences").is_empty()
     expect rows_of_question(15) == ["xopf,volunteered,different word,no,recorded,,1,"]
   })
@@ -786,7 +772,7 @@ test "a reference that can't be saved is shown as that, and tried again" with sc
     expect becomes_true(5s, () => not screen(process).contains("Not saved"))
     process.signal(:kill)
     _ = process.wait_for_exit(1s)
-    finish(open_form(), "\x05")
+    finish(open_form(), ctrl_e)
     expect exported_references(3) == ["luːs"]
   })
 }
@@ -830,7 +816,7 @@ test "the book is printed at the end if an older copy is back, or its folder has
     whole = storage.decode(read_file("anna/book.json") else panic("there's a book"))
     is_put_back = each(true, false)
     if is_put_back { write_file("anna/book.json", older) } else { remove_folder() }
-    process.type_text(quit)
+    process.type_text(ctrl_q)
     expect process.wait_for_exit(3s) == 1 and printed_book(process) == whole
     expect read_file("anna/book.json") == if is_put_back { some(older) } else { none }
   })
@@ -857,8 +843,8 @@ test "however it ends, the whole book is in its file, or else it's printed and t
     with scenarios {
   mishap = each([none] + Mishap.all.map(one => some(one)))
   (keys, signal, usual_code): (Text, unix.SignalKind?, Int) = each(
-    (quit, none, 0),
-    ("lu\x031", none, 0),
+    (ctrl_q, none, 0),
+    ("lu{ctrl_c}1", none, 0),
     ("", :hup, 129),
     ("", :int, 130),
     ("", :quit, 131),
@@ -901,7 +887,7 @@ test "a book that's as she found it needs no room on the disk at the end" with s
 }
 
 // Returns the keys that go to a question of the built-in ones, by its number.
-fn go_to(number: Int) -> Text { "\x1b[5~".repeat(6) + down.repeat(number - 1) }
+fn go_to(number: Int) -> Text { page_up.repeat(6) + down.repeat(number - 1) }
 
 // Records each answer at its question. The form mustn't ask whether it's the same word.
 fn record_at(process: HostProcess, answers: [(Int, Str)]) {
@@ -916,17 +902,17 @@ test "an s that starts a word before a consonant has a pattern of its own" with 
   on_machine(() => {
     process = open_form()
     record_at(process, [(26, "s=tier"), (31, "salts"), (35, "s=pe<k:"), (38, "s=tuol")])
-    expect shows(process, "\x0e", "There's nothing to ask again.")
-    expect shows(process, "\x05", "Exported")
+    expect shows(process, ctrl_n, "There's nothing to ask again.")
+    expect shows(process, ctrl_e, "Exported")
     expect rows_of_sound("s") == [
       `,,s,initial before a consonant,ʃ,3,pattern,"ʃtier, ʃpɛkː, ʃtuol"`,
       ",,s,word-initial,s,1,unsettled,salts",
     ]
 
-    expect shows(process, "\x14", "initial before a consonant ʃ")
-    process.type_text("\x14")
+    expect shows(process, ctrl_t, "initial before a consonant ʃ")
+    process.type_text(ctrl_t)
     record_at(process, [(51, "stein")])
-    finish(process, "\x05")
+    finish(process, ctrl_e)
     expect exported("transcriptions").filter(row => row.contains("ask again")) == [
       ",,51,stone (Stein),stein,stein,volunteered,same word,yes,ask again,"
         + "s (initial before a consonant) is s and usually ʃ,1,",
@@ -938,7 +924,7 @@ test "any other sound that starts a word has one pattern, whatever follows it" w
   on_machine(() => {
     process = open_form()
     record_at(process, [(15, "xopf"), (16, "xind"), (19, "xuo"), (57, "kle:")])
-    finish(process, "\x05")
+    finish(process, ctrl_e)
     expect rows_of_question(57)
       == ["kleː,volunteered,same word,yes,ask again,k (word-initial) is k and usually x,1,"]
   })
@@ -948,14 +934,14 @@ test "a different word that's withdrawn doesn't come back as evidence unasked" w
   word = each("hunt", "hund")
   on_machine(() => {
     process = open_form()
-    expect shows(process, "{go_to(6)}hund\x04\r", "≠hund")
-    expect shows(process, "{up}{withdraw}", "0 of 60 answered")
+    expect shows(process, "{go_to(6)}hund{ctrl_d}\r", "≠hund")
+    expect shows(process, "{up}{ctrl_x}1", "0 of 60 answered")
     expect shows(process, "{down}{up}{word}\r", "Is {word} a form of hand?")
-    expect shows(process, "2\x05", "Exported") and exported("correspondences").is_empty()
+    expect shows(process, "2{ctrl_e}", "Exported") and exported("correspondences").is_empty()
     expect rows_of_question(6) == ["{word},volunteered,different word,no,recorded,,1,"]
 
     record_at(process, [(24, "hund")])
-    finish(process, "\x05")
+    finish(process, ctrl_e)
     expect rows_of_question(24) == ["hund,volunteered,same word,yes,recorded,,1,"]
   })
 }
@@ -964,8 +950,8 @@ test "an l that has become u after a long vowel is regular" with scenarios {
   on_machine(() => {
     process = open_form()
     record_at(process, [(7, "fu:s"), (8, "blu:t"), (17, "bru:de=r"), (38, "s=tu:u")])
-    expect shows(process, "\x0e", "There's nothing to ask again.")
-    finish(process, "\x05")
+    expect shows(process, ctrl_n, "There's nothing to ask again.")
+    finish(process, ctrl_e)
     expect rows_of_sound("uo") == [`,,uo,non-final,uː,4,pattern,"fuːs, bluːt, bruːdər, ʃtuːu"`]
     expect rows_of_sound("l").has(",,l,word-final,u,1,unsettled,ʃtuːu")
   })
@@ -976,8 +962,8 @@ test "an article isn't paired in place of its noun" with scenarios {
     process = open_form()
     record_at(process, [(1, "hu:s="), (2, "mu:s="), (3, "lu:s=")])
     expect shows(process, "{go_to(58)}es i:s=\r", "Is es iːʃ a form of iːs?")
-    expect shows(process, "1\x0e", "There's nothing to ask again.")
-    finish(process, "\x05")
+    expect shows(process, "1{ctrl_n}", "There's nothing to ask again.")
+    finish(process, ctrl_e)
     expect rows_of_sound("s") == [`,,s,word-final,ʃ,4,pattern,"huːʃ, muːʃ, luːʃ, es iːʃ"`]
     expect rows_of_sound("iː") == [",,iː,non-final,iː,1,unsettled,es iːʃ"]
     expect rows_of_sound("∅")
@@ -994,7 +980,7 @@ test "a saved book is aligned by today's rules, and keeps its rulings" with scen
 
   saved = storage.encode(Book { questions })
   scenarios.run(main, autostart: false, files: [("anna/book.json", saved)], () => {
-    finish(open_form(), "\x05")
+    finish(open_form(), ctrl_e)
     expect rows_of_sound("s") == [",,s,initial before a consonant,ʃ,1,unsettled,ʃtuːu"]
     expect rows_of_sound("l") == [",,l,word-final,u,1,unsettled,ʃtuːu"]
     expect rows_of_sound("∅") == [",,∅,added,d,1,unsettled,d ax"]

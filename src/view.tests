@@ -5,29 +5,10 @@ import ./book { Book, Question, Spelling }
 import ./export
 import ./field
 import ./samples { answer, asked, long_u_words, random_book, with_variants }
-
-const up = "\x1b[A"
-const left = "\x1b[D"
-const right = "\x1b[C"
-const home = "\x1b[H"
-const end = "\x1b[F"
-const page_up = "\x1b[5~"
-const delete = "\x1b[3~"
-const backspace = "\x7f"
-const escape = "\x1b"
-const ctrl_a = "\x01"
-const ctrl_c = "\x03"
-const ctrl_d = "\x04"
-const ctrl_e = "\x05"
-const ctrl_f = "\x06"
-const ctrl_g = "\x07"
-const ctrl_k = "\x0b"
-const ctrl_n = "\x0e"
-const ctrl_o = "\x0f"
-const ctrl_q = "\x11"
-const ctrl_r = "\x12"
-const ctrl_t = "\x14"
-const ctrl_x = "\x18"
+import /test/keys {
+  backspace, ctrl_a, ctrl_c, ctrl_d, ctrl_e, ctrl_f, ctrl_g, ctrl_k, ctrl_n, ctrl_o, ctrl_q, ctrl_r,
+  ctrl_t, ctrl_x, delete, down, end, escape, home, left, page_down, page_up, right, up,
+}
 
 type Desk { app: App, session: ui.Session }
 
@@ -391,7 +372,7 @@ test "an unsaved remark isn't lost by any other key" {
   before = desk.app.form
   key = each(
     up,
-    "\x1b[B",
+    down,
     page_up,
     "\t",
     ctrl_a,
@@ -443,7 +424,7 @@ test "an unsaved reference isn't lost by any other key" {
   var desk = at_mouse()
   _ = desk.press("maus\r{ctrl_g}{left}{backspace}au")
   before = desk.app.form
-  moves: List<Text> = [up, "\x1b[B", page_up, ctrl_a, ctrl_f, ctrl_n, ctrl_o]
+  moves: List<Text> = [up, down, page_up, ctrl_a, ctrl_f, ctrl_n, ctrl_o]
   key = each(moves + ["\t", ctrl_d, ctrl_e, ctrl_g, ctrl_r, ctrl_x])
   expect desk.press(key).contains("first, or Esc") and desk.app.form == before
   expect desk.press(ctrl_q).contains("isn't recorded") and not desk.app.has_quit
@@ -524,7 +505,7 @@ test "a reference can be edited on a form that's full" {
 test "the table shows the speaker's correspondences, and leaves the draft alone" {
   var desk = at_mouse()
   expect desk.press("mu{ctrl_t}").contains("uː non-final uː 3 pattern huːs, luːs, uːs")
-  expect ui.highlighted_text(desk.frame_after("\x1b[B")).starts_with("l ")
+  expect ui.highlighted_text(desk.frame_after(down)).starts_with("l ")
   expect desk.press("xyz\r{escape}").contains("Answer mu │")
 }
 
@@ -582,8 +563,8 @@ const strokes: List<Text> = [
   delete,
   home,
   page_up,
-  "\x1b[B",
-  "\x1b[6~",
+  down,
+  page_down,
   up,
   left,
   escape,

@@ -5,6 +5,7 @@ import net
 import settings
 import tasks
 import extra/tui
+import ./keys { backspace, ctrl_a, ctrl_e, ctrl_g, ctrl_n, ctrl_q, ctrl_t }
 
 // Plays the program's output on `screen`, which is a terminal emulator, until that shows `text`.
 fn wait_for(terminal: net.Conn, edit screen: tui.Pane, text: Str) {
@@ -35,7 +36,7 @@ fn interview(folder: Str, steps: [(Str, Str)]) {
     wait_for(terminal, edit screen, expected)
   }
 
-  terminal.add("\x11".bytes)
+  terminal.add(ctrl_q.bytes)
 
   // Read to the end, since it can't end while the terminal's buffer is full.
   while tasks.limit_waits(10s, () => terminal.next()) is not none {}
@@ -49,7 +50,7 @@ fn expect_in_file(path: Path, text: Str) {
 // The interview in README.md, with a break in the middle.
 fn first_interview() {
   interview("anna", [("hu:s\rmu:s\rlu:s\rfaus=t\r", "Ask again")])
-  interview("anna", [("\x0efaus=t\r", "! fist"), ("\x05", "Exported")])
+  interview("anna", [("{ctrl_n}faus=t\r", "! fist"), (ctrl_e, "Exported")])
   expect_in_file("anna/transcriptions.csv", "fauʃt,volunteered,same word,yes,unusual but confirmed")
   expect_in_file("anna/correspondences.csv", "uː,non-final,uː,3,pattern")
 }
@@ -64,9 +65,9 @@ fn large_book() {
   io.save("large/book.json", `{"questions":[` + List.filled(5000, question).join(",") + "]}")
 
   interview("large", [
-    ("\x01hausli\r", "in 4999 words"),
-    ("\x14", "exception"),
-    ("\x05", "Exported"),
+    ("{ctrl_a}hausli\r", "in 4999 words"),
+    (ctrl_t, "exception"),
+    (ctrl_e, "Exported"),
   ])
   expect_in_file("large/transcriptions.csv", ",5000,cottage,")
 }
@@ -81,16 +82,16 @@ fn book_full_of_variants() {
   io.make_folders("full")
   io.save("full/book.json", `{"questions":[` + List.filled(5000, question).join(",") + "]}")
 
-  interview("full", [("\x01haus\r", "in 5000 words"), ("\x05", "Exported")])
+  interview("full", [("{ctrl_a}haus\r", "in 5000 words"), (ctrl_e, "Exported")])
   expect_in_file("full/transcriptions.csv", `is au and usually uː","9","very old, `)
   expect_in_file("full/correspondences.csv", "uː,non-final,uː,5000,pattern")
 
   // The new reference is another word, so each of the question's two spellings needs a ruling.
   interview("full", [
-    ("\x07\x7f\x7f\x7fheim\r", "Is huːs a form of heim?"),
+    ("{ctrl_g}{backspace}{backspace}{backspace}heim\r", "Is huːs a form of heim?"),
     ("2", "Is haus a form of heim?"),
     ("2", "h  ei  m"),
-    ("\x05", "Exported"),
+    (ctrl_e, "Exported"),
   ])
   expect_in_file("full/transcriptions.csv", `"heim","haus","volunteered","different word","no"`)
   expect_in_file("full/correspondences.csv", "uː,non-final,uː,4999,pattern")
@@ -109,7 +110,7 @@ fn book_full_of_chairs() {
   io.make_folders("chairs")
   io.save("chairs/book.json", `{"questions":[` + List.filled(5000, question).join(",") + "]}")
 
-  interview("chairs", [("\x01s=tu:l\r", "in 5000 words"), ("\x05", "Exported")])
+  interview("chairs", [("{ctrl_a}s=tu:l\r", "in 5000 words"), (ctrl_e, "Exported")])
   expect_in_file("chairs/correspondences.csv", "s,initial before a consonant,ʃ,5000,pattern")
   expect_in_file("chairs/correspondences.csv", "l,word-final,u,5000,pattern")
   expect_in_file("chairs/correspondences.csv", "∅,added,ə,5000,")
