@@ -1,5 +1,4 @@
 // These tests run the real main on a simulated machine, where waiting takes no time.
-import csv
 import unix
 import extra/tui
 import server/scenarios {
@@ -7,6 +6,7 @@ import server/scenarios {
   start_command, wait, write_file,
 }
 
+import ./scenes/exports { exported, rows_of_question, rows_of_sound }
 import ./samples { answer, asked }
 import /test/keys {
   backspace, ctrl_a, ctrl_c, ctrl_d, ctrl_e, ctrl_f, ctrl_g, ctrl_k, ctrl_n, ctrl_o, ctrl_q, ctrl_r,
@@ -229,18 +229,6 @@ fn finish(process: HostProcess, keys: Str = "") {
   expect process.wait_for_exit(3s) == 0
 }
 
-// Returns the rows of an exported file, without its header.
-fn exported(name: Str) -> List<Text> {
-  text = read_file("anna/{name}.csv") else panic("it was exported")
-  text.lines()[1..].map(line => "{line}")
-}
-
-// Returns a question's exported rows, from the answer on.
-fn rows_of_question(number: Int) -> List<Text> {
-  rows = exported("transcriptions").map(row => row.split_text(","))
-  rows.filter(cells => cells[2] == "{number}").map(cells => cells[5..].join(","))
-}
-
 test "one speaker's book doesn't get another's name" with scenarios {
   on_machine(() => {
     finish(open_form("--speaker Anna"), "hu:s\r")
@@ -255,7 +243,7 @@ test "one speaker's book doesn't get another's name" with scenarios {
     expect run_command("anna --village Visp")
       == refused("that book's village is “Frutigen”, not “Visp”. To change that, add --rename")
     finish(open_form("--speaker Änni --rename"), ctrl_e)
-    expect exported("transcriptions")[0].starts_with("Änni,Frutigen,1,house (Haus),huːs,huːs,")
+    expect exported("transcriptions")[0].starts_with("Änni|Frutigen|1|house (Haus)|huːs|huːs|")
   })
 }
 
@@ -295,7 +283,7 @@ test "a prompted word that's withdrawn and retyped is no evidence" with scenario
     expect shows(process, "{up}{ctrl_x}1", "0 of 60 answered")
     expect screen(process).contains("It was     prompted") and not screen(process).contains("huːz")
     finish(process, "hu:s\r{ctrl_e}")
-    expect rows_of_question(1) == ["huːs,prompted,same word,no,recorded,,1,"]
+    expect rows_of_question(1) == ["huːs|prompted|same word|no|recorded||1|"]
     expect exported("correspondences").is_empty()
   })
 }
@@ -310,12 +298,12 @@ test "the answer before a withdrawn prompted one keeps its own note" with scenar
       expect shows(process, escape, "It was     volunteered")
       expect shows(process, down, "2 of 60 ─")
       finish(process, ctrl_e)
-      expect rows_of_question(1) == ["huːs,volunteered,same word,yes,recorded,,1,"]
+      expect rows_of_question(1) == ["huːs|volunteered|same word|yes|recorded||1|"]
     } else {
       finish(process, "hy:s\r{ctrl_e}")
       expect rows_of_question(1) == [
-        "huːs,volunteered,same word,no,superseded,,1,",
-        "hyːs,prompted,same word,no,recorded,,1,",
+        "huːs|volunteered|same word|no|superseded||1|",
+        "hyːs|prompted|same word|no|recorded||1|",
       ]
     }
   })
@@ -378,8 +366,7 @@ test "a stray space or a change of stress doesn't make her ask a third time" wit
     expect screen(reopened).contains("! fist") and not screen(reopened).contains("to ask again")
     expect shows(reopened, ctrl_n, "There's nothing to ask again.")
     finish(reopened, ctrl_e)
-    rows = csv.rows(read_file("anna/transcriptions.csv") else panic("it was exported"), ',')
-    expect rows[4..6].map(row => "{row[5]}|{row[9]}")
+    expect exported("transcriptions", "answer status")[3..5]
       == ["fauʃt |superseded", "fáuʃt|unusual but confirmed"]
   })
 }
@@ -428,14 +415,14 @@ test "a second variant is kept beside the first, and the two are one word" with 
     expect screen(process).contains("2 of 60 ─") and screen(process).contains("1 of 60 answered")
     finish(process, ctrl_e)
     expect rows_of_question(1) == [
-      "huːs,volunteered,same word,yes,recorded,,1,",
-      "hyːs,volunteered,same word,yes,recorded,,2,",
+      "huːs|volunteered|same word|yes|recorded||1|",
+      "hyːs|volunteered|same word|yes|recorded||2|",
     ]
     expect exported("correspondences") == [
-      ",,h,word-initial,h,1,unsettled,huːs",
-      ",,s,word-final,s,1,unsettled,huːs",
-      ",,uː,non-final,uː,1,unsettled,huːs",
-      ",,uː,non-final,yː,1,unsettled,hyːs",
+      "||h|word-initial|h|1|unsettled|huːs",
+      "||s|word-final|s|1|unsettled|huːs",
+      "||uː|non-final|uː|1|unsettled|huːs",
+      "||uː|non-final|yː|1|unsettled|hyːs",
     ]
   })
 }
@@ -445,14 +432,14 @@ test "three variants of one question don't make a pattern" with scenarios {
     process = open_form()
     variants = "hu:s\r{up}{ctrl_o}hu:z\r{up}{ctrl_o}hu:s=\r"
     expect shows(process, "{variants}mu:s\r{ctrl_e}", "Exported")
-    expect exported("correspondences").has(`,,uː,non-final,uː,2,unsettled,"huːs, muːs"`)
+    expect exported("correspondences").has("||uː|non-final|uː|2|unsettled|huːs, muːs")
     expect shows(process, "lu:s\r{ctrl_n}", "There's nothing to ask again.")
     finish(process, ctrl_e)
     expect exported("correspondences")[3..] == [
-      `,,s,word-final,s,3,unsettled,"huːs, muːs, luːs"`,
-      ",,s,word-final,z,1,unsettled,huːz",
-      ",,s,word-final,ʃ,1,unsettled,huːʃ",
-      `,,uː,non-final,uː,3,pattern,"huːs, muːs, luːs"`,
+      "||s|word-final|s|3|unsettled|huːs, muːs, luːs",
+      "||s|word-final|z|1|unsettled|huːz",
+      "||s|word-final|ʃ|1|unsettled|huːʃ",
+      "||uː|non-final|uː|3|pattern|huːs, muːs, luːs",
     ]
   })
 }
@@ -467,14 +454,14 @@ test "a variant that breaks a pattern is asked again and confirmed by itself" wi
     expect shows(process, "faus=t\r", "! fist")
     finish(process, ctrl_e)
     expect rows_of_question(4) == [
-      "fuːʃt,volunteered,same word,yes,recorded,,1,",
-      "fauʃt,volunteered,same word,no,superseded,,2,",
-      "fauʃt,volunteered,same word,yes,unusual but confirmed,uː (non-final) is au and usually uː,2,",
+      "fuːʃt|volunteered|same word|yes|recorded||1|",
+      "fauʃt|volunteered|same word|no|superseded||2|",
+      "fauʃt|volunteered|same word|yes|unusual but confirmed|uː (non-final) is au and usually uː|2|",
     ]
 
     expect exported("correspondences").last_items(2) == [
-      `,,uː,non-final,uː,4,pattern,"huːs, muːs, luːs, fuːʃt"`,
-      ",,uː,non-final,au,1,exception,fauʃt",
+      "||uː|non-final|uː|4|pattern|huːs, muːs, luːs, fuːʃt",
+      "||uː|non-final|au|1|exception|fauʃt",
     ]
   })
 }
@@ -487,12 +474,12 @@ test "two variants don't confirm each other, and Ctrl-N visits both" with scenar
     expect shows(process, ctrl_n, "▸ 2 ? fauʃt") and screen(process).contains("4 of 60 ─")
     expect shows(process, ctrl_n, "▸ 3 ? fauʃt")
     expect shows(process, ctrl_e, "Exported")
-    expect exported("correspondences").has(",,uː,non-final,au,1,exception,fauʃt")
+    expect exported("correspondences").has("||uː|non-final|au|1|exception|fauʃt")
 
     // The stress shows which variant each answer went to.
     finish(process, "{ctrl_n}fa'us=t\r{ctrl_n}fau's=t\r{ctrl_e}")
-    expect rows_of_question(4).map(row => "{row.cut(',').0} {row.split_text(",")[6]}")
-      == ["fuːʃt 1", "fauʃt 2", "fáuʃt 2", "fauʃt 3", "faúʃt 3"]
+    expect rows_of_question(4, "answer variant")
+      == ["fuːʃt|1", "fauʃt|2", "fáuʃt|2", "fauʃt|3", "faúʃt|3"]
   })
 }
 
@@ -508,7 +495,7 @@ test "a prompted variant is no evidence, and its note passes to a new one" with 
     expect screen(process).contains("It was     prompted") and not screen(process).contains("hyːs")
     finish(process, "hu:z\r{ctrl_e}")
     expect rows_of_question(1)
-      == ["huːs,volunteered,same word,yes,recorded,,1,", "huːz,prompted,same word,no,recorded,,2,"]
+      == ["huːs|volunteered|same word|yes|recorded||1|", "huːz|prompted|same word|no|recorded||2|"]
   })
 }
 
@@ -528,18 +515,10 @@ test "a book from before there were variants opens with its answers as variant 1
     expect shows(process, up, "▸ 1   (huːz)")
     finish(process, ctrl_e)
     expect rows_of_question(1)
-      == ["huːs,volunteered,same word,no,superseded,,1,", "huːz,prompted,same word,no,recorded,,1,"]
-    expect exported("transcriptions").count(row => row.ends_with(",no,unanswered,,,")) == 59
+      == ["huːs|volunteered|same word|no|superseded||1|", "huːz|prompted|same word|no|recorded||1|"]
+    expect exported("transcriptions").count(row => row.ends_with("|no|unanswered|||")) == 59
     expect exported("correspondences").is_empty() and read_file("anna/book.json") == saved
   })
-}
-
-// Returns a question's exported rows as their answer, word, evidence, status, variant and remark.
-fn variants_of_question(number: Int) -> List<Text> {
-  rows = csv.rows(read_file("anna/transcriptions.csv") else panic("it was exported"), ',')
-  rows
-    .filter(row => row[2] == "{number}")
-    .map(row => [5, 7, 8, 9, 11, 12].map(at => row[at]).join("|"))
 }
 
 test "remarks come back as they were typed, after asking again and reopening" with scenarios {
@@ -549,10 +528,10 @@ test "remarks come back as they were typed, after asking again and reopening" wi
     expect shows(process, "hu:s\r{up}{ctrl_r}{remark}\r", remark)
     finish(process, "{ctrl_a}hu:z\r{up}{ctrl_o}hei{ctrl_d}\r{up}{ctrl_r}-li, jünger\r")
     finish(open_form(), ctrl_e)
-    expect variants_of_question(1) == [
-      "huːs|same word|no|superseded|1|",
-      "huːz|same word|yes|recorded|1|{remark}",
-      "hei|different word|no|recorded|2|'-li, jünger",
+    expect rows_of_question(1) == [
+      "huːs|volunteered|same word|no|superseded||1|",
+      "huːz|volunteered|same word|yes|recorded||1|{remark}",
+      "hei|volunteered|different word|no|recorded||2|'-li, jünger",
     ]
   })
 }
@@ -565,7 +544,7 @@ test "a remark takes 200 letters, and neither it nor a variant comes before an a
     expect shows(process, ctrl_o, "Record an answer first, and then add another variant.")
     expect shows(process, "{up}{ctrl_r}{"ü".repeat(200)}x", "more than 200 characters")
     finish(process, "\r{ctrl_e}")
-    expect variants_of_question(1) == ["huːs|same word|yes|recorded|1|{"ü".repeat(200)}"]
+    expect rows_of_question(1) == ["huːs|volunteered|same word|yes|recorded||1|{"ü".repeat(200)}"]
   })
 }
 
@@ -581,11 +560,14 @@ test "withdrawing a variant takes its remark alone, and there's room for nine" w
     expect shows(process, ctrl_x, "Take hyːs out of the book? Its remark goes")
     expect shows(process, "1", "Answer     hũːs")
 
-    kept: List<Text> = ["huːs|same word|yes|recorded|1|old", "hũːs|same word|yes|recorded|2|rare"]
+    kept: List<Text> = [
+      "huːs|volunteered|same word|yes|recorded||1|old",
+      "hũːs|volunteered|same word|yes|recorded||2|rare",
+    ]
     finish(process, ctrl_e)
-    expect variants_of_question(1) == kept
+    expect rows_of_question(1) == kept
     reopened = open_form()
-    expect shows(reopened, ctrl_e, "Exported") and variants_of_question(1) == kept
+    expect shows(reopened, ctrl_e, "Exported") and rows_of_question(1) == kept
 
     more = "{up}{ctrl_o}hu:z\r".repeat(7)
     expect shows(reopened, "{more}{up}{ctrl_o}", "more than nine variants")
@@ -621,23 +603,13 @@ fn open_faulty() -> HostProcess {
   open_form("--questions q.csv")
 }
 
-// Returns the reference in each of a question's exported rows.
-fn exported_references(number: Int) -> List<Text> {
-  rows = exported("transcriptions").map(row => row.split_text(","))
-  rows.filter(cells => cells[2] == "{number}").map(cells => "{cells[4]}")
-}
-
-fn rows_of_sound(sound: Str) -> List<Text> {
-  exported("correspondences").filter(row => row.starts_with(",,{sound},"))
-}
-
 fn check_louse_is_long(process: HostProcess) {
   expect screen(process).contains("3 of 4 ─") and screen(process).contains("Reference  l  uː  s")
   expect screen(process).contains("1 to ask again") and screen(process).contains("? fist")
   finish(process, ctrl_e)
   expect rows_of_sound("u").is_empty()
     and rows_of_sound("uː")
-      == [`,,uː,non-final,uː,3,pattern,"huːs, muːs, luːs"`, ",,uː,non-final,au,1,exception,fauʃt"]
+      == ["||uː|non-final|uː|3|pattern|huːs, muːs, luːs", "||uː|non-final|au|1|exception|fauʃt"]
 }
 
 test "a corrected reference brings out a pattern, also after reopening" with scenarios {
@@ -674,10 +646,10 @@ test "a corrected reference can leave nothing to ask again, in this book alone" 
     expect shows(process, four_answers, "Ask again")
     expect shows(process, "{ctrl_g}{backspace.repeat(4)}faust\r{ctrl_e}", "Exported")
     expect not screen(process).contains("to ask again")
-    expect exported_references(4) == ["faust"]
-    expect rows_of_question(4) == ["fauʃt,volunteered,same word,yes,recorded,,1,"]
-    expect rows_of_sound("uː") == [`,,uː,non-final,uː,3,pattern,"huːs, muːs, luːs"`]
-    expect rows_of_sound("au") == [",,au,non-final,au,1,unsettled,fauʃt"]
+    expect rows_of_question(4, "reference") == ["faust"]
+    expect rows_of_question(4) == ["fauʃt|volunteered|same word|yes|recorded||1|"]
+    expect rows_of_sound("uː") == ["||uː|non-final|uː|3|pattern|huːs, muːs, luːs"]
+    expect rows_of_sound("au") == ["||au|non-final|au|1|unsettled|fauʃt"]
     finish(process)
     expect shows(start_command("beat", has_terminal: true), down.repeat(3), "f  uː  s  t")
   })
@@ -688,21 +660,23 @@ test "correcting a reference keeps the variants, and the one that's selected" wi
     process = open_faulty()
     process.type_text("{down}{down}lu:s\r{up}{ctrl_r}old\r{ctrl_o}bibi\r2{up}")
     process.type_text("{ctrl_o}\tly:s\r1{up}{ctrl_f}{ctrl_f}")
-    expect shows(process, ctrl_e, "Exported") and exported_references(3) == ["lus", "lus", "lus"]
+    expect shows(process, ctrl_e, "Exported")
+      and rows_of_question(3, "reference") == ["lus", "lus", "lus"]
     before = rows_of_question(3)
     expect before == [
-      "luːs,volunteered,same word,yes,recorded,,1,old",
-      "bibi,volunteered,different word,no,recorded,,2,",
-      "lyːs,prompted,same word,no,recorded,,3,",
+      "luːs|volunteered|same word|yes|recorded||1|old",
+      "bibi|volunteered|different word|no|recorded||2|",
+      "lyːs|prompted|same word|no|recorded||3|",
     ]
 
     expect shows(process, lengthen_vowel, "l  uː  s") and screen(process).contains("▸ 2   ≠bibi")
     finish(process, ctrl_e)
-    expect exported_references(3) == ["luːs", "luːs", "luːs"] and rows_of_question(3) == before
+    expect rows_of_question(3, "reference") == ["luːs", "luːs", "luːs"]
+      and rows_of_question(3) == before
     expect exported("correspondences") == [
-      ",,l,word-initial,l,1,unsettled,luːs",
-      ",,s,word-final,s,1,unsettled,luːs",
-      ",,uː,non-final,uː,1,unsettled,luːs",
+      "||l|word-initial|l|1|unsettled|luːs",
+      "||s|word-final|s|1|unsettled|luːs",
+      "||uː|non-final|uː|1|unsettled|luːs",
     ]
   })
 }
@@ -715,8 +689,8 @@ test "an unanswered question's reference can be replaced, and judges the next an
     expect shows(process, keys, "h  ou  b  ə  t") and screen(process).contains("0 of 60 answered")
     expect shows(process, "houbt\r", "1 of 60 answered")
     finish(process, ctrl_e)
-    expect exported_references(15) == ["houbət"]
-    expect rows_of_sound("ə") == [",,ə,non-final,∅,1,unsettled,houbt"]
+    expect rows_of_question(15, "reference") == ["houbət"]
+    expect rows_of_sound("ə") == ["||ə|non-final|∅|1|unsettled|houbt"]
   })
 }
 
@@ -724,7 +698,7 @@ test "a reference's marks stay on their letter after reopening" with scenarios {
   on_machine(() => {
     finish(open_form(), "{down.repeat(5)}{ctrl_g}{left}{left}~':\r")
     finish(open_form(), ctrl_e)
-    expect exported_references(6) == ["hã́ːnd"]
+    expect rows_of_question(6, "reference") == ["hã́ːnd"]
   })
 }
 
@@ -758,8 +732,9 @@ test "a form of the old reference is no evidence for another word" with scenario
     expect shows(process, keys, "Is xopf a form of houbət?")
     finish(process, "2")
     finish(open_form(), ctrl_e)
-    expect exported_references(15) == ["houbət"] and exported("correspondences").is_empty()
-    expect rows_of_question(15) == ["xopf,volunteered,different word,no,recorded,,1,"]
+    expect rows_of_question(15, "reference") == ["houbət"]
+      and exported("correspondences").is_empty()
+    expect rows_of_question(15) == ["xopf|volunteered|different word|no|recorded||1|"]
   })
 }
 
@@ -773,7 +748,7 @@ test "a reference that can't be saved is shown as that, and tried again" with sc
     process.signal(:kill)
     _ = process.wait_for_exit(1s)
     finish(open_form(), ctrl_e)
-    expect exported_references(3) == ["luːs"]
+    expect rows_of_question(3, "reference") == ["luːs"]
   })
 }
 
@@ -905,8 +880,8 @@ test "an s that starts a word before a consonant has a pattern of its own" with 
     expect shows(process, ctrl_n, "There's nothing to ask again.")
     expect shows(process, ctrl_e, "Exported")
     expect rows_of_sound("s") == [
-      `,,s,initial before a consonant,ʃ,3,pattern,"ʃtier, ʃpɛkː, ʃtuol"`,
-      ",,s,word-initial,s,1,unsettled,salts",
+      "||s|initial before a consonant|ʃ|3|pattern|ʃtier, ʃpɛkː, ʃtuol",
+      "||s|word-initial|s|1|unsettled|salts",
     ]
 
     expect shows(process, ctrl_t, "initial before a consonant ʃ")
@@ -914,8 +889,8 @@ test "an s that starts a word before a consonant has a pattern of its own" with 
     record_at(process, [(51, "stein")])
     finish(process, ctrl_e)
     expect exported("transcriptions").filter(row => row.contains("ask again")) == [
-      ",,51,stone (Stein),stein,stein,volunteered,same word,yes,ask again,"
-        + "s (initial before a consonant) is s and usually ʃ,1,",
+      "||51|stone (Stein)|stein|stein|volunteered|same word|yes|ask again|"
+        + "s (initial before a consonant) is s and usually ʃ|1|",
     ]
   })
 }
@@ -926,7 +901,7 @@ test "any other sound that starts a word has one pattern, whatever follows it" w
     record_at(process, [(15, "xopf"), (16, "xind"), (19, "xuo"), (57, "kle:")])
     finish(process, ctrl_e)
     expect rows_of_question(57)
-      == ["kleː,volunteered,same word,yes,ask again,k (word-initial) is k and usually x,1,"]
+      == ["kleː|volunteered|same word|yes|ask again|k (word-initial) is k and usually x|1|"]
   })
 }
 
@@ -938,11 +913,11 @@ test "a different word that's withdrawn doesn't come back as evidence unasked" w
     expect shows(process, "{up}{ctrl_x}1", "0 of 60 answered")
     expect shows(process, "{down}{up}{word}\r", "Is {word} a form of hand?")
     expect shows(process, "2{ctrl_e}", "Exported") and exported("correspondences").is_empty()
-    expect rows_of_question(6) == ["{word},volunteered,different word,no,recorded,,1,"]
+    expect rows_of_question(6) == ["{word}|volunteered|different word|no|recorded||1|"]
 
     record_at(process, [(24, "hund")])
     finish(process, ctrl_e)
-    expect rows_of_question(24) == ["hund,volunteered,same word,yes,recorded,,1,"]
+    expect rows_of_question(24) == ["hund|volunteered|same word|yes|recorded||1|"]
   })
 }
 
@@ -952,8 +927,8 @@ test "an l that has become u after a long vowel is regular" with scenarios {
     record_at(process, [(7, "fu:s"), (8, "blu:t"), (17, "bru:de=r"), (38, "s=tu:u")])
     expect shows(process, ctrl_n, "There's nothing to ask again.")
     finish(process, ctrl_e)
-    expect rows_of_sound("uo") == [`,,uo,non-final,uː,4,pattern,"fuːs, bluːt, bruːdər, ʃtuːu"`]
-    expect rows_of_sound("l").has(",,l,word-final,u,1,unsettled,ʃtuːu")
+    expect rows_of_sound("uo") == ["||uo|non-final|uː|4|pattern|fuːs, bluːt, bruːdər, ʃtuːu"]
+    expect rows_of_sound("l").has("||l|word-final|u|1|unsettled|ʃtuːu")
   })
 }
 
@@ -964,10 +939,10 @@ test "an article isn't paired in place of its noun" with scenarios {
     expect shows(process, "{go_to(58)}es i:s=\r", "Is es iːʃ a form of iːs?")
     expect shows(process, "1{ctrl_n}", "There's nothing to ask again.")
     finish(process, ctrl_e)
-    expect rows_of_sound("s") == [`,,s,word-final,ʃ,4,pattern,"huːʃ, muːʃ, luːʃ, es iːʃ"`]
-    expect rows_of_sound("iː") == [",,iː,non-final,iː,1,unsettled,es iːʃ"]
+    expect rows_of_sound("s") == ["||s|word-final|ʃ|4|pattern|huːʃ, muːʃ, luːʃ, es iːʃ"]
+    expect rows_of_sound("iː") == ["||iː|non-final|iː|1|unsettled|es iːʃ"]
     expect rows_of_sound("∅")
-      == [",,∅,added,e,1,unsettled,es iːʃ", ",,∅,added,s,1,unsettled,es iːʃ"]
+      == ["||∅|added|e|1|unsettled|es iːʃ", "||∅|added|s|1|unsettled|es iːʃ"]
   })
 }
 
@@ -981,10 +956,10 @@ test "a saved book is aligned by today's rules, and keeps its rulings" with scen
   saved = storage.encode(Book { questions })
   scenarios.run(main, autostart: false, files: [("anna/book.json", saved)], () => {
     finish(open_form(), ctrl_e)
-    expect rows_of_sound("s") == [",,s,initial before a consonant,ʃ,1,unsettled,ʃtuːu"]
-    expect rows_of_sound("l") == [",,l,word-final,u,1,unsettled,ʃtuːu"]
-    expect rows_of_sound("∅") == [",,∅,added,d,1,unsettled,d ax"]
-    expect rows_of_question(2) == ["seːu,volunteered,different word,no,recorded,,1,"]
+    expect rows_of_sound("s") == ["||s|initial before a consonant|ʃ|1|unsettled|ʃtuːu"]
+    expect rows_of_sound("l") == ["||l|word-final|u|1|unsettled|ʃtuːu"]
+    expect rows_of_sound("∅") == ["||∅|added|d|1|unsettled|d ax"]
+    expect rows_of_question(2) == ["seːu|volunteered|different word|no|recorded||1|"]
     expect read_file("anna/book.json") == saved
   })
 }
