@@ -1,45 +1,19 @@
 // These tests run the real main on a simulated machine, where waiting takes no time.
 import unix
-import extra/tui
 import server/scenarios {
-  CommandResult, HostProcess, becomes_true, main_host, read_file, remove_file, run_command,
-  start_command, wait, write_file,
+  HostProcess, becomes_true, main_host, read_file, remove_file, run_command, start_command, wait,
+  write_file,
 }
 
 import ./scenes/exports { exported, rows_of_question, rows_of_sound }
+import ./scenes/machine {
+  fill_disk, finish, free_disk, from_file, on_machine, open_form, refused, saved_book,
+  saved_spellings, saved_text, screen, shows,
+}
 import ./samples { answer, asked }
 import /test/keys {
   backspace, ctrl_a, ctrl_c, ctrl_d, ctrl_e, ctrl_f, ctrl_g, ctrl_k, ctrl_n, ctrl_o, ctrl_q, ctrl_r,
   ctrl_t, ctrl_x, down, escape, left, page_up, up,
-}
-
-const questions_csv = "prompt,reference\nhouse,hu:s\nmouse,mu:s\n"
-
-fn on_machine(scene: fn()) {
-  scenarios.run(main, autostart: false, files: [("q.csv", questions_csv)], scene)
-}
-
-fn start(options: Str = "") -> HostProcess {
-  start_command("anna --questions q.csv {options}", has_terminal: true)
-}
-
-fn screen(process: HostProcess) -> Text {
-  var pane = tui.Pane.new(80, 24, 0)
-  _ = pane.push(process.terminal_output().bytes)
-  pane.frame(0).text()
-}
-
-// Types the keys, and returns whether the screen comes to show the text.
-fn shows(process: HostProcess, keys: Str, expected: Str) -> Bool {
-  process.type_text(keys)
-  becomes_true(3s, () => screen(process).contains(expected))
-}
-
-fn saved_spellings() -> List<Text> {
-  book = storage.decode(read_file("anna/book.json") else panic("there's a book"))
-  book.questions.flat_map(
-    question => question.all_answers().map(answer => spelled(answer.spelling))
-  )
 }
 
 fn rename_folder() {
@@ -48,28 +22,34 @@ fn rename_folder() {
   expect renamed is :done
 }
 
-fn refused(message: Str) -> CommandResult {
-  CommandResult { exit_code: 1, stderr: "interview: {message}\n" }
-}
-
 test "marks stay on their symbols through a kill, reopening and more editing" with scenarios {
   on_machine(() => {
-    first = start("--speaker Anna --village Elm")
+    first = open_form("{from_file} --speaker Anna --village Elm")
     expect shows(first, "ho<~':s*\r", "1 of 2 answered")
     first.signal(:kill)
     _ = first.wait_for_exit(1s)
 
-    second = start_command("anna", has_terminal: true)
-    expect shows(second, "", "Anna, Elm") and screen(second).contains("hɔ̃́ːs̥")
+    second = open_form()
+    expect screen(second).contains("Anna, Elm") and screen(second).contains("hɔ̃́ːs̥")
     second.type_text("{up}{left}u\r{ctrl_q}")
     expect second.wait_for_exit(3s) == 0
     expect saved_spellings() == ["hɔ̃́ːus̥"]
   })
 }
 
+test "keys that are typed before the form is drawn aren't lost" with scenarios {
+  on_machine(() => {
+    process = start_command("anna {from_file}", has_terminal: true)
+    expect shows(process, "hu:s\r", "1 of 2 answered") and saved_spellings() == ["huːs"]
+  })
+}
+
 test "of two windows on one book, only one opens" with scenarios {
   on_machine(() => {
-    windows = [start(), start()]
+    windows = [
+      start_command("anna {from_file}", has_terminal: true),
+      start_command("anna {from_file}", has_terminal: true),
+    ]
     expect becomes_true(3s, () => windows.any(window => window.exit_code() == 1))
     expect windows.count(window => screen(window).contains("open in another window")) == 1
     open = windows.first_where(window => window.exit_code() is none) else panic("one is open")
@@ -79,10 +59,10 @@ test "of two windows on one book, only one opens" with scenarios {
 
 test "a window whose folder was renamed leaves a new book of that name alone" with scenarios {
   on_machine(() => {
-    first = start()
+    first = open_form(from_file)
     expect shows(first, "hu:s\r", "1 of 2 answered")
     rename_folder()
-    expect shows(start(), "haus\r", "1 of 2 answered")
+    expect shows(open_form(from_file), "haus\r", "1 of 2 answered")
     expect shows(first, "mu:s\r", "2 of 2 answered")
     expect saved_spellings() == ["haus"] and screen(first).contains("Not saved")
   })
@@ -91,9 +71,9 @@ test "a window whose folder was renamed leaves a new book of that name alone" wi
 test "whatever she does, a book that another program put there is left alone" with scenarios {
   keys = each("mu:s\r", ctrl_e, "{up}\t\r", "{up}{ctrl_x}1")
   on_machine(() => {
-    process = start()
+    process = open_form(from_file)
     expect shows(process, "hu:s\r", "1 of 2 answered")
-    own = read_file("anna/book.json") else panic("there's a book")
+    own = saved_text()
     other = each(own.replace("volunteered", "prompted"), own.first_bytes(20))
     write_file("anna/book.json", other)
     process.type_text("{keys}{ctrl_q}")
@@ -104,9 +84,9 @@ test "whatever she does, a book that another program put there is left alone" wi
 
 test "saving goes on once the book's own file is back, or the other is gone" with scenarios {
   on_machine(() => {
-    process = start()
-    expect shows(process, "", "0 of 2")
-    own = read_file("anna/book.json") else panic("there's a book")
+    process = open_form(from_file)
+    expect screen(process).contains("0 of 2")
+    own = saved_text()
     write_file("anna/book.json", "")
     expect shows(process, "hu:s\r", "Not saved: something else has replaced book.json")
     if each(true, false) {
@@ -122,8 +102,8 @@ test "saving goes on once the book's own file is back, or the other is gone" wit
 
 test "a save that fails after it has replaced the file is still tried again" with scenarios {
   on_machine(() => {
-    process = start()
-    expect shows(process, "", "0 of 2")
+    process = open_form(from_file)
+    expect screen(process).contains("0 of 2")
     syncs = each(0, 1)
     main_host().edit_disk(disk => disk.syncs_before_failure = syncs)
     expect shows(process, "hu:s\r", "Not saved") and saved_spellings().size == syncs
@@ -136,11 +116,11 @@ test "a save that fails after it has replaced the file is still tried again" wit
 
 test "a failed save is shown and tried again" with scenarios {
   on_machine(() => {
-    process = start()
-    expect shows(process, "", "0 of 2")
-    main_host().edit_disk(disk => disk.free_bytes = 0)
+    process = open_form(from_file)
+    expect screen(process).contains("0 of 2")
+    fill_disk()
     expect shows(process, "hu:s\rm", "Not saved")
-    main_host().edit_disk(disk => disk.free_bytes = 1 << 20)
+    free_disk()
     expect becomes_true(5s, () => not screen(process).contains("Not saved"))
     expect saved_spellings() == ["huːs"]
   })
@@ -148,9 +128,9 @@ test "a failed save is shown and tried again" with scenarios {
 
 test "a book that can't be saved is printed at the end" with scenarios {
   on_machine(() => {
-    process = start()
-    expect shows(process, "", "0 of 2")
-    main_host().edit_disk(disk => disk.free_bytes = 0)
+    process = open_form(from_file)
+    expect screen(process).contains("0 of 2")
+    fill_disk()
     process.type_text("hu:s\r{ctrl_q}")
     expect process.wait_for_exit(3s) == 1
     expect process.terminal_output().contains(`"elicitation":"volunteered"`)
@@ -159,7 +139,7 @@ test "a book that can't be saved is printed at the end" with scenarios {
 
 test "a draft that a signal interrupts is printed, and not recorded" with scenarios {
   on_machine(() => {
-    process = start()
+    process = open_form(from_file)
     expect shows(process, "hu:s\r\tmus", "mus")
     process.signal(:term)
     expect process.wait_for_exit(10s) is not none
@@ -170,7 +150,7 @@ test "a draft that a signal interrupts is printed, and not recorded" with scenar
 
 test "whatever fails, the book has each answer that was shown as recorded" with scenarios {
   on_machine(() => {
-    process = start()
+    process = open_form(from_file)
     expect shows(process, "hu:s\r", "1 of 2 answered")
     looked_saved = simulate(() => {
       shows(process, "mu~:s\r", "2 of 2 answered") and not screen(process).contains("Not saved")
@@ -184,7 +164,7 @@ test "whatever fails, the book has each answer that was shown as recorded" with 
 test "a damaged book is left alone" with scenarios {
   damaged =
     each("", "shopping list", `{"questions":[]}`, `{"questions":[{"prompt":"a","reference":[]}]}`)
-  scenarios.run(main, autostart: false, files: [("anna/book.json", damaged)], () => {
+  on_machine(book: damaged, () => {
     result = run_command("anna --speaker Anna")
     expect result.exit_code == 1 and result.stderr.contains("can't read the book")
     expect read_file("anna/book.json") == damaged
@@ -205,28 +185,15 @@ test "it says why it can't start" with scenarios {
 
 test "Ctrl-E writes both files, or says why it hasn't" with scenarios {
   on_machine(() => {
-    process = start()
+    process = open_form(from_file)
     expect shows(process, "hu:s{ctrl_e}", "record this first")
     expect shows(process, "\r{ctrl_e}", "Exported")
     expect read_file("anna/transcriptions.csv")?.contains(",1,house,huːs,huːs,volunteered") == true
     expect read_file("anna/correspondences.csv")?.contains(",uː,non-final,uː,1,") == true
 
-    main_host().edit_disk(disk => disk.free_bytes = 0)
+    fill_disk()
     expect shows(process, ctrl_e, "The export failed")
   })
-}
-
-// Starts a book with the built-in questions, or reopens it, and waits for the form.
-fn open_form(options: Str = "") -> HostProcess {
-  process = start_command("anna {options}", has_terminal: true)
-  expect shows(process, "", "answered")
-  process
-}
-
-// Types the keys, and quits.
-fn finish(process: HostProcess, keys: Str = "") {
-  process.type_text("{keys}{ctrl_q}")
-  expect process.wait_for_exit(3s) == 0
 }
 
 test "one speaker's book doesn't get another's name" with scenarios {
@@ -261,10 +228,10 @@ test "a name changes only if it was empty or she asks, and is never refused othe
 
   book = Book { speaker: had[0], village: had[1], questions: [asked("huːs")] }
   saved = storage.encode(book)
-  scenarios.run(main, autostart: false, files: [("anna/book.json", saved)], () => {
+  on_machine(book: saved, () => {
     // With no terminal, it stops just after it has opened the book.
     message = run_command(command).stderr
-    now = read_file("anna/book.json") else panic("there's a book")
+    now = saved_text()
     lost = [0, 1].filter(at => had[at] != "" and had[at] != wanted[at])
     if renames or lost.is_empty() {
       expect message.contains("can't use the terminal")
@@ -341,7 +308,7 @@ test "Alt with any character, Enter, Tab or Backspace does nothing, wherever she
   )
 
   on_machine(() => {
-    process = start()
+    process = open_form(from_file)
     expect shows(process, keys, sign)
     before = process.terminal_output()
 
@@ -401,9 +368,9 @@ test "a comma or a semicolon is still a mark in a reference, and typing is as it
     with scenarios {
   on_machine(() => {
     write_file("q.csv", "prompt,reference\ncheese,\"xe,:s\"\nthe house,s hu;s\n")
-    process = open_form("--questions q.csv")
+    process = open_form(from_file)
     expect shows(process, "xe::s", "Answer     xes ")
-    book = storage.decode(read_file("anna/book.json") else panic("there's a book"))
+    book = saved_book()
     expect book.questions.map(question => spelled(question.reference)) == ["xęːs", "s huˑs"]
   })
 }
@@ -510,7 +477,7 @@ test "a book from before there were variants opens with its answers as variant 1
   question = `{"prompt":"house (Haus)","reference":` + word + `,"answers":[]}`
   questions = [question.replace(`"answers":[`, `"answers":[` + answers)] + List.filled(59, question)
   saved = `{"speaker":"","village":"","questions":[` + questions.join(",") + "]}"
-  scenarios.run(main, autostart: false, files: [("anna/book.json", saved)], () => {
+  on_machine(book: saved, () => {
     process = open_form()
     expect shows(process, up, "▸ 1   (huːz)")
     finish(process, ctrl_e)
@@ -584,7 +551,7 @@ test "a remark, a variant or a reference that a signal interrupts is printed, an
   )
 
   on_machine(() => {
-    process = start()
+    process = open_form(from_file)
     expect shows(process, "hu:s\r{up}", "▸ 1   huːs")
     saved = read_file("anna/book.json")
     expect shows(process, keys, sign)
@@ -598,11 +565,6 @@ const faulty_csv = "prompt,reference\nhouse,hu:s\nmouse,mu:s\nlouse,lus\nfist,fu
 const four_answers = "hu:s\rmu:s\rlu:s\rfaus=t\r"
 const lengthen_vowel = "{ctrl_g}{left}:\r"
 
-fn open_faulty() -> HostProcess {
-  write_file("q.csv", faulty_csv)
-  open_form("--questions q.csv")
-}
-
 fn check_louse_is_long(process: HostProcess) {
   expect screen(process).contains("3 of 4 ─") and screen(process).contains("Reference  l  uː  s")
   expect screen(process).contains("1 to ask again") and screen(process).contains("? fist")
@@ -613,8 +575,8 @@ fn check_louse_is_long(process: HostProcess) {
 }
 
 test "a corrected reference brings out a pattern, also after reopening" with scenarios {
-  on_machine(() => {
-    process = open_faulty()
+  on_machine(questions: faulty_csv, () => {
+    process = open_form(from_file)
     expect shows(process, "{four_answers}{ctrl_n}", "There's nothing to ask again.")
     expect shows(process, "{up}{lengthen_vowel}", "1 to ask again")
     check_louse_is_long(process)
@@ -626,8 +588,8 @@ test "a corrected reference brings out a pattern, also after reopening" with sce
 }
 
 test "a questionnaire is left alone, and is compared with the corrected references" with scenarios {
-  on_machine(() => {
-    finish(open_faulty(), "{four_answers}{up}{lengthen_vowel}")
+  on_machine(questions: faulty_csv, () => {
+    finish(open_form(from_file), "{four_answers}{up}{lengthen_vowel}")
     saved = read_file("anna/book.json")
     expect run_command("anna --questions q.csv --speaker Anna") == refused(
       "that book was started with other questions, or has had a reference word corrected"
@@ -635,7 +597,7 @@ test "a questionnaire is left alone, and is compared with the corrected referenc
     expect read_file("q.csv") == faulty_csv and read_file("anna/book.json") == saved
 
     write_file("q.csv", faulty_csv.replace("louse,lus", "louse,lu:s"))
-    finish(open_form("--questions q.csv"))
+    finish(open_form(from_file))
     expect read_file("anna/book.json") == saved
   })
 }
@@ -656,8 +618,8 @@ test "a corrected reference can leave nothing to ask again, in this book alone" 
 }
 
 test "correcting a reference keeps the variants, and the one that's selected" with scenarios {
-  on_machine(() => {
-    process = open_faulty()
+  on_machine(questions: faulty_csv, () => {
+    process = open_form(from_file)
     process.type_text("{down}{down}lu:s\r{up}{ctrl_r}old\r{ctrl_o}bibi\r2{up}")
     process.type_text("{ctrl_o}\tly:s\r1{up}{ctrl_f}{ctrl_f}")
     expect shows(process, ctrl_e, "Exported")
@@ -739,11 +701,11 @@ test "a form of the old reference is no evidence for another word" with scenario
 }
 
 test "a reference that can't be saved is shown as that, and tried again" with scenarios {
-  on_machine(() => {
-    process = open_faulty()
-    main_host().edit_disk(disk => disk.free_bytes = 0)
+  on_machine(questions: faulty_csv, () => {
+    process = open_form(from_file)
+    fill_disk()
     expect shows(process, "{down}{down}{lengthen_vowel}", "Not saved")
-    main_host().edit_disk(disk => disk.free_bytes = 1 << 20)
+    free_disk()
     expect becomes_true(5s, () => not screen(process).contains("Not saved"))
     process.signal(:kill)
     _ = process.wait_for_exit(1s)
@@ -786,9 +748,9 @@ test "the book is printed at the end if an older copy is back, or its folder has
   on_machine(() => {
     process = open_form()
     expect shows(process, "hu:s\r", "1 of 60 answered")
-    older = read_file("anna/book.json") else panic("there's a book")
+    older = saved_text()
     expect shows(process, "mu:s\r", "2 of 60 answered")
-    whole = storage.decode(read_file("anna/book.json") else panic("there's a book"))
+    whole = saved_book()
     is_put_back = each(true, false)
     if is_put_back { write_file("anna/book.json", older) } else { remove_folder() }
     process.type_text(ctrl_q)
@@ -805,7 +767,7 @@ fn befall(mishap: Mishap, older: Str) {
     :removed => remove_file("anna/book.json")
     :removed_on_full_disk => {
       remove_file("anna/book.json")
-      main_host().edit_disk(disk => disk.free_bytes = 0)
+      fill_disk()
     }
     :older_copy => write_file("anna/book.json", older)
     :emptied => write_file("anna/book.json", "")
@@ -827,11 +789,11 @@ test "however it ends, the whole book is in its file, or else it's printed and t
   )
 
   on_machine(() => {
-    finish(open_form("--questions q.csv"), "hu:s\r")
-    older = read_file("anna/book.json") else panic("there's a book")
+    finish(open_form(from_file), "hu:s\r")
+    older = saved_text()
     var process = open_form()
     expect shows(process, "mu:s\r", "2 of 2 answered")
-    whole = storage.decode(read_file("anna/book.json") else panic("there's a book"))
+    whole = saved_book()
 
     // A window that has changed nothing has the answers too.
     if each(true, false) {
@@ -856,7 +818,7 @@ test "a book that's as she found it needs no room on the disk at the end" with s
   on_machine(() => {
     finish(open_form(), "hu:s\r")
     process = open_form()
-    main_host().edit_disk(disk => disk.free_bytes = 0)
+    fill_disk()
     finish(process)
   })
 }
@@ -954,7 +916,7 @@ test "a saved book is aligned by today's rules, and keeps its rulings" with scen
   ]
 
   saved = storage.encode(Book { questions })
-  scenarios.run(main, autostart: false, files: [("anna/book.json", saved)], () => {
+  on_machine(book: saved, () => {
     finish(open_form(), ctrl_e)
     expect rows_of_sound("s") == ["||s|initial before a consonant|ʃ|1|unsettled|ʃtuːu"]
     expect rows_of_sound("l") == ["||l|word-final|u|1|unsettled|ʃtuːu"]
