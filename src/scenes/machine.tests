@@ -9,7 +9,7 @@ import ../book { Book }
 import ../main
 import ../storage
 import ../symbols { spelled }
-import /test/keys { ctrl_q }
+import /test/keys { ctrl_q, down, page_up }
 
 const two_questions = "prompt,reference\nhouse,hu:s\nmouse,mu:s\n"
 
@@ -40,6 +40,18 @@ pub fn screen(process: HostProcess) -> Text {
 pub fn shows(process: HostProcess, keys: Str, expected: Str) -> Bool {
   process.type_text(keys)
   becomes_true(3s, () => screen(process).contains(expected))
+}
+
+// Returns the keys that go to a question of the built-in ones, by its number.
+pub fn go_to(number: Int) -> Text { page_up.repeat(6) + down.repeat(number - 1) }
+
+// Records each answer at its question. The form mustn't ask whether it's the same word.
+pub fn record_at(process: HostProcess, answers: [(Int, Str)]) {
+  for (number, keys) in answers {
+    count = saved_spellings().size
+    process.type_text("{go_to(number)}{keys}\r")
+    expect becomes_true(3s, () => saved_spellings().size == count + 1)
+  }
 }
 
 // Types the keys, and quits.
