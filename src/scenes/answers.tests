@@ -5,7 +5,8 @@ import ./machine {
 }
 import ./sheets { exported, rows_of_question }
 import /test/keys {
-  backspace, ctrl_a, ctrl_d, ctrl_e, ctrl_k, ctrl_n, ctrl_q, ctrl_t, ctrl_x, down, escape, up,
+  backspace, ctrl_a, ctrl_d, ctrl_e, ctrl_g, ctrl_h, ctrl_k, ctrl_n, ctrl_q, ctrl_r, ctrl_t, ctrl_x,
+  down, escape, f1, page_down, page_up, up,
 }
 
 test "Alt with a key doesn't throw away what she has typed, but Esc alone does" with scenarios {
@@ -124,5 +125,60 @@ test "another mark leaves an answer to be asked again" with scenarios {
     process = open_form()
     expect shows(process, "hu:s\rmu:s\rlu:s\rfaus=t\rfaus=t^\r", "Recorded   fauʃt, fauʃtʰ")
     expect screen(process).contains("? fist") and screen(process).contains("1 to ask again")
+  })
+}
+
+test "the same spelling before a withdrawn different word is evidence, as she's warned"
+    with scenarios {
+  on_machine(() => {
+    process = open_form()
+    keys = "{go_to(6)}hund\r{up}{ctrl_a}hund{ctrl_d}\r{up}{ctrl_x}"
+    expect shows(process, keys, "The same spelling") and screen(process).contains("as evidence.")
+    finish(process, "1{ctrl_e}")
+    expect rows_of_question(6) == ["hund|volunteered|same word|yes|recorded||1|"]
+  })
+}
+
+test "a different word is no evidence, and once withdrawn it's forgotten when she quits"
+    with scenarios {
+  on_machine(() => {
+    process = open_form()
+    keys = "{go_to(6)}hund{ctrl_d}\r{up}"
+    expect shows(process, keys, "A different word isn't counted as evidence.")
+    expect shows(process, ctrl_t, "There's no evidence yet.")
+    finish(process, "{ctrl_t}{ctrl_x}1")
+    record_at(open_form(), [(6, "hunt")])
+    expect saved_spellings() == ["hunt"]
+  })
+}
+
+test "she's told how many other answers a new pattern makes worth asking again" with scenarios {
+  on_machine(() => {
+    process = open_form()
+    keys = "\thaus\r\tmaus\rlu:s\rfu:s=t\r{ctrl_n}"
+    expect shows(process, keys, "There's nothing to ask again.")
+    expect shows(process, "hu:t\r", "2 other answers now break a pattern. Press ^N to ask again.")
+    expect screen(process).contains("2 to ask again")
+  })
+}
+
+test "Page Up and Page Down go by ten and stop at the ends, and F1 shows the keys" with scenarios {
+  on_machine(() => {
+    process = open_form()
+    expect shows(process, "{go_to(3)}{page_down}", " 13 of 60 ─")
+    expect shows(process, page_down.repeat(5), " 60 of 60 ─")
+    expect shows(process, page_up, " 50 of 60 ─")
+    expect shows(process, page_up.repeat(5), " 1 of 60 ─")
+    expect shows(process, f1, "Commands")
+    expect shows(process, f1, " 1 of 60 ─") and not screen(process).contains("Commands")
+  })
+}
+
+test "Ctrl-H erases as Backspace does, in an answer, a remark and a reference" with scenarios {
+  on_machine(() => {
+    keys = "hu:sa~:{ctrl_h}\r{up}{ctrl_r}old,-lix{ctrl_h}\r{ctrl_g}e={ctrl_h}\r{ctrl_e}"
+    finish(open_form(), keys)
+    expect rows_of_question(1, "reference answer remark") == ["huːs|huːs|old,'-li"]
+    expect shows(open_form(), up, "│old,-li ")
   })
 }

@@ -7,7 +7,7 @@ import ./machine {
   fill_disk, finish, from_file, on_machine, open_form, saved_book, saved_spellings, saved_text,
   screen, shows,
 }
-import /test/keys { ctrl_c, ctrl_g, ctrl_o, ctrl_q, ctrl_r, up }
+import /test/keys { ctrl_c, ctrl_d, ctrl_g, ctrl_o, ctrl_q, ctrl_r, up }
 
 fn remove_folder() {
   remove_file("anna/book.json")
@@ -156,5 +156,17 @@ test "however it ends, the whole book is in its file, or else it's printed and t
     } else {
       expect code == 1 and printed_book(process) == whole and read_file("anna/book.json") == found
     }
+  })
+}
+
+test "a draft is printed with both of its notes" with scenarios {
+  on_machine(() => {
+    process = open_form()
+    expect shows(process, "hei\t{ctrl_d}", "different word")
+    process.signal(:term)
+    expect process.wait_for_exit(10s) == 143
+    expect process.terminal_output()
+      .contains("not recorded for question 1: hei (prompted, different word)")
+    expect screen(open_form()).contains("0 of 60 answered")
   })
 }

@@ -150,3 +150,31 @@ test "a book from before there were variants opens with its answers as variant 1
     expect exported("correspondences").is_empty() and read_file("anna/book.json") == saved
   })
 }
+
+test "a refusal gives both names if both differ" with scenarios {
+  on_machine(() => {
+    finish(open_form("--speaker Anna --village Elm"))
+    saved = saved_text()
+    expect run_command("anna --speaker Beat --village Visp") == refused(
+      "that book's speaker is “Anna”, not “Beat”, and its village is “Elm”, not “Visp”. "
+        + "To change that, add --rename"
+    )
+    expect saved_text() == saved
+  })
+}
+
+test "a questionnaire's header is read exactly" with scenarios {
+  header = each("prompt, reference", "Prompt,Reference")
+  on_machine(questions: "{header}\nhouse,hu:s\n", () => {
+    expect run_command("anna {from_file}")
+      == refused("can't use the questionnaire: it needs the columns prompt and reference")
+    expect read_file("anna/book.json") is none
+  })
+}
+
+test "the spaces around a prompt and a reference are dropped" with scenarios {
+  on_machine(questions: "prompt,reference\n house , hu:s \n", () => {
+    finish(open_form(from_file), ctrl_e)
+    expect rows_of_question(1, "prompt reference") == ["house|huːs"]
+  })
+}
