@@ -12,13 +12,14 @@ import /test/keys {
 
 type Desk { app: App, session: ui.Session }
 
+fn Desk.new(take book: Book, size: (Int, Int) = (80, 24)) -> Desk {
+  Desk { app: App.new(book), session: ui.Session.new(size) }
+}
+
 // The form is at "mouse", after three words that make a pattern.
 fn at_mouse(size: (Int, Int) = (80, 24)) -> Desk {
   questions = long_u_words() + [asked("muːs"), asked("huːt")]
-  Desk {
-    app: App.new(Book { speaker: "Anna", village: "Elm", questions }),
-    session: ui.Session.new(size),
-  }
+  Desk.new(Book { speaker: "Anna", village: "Elm", questions }, size)
 }
 
 fn Desk.frame_after(edit self, keys: Str) -> tui.Frame {
@@ -37,6 +38,8 @@ fn Desk.press(edit self, keys: Str) -> Text {
 }
 
 fn Desk.mouse_answers(self) -> List<book.Answer> { @app.form.book.questions[3].all_answers() }
+
+fn Desk.reference(self) -> Text { spelled(@app.form.question().reference) }
 
 test "symbols appear as they're typed, and Enter records them and goes on" {
   var desk = at_mouse()
@@ -169,11 +172,7 @@ test "she's told if withdrawing a different word brings its spelling back as evi
     ("mu:s", ctrl_d, false),
     ("mo:s", "", false),
   )
-  var desk = Desk {
-    app: App.new(Book { questions: [asked("muːs")] }),
-    session: ui.Session.new((80, 24)),
-  }
-
+  var desk = Desk.new(Book { questions: [asked("muːs")] })
   screen = desk.press("{earlier}\r{ctrl_a}mo:s{note}\r{ctrl_x}")
   expect screen.contains("Take moːs out of the book?")
     and screen.contains("The same spelling") == warns
@@ -274,7 +273,7 @@ test "the list has a question's variants and their most pressing sign, and the t
     with_variants("muːs", [[kept], [odd, odd]]),
   ]
 
-  var desk = Desk { app: App.new(Book { questions }), session: ui.Session.new((80, 24)) }
+  var desk = Desk.new(Book { questions })
   screen = desk.press("")
   expect screen.contains("? muːs maus / maus /…") and screen.contains("! muːs muːs / maus")
   expect screen.contains("2 to ask again 8 of 8 answered")
@@ -304,7 +303,7 @@ test "a full form at 80 by 24 has nine variants, the alignment and any whole rem
   }
 
   book = Book { questions: [question] + long_u_words() }
-  var desk = Desk { app: App.new(book), session: ui.Session.new((80, 24)) }
+  var desk = Desk.new(book)
   screen = desk.press("{ctrl_f.repeat(5)}{ctrl_a}")
   for number in [1, 2, 3, 4, 6, 7, 8, 9] {
     expect screen.contains("│ {number} ? (maus) no. {number} │")
@@ -326,7 +325,7 @@ test "a long prompt and many departures leave the selected variant and its align
   }
 
   book = Book { questions: [crowded] + List.filled(3, asked("huːs", [answer("huːs")])) }
-  var desk = Desk { app: App.new(book), session: ui.Session.new((80, 24)) }
+  var desk = Desk.new(book)
   for number in 1..=9 {
     screen = desk.press(ctrl_n)
     expect screen.contains("▸ {number} ? (xauʃ)") and screen.contains("Usually h uː s")
@@ -370,21 +369,8 @@ test "an unsaved remark isn't lost by any other key" {
   var desk = at_mouse()
   _ = desk.press("maus\r{ctrl_r}old")
   before = desk.app.form
-  key = each(
-    up,
-    down,
-    page_up,
-    "\t",
-    ctrl_a,
-    ctrl_d,
-    ctrl_e,
-    ctrl_f,
-    ctrl_g,
-    ctrl_n,
-    ctrl_o,
-    ctrl_r,
-    ctrl_x,
-  )
+  moves: List<Text> = [up, down, page_up, ctrl_a, ctrl_f, ctrl_n, ctrl_o]
+  key = each(moves + ["\t", ctrl_d, ctrl_e, ctrl_g, ctrl_r, ctrl_x])
   expect desk.press(key).contains("first, or Esc") and desk.app.form == before
   expect desk.press(ctrl_q).contains("isn't recorded") and not desk.app.has_quit
   _ = desk.press("{escape}{ctrl_t}x\r{escape}\r")
@@ -401,8 +387,6 @@ test "a remark that she hasn't changed doesn't hold her up, or follow her" {
     and desk.app.form.draft.focus is :answer
   expect desk.press("{ctrl_o}{ctrl_r}").contains("Record an answer first")
 }
-
-fn Desk.reference(self) -> Text { spelled(@app.form.question().reference) }
 
 test "a reference is edited like an answer, and the alignment follows only once it's saved" {
   var desk = at_mouse()
@@ -496,7 +480,7 @@ test "a reference can be edited on a form that's full" {
   var question = with_variants("muːs", List.filled(9, [answer("maus", :prompted)]))
   question.apply(8, :remark("語".repeat(200)))
   book = Book { questions: [question] + long_u_words() }
-  var desk = Desk { app: App.new(book), session: ui.Session.new((80, 24)) }
+  var desk = Desk.new(book)
   screen = desk.press("{ctrl_g}{"a".repeat(40)}xy")
   expect screen.contains("aaxy │") and screen.count("? (maus)") == 9
   expect screen.contains("Heard m au s") and screen.contains("Usually uː")
@@ -512,7 +496,7 @@ test "the table shows the speaker's correspondences, and leaves the draft alone"
 test "the table that's drawn is the one that's exported, with ten examples at most" (seed: u64) {
   set_time_limit(120s)
   book = random_book(seed)
-  var desk = Desk { app: App.new(book), session: ui.Session.new((160, 32)) }
+  var desk = Desk.new(book, (160, 32))
   drawn = desk.frame_after(ctrl_t)
     .text()
     .lines()
