@@ -55,15 +55,39 @@ fn first_interview() {
   expect_in_file("anna/correspondences.csv", "uː,non-final,uː,3,pattern")
 }
 
-// The questionnaire of the atlas of German-speaking Switzerland had about half as many questions.
-fn large_book() {
-  word =
-    `[{"letter":"h"},{"letter":"u","marks":["long"]},{"letter":"s"},{"letter":"l"},{"letter":"i"}]`
-  answer = `{"elicitation":"volunteered","kinship":"same_word","spelling":` + word + "}"
-  question = `{"prompt":"cottage","reference":` + word + `,"answers":[` + answer + "]}"
-  io.make_folders("large")
-  io.save("large/book.json", `{"questions":[` + List.filled(5000, question).join(",") + "]}")
+// Returns a spelling as it's saved, from the names of its letters. A : after one makes it long.
+fn spelling(letters: Str) -> Text {
+  symbols = letters.words().map(letter => {
+    marks = if letter.ends_with(":") { `,"marks":["long"]` } else { "" }
+    `{"letter":"` + letter.trim_suffix(":") + `"` + marks + "}"
+  })
 
+  "[{symbols.join(",")}]"
+}
+
+// Returns the JSON field for a single volunteered answer that's the same word.
+fn one_answer(letters: Str) -> Text {
+  `"answers":[{"elicitation":"volunteered","kinship":"same_word","spelling":`
+    + spelling(letters)
+    + "}]"
+}
+
+// Returns the JSON field for nine variants that all have these fields.
+fn nine_variants(fields: Str) -> Text {
+  `"variants":[` + List.filled(9, "\{{fields}}").join(",") + "]"
+}
+
+// Saves a book that has one question 5,000 times. The questionnaire of the atlas of German-speaking
+// Switzerland had about half as many. `recorded` is the JSON field with the question's answers.
+fn save_large_book(folder: Str, prompt: Str, reference: Str, recorded: Str) {
+  question = `{"prompt":"` + prompt + `","reference":` + spelling(reference) + ",{recorded}}"
+  io.make_folders("./{folder}")
+  io.save("./{folder}/book.json", `{"questions":[` + List.filled(5000, question).join(",") + "]}")
+}
+
+// This book has the layout from before there were variants, with the answers in the question.
+fn large_book_in_old_layout() {
+  save_large_book("large", "cottage", "h u: s l i", one_answer("h u: s l i"))
   interview("large", [
     ("{ctrl_a}hausli\r", "in 4999 words"),
     (ctrl_t, "exception"),
@@ -74,14 +98,8 @@ fn large_book() {
 
 // Every question has nine variants, each with the longest remark.
 fn book_full_of_variants() {
-  word = `[{"letter":"h"},{"letter":"u","marks":["long"]},{"letter":"s"}]`
-  answer = `{"elicitation":"volunteered","kinship":"same_word","spelling":` + word + "}"
-  variant = `{"answers":[` + answer + `],"remark":"` + "very old, ".repeat(20) + `"}`
-  variants = List.filled(9, variant).join(",")
-  question = `{"prompt":"house","reference":` + word + `,"variants":[` + variants + "]}"
-  io.make_folders("full")
-  io.save("full/book.json", `{"questions":[` + List.filled(5000, question).join(",") + "]}")
-
+  remark = `"remark":"` + "very old, ".repeat(20) + `"`
+  save_large_book("full", "house", "h u: s", nine_variants("{one_answer("h u: s")},{remark}"))
   interview("full", [("{ctrl_a}haus\r", "in 5000 words"), (ctrl_e, "Exported")])
   expect_in_file("full/transcriptions.csv", `is au and usually uː","9","very old, `)
   expect_in_file("full/correspondences.csv", "uː,non-final,uː,5000,pattern")
@@ -99,17 +117,8 @@ fn book_full_of_variants() {
 
 // Each of the answers has an article, an s before a consonant and an l that has become u.
 fn book_full_of_chairs() {
-  letters = `{"letter":"t"},{"letter":"u"`
-  reference = `[{"letter":"s"},` + letters + `},{"letter":"o"},{"letter":"l"}]`
-  word = `[{"letter":"schwa"},{"letter":"word_break"},{"letter":"esh"},`
-    + letters
-    + `,"marks":["long"]},{"letter":"u"}]`
-  answer = `{"elicitation":"volunteered","kinship":"same_word","spelling":` + word + "}"
-  variants = List.filled(9, `{"answers":[` + answer + "]}").join(",")
-  question = `{"prompt":"chair","reference":` + reference + `,"variants":[` + variants + "]}"
-  io.make_folders("chairs")
-  io.save("chairs/book.json", `{"questions":[` + List.filled(5000, question).join(",") + "]}")
-
+  answer = one_answer("schwa word_break esh t u: u")
+  save_large_book("chairs", "chair", "s t u o l", nine_variants(answer))
   interview("chairs", [("{ctrl_a}s=tu:l\r", "in 5000 words"), (ctrl_e, "Exported")])
   expect_in_file("chairs/correspondences.csv", "s,initial before a consonant,ʃ,5000,pattern")
   expect_in_file("chairs/correspondences.csv", "l,word-final,u,5000,pattern")
@@ -118,7 +127,7 @@ fn book_full_of_chairs() {
 
 fn main() {
   first_interview()
-  large_book()
+  large_book_in_old_layout()
   book_full_of_variants()
   book_full_of_chairs()
 }
