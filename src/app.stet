@@ -3,7 +3,7 @@ import extra/tui { Event }
 import ./book { Book, Ruling, Spelling, follows_rulings, is_without, keeps_others, keeps_words }
 import ./field { BadKey, Field }
 import ./form { Form, InDoubt, Refusal }
-import ./remark { BadRemark }
+import ./remark { BadRemark, RemarkField }
 import ./symbols { without_outer_spaces }
 
 pub type Page = form | correspondences | keys
@@ -308,8 +308,7 @@ fn App.toggle_page(edit self, page: Page) {
 }
 
 fn App.press_on_form(edit self, event: Event) -> Bool {
-  if @form.draft.focus is :remark(_) and @press_in_remark(event) { return true }
-  if @form.draft.focus is :reference(_) and @press_in_reference(event) { return true }
+  if @press_in_panel(event) { return true }
   match event {
     :key(:char('a'), :ctrl) => @form.ask_again()
     :key(:char('n'), :ctrl) => @ask_next_again()
@@ -332,9 +331,33 @@ fn App.press_on_form(edit self, event: Event) -> Bool {
   true
 }
 
+// A remark or the reference is edited in a panel, which takes these keys from the form. Those that
+// leave the variant are left to the form, which guards what's in the panel as it does any draft.
+fn App.press_in_panel(edit self, event: Event) -> Bool {
+  match (@form.draft.focus, event) {
+    (:remark(_), :key(:enter, :plain)) => @save_remark()
+    (:reference(_), :key(:enter, :plain)) => @save_reference([])
+    (:remark(_) | :reference(_), :key(:escape, _)) => @form.focus_on_answer()
+    (:remark(_), :key(:tab, _) | :key(:char('d' | 'x'), :ctrl)) => fail Refusal.open_remark
+    (:reference(_), :key(:tab, _) | :key(:char('d' | 'x' | 'r'), :ctrl)) =>
+      fail Refusal.open_reference
+    else => return false
+  }
+
+  true
+}
+
+// Passes the key to the field that has the cursor.
 fn App.press_in_field(edit self, event: Event) -> Bool {
   var is_handled = false
-  @form.edit_spelling((edit field) => is_handled = press_in_spelling(edit field, event))
+  match @form.draft.focus {
+    :answer =>
+      @form.edit_spelling((edit field) => is_handled = press_in_spelling(edit field, event))
+    :reference(_) =>
+      @form.edit_reference((edit field) => is_handled = press_in_spelling(edit field, event))
+    :remark(_) => @form.edit_remark((edit field) => is_handled = press_in_remark(edit field, event))
+  }
+
   is_handled
 }
 
@@ -354,17 +377,52 @@ fn press_in_spelling(edit field: Field, event: Event) -> Bool {
   true
 }
 
-// Returns false for the keys that leave the variant, which guard a reference as they do any draft.
-fn App.press_in_reference(edit self, event: Event) -> Bool {
-  var is_handled = true
+fn press_in_remark(edit field: RemarkField, event: Event) -> Bool {
   match event {
-    :key(:enter, :plain) => @save_reference([])
-    :key(:escape, _) => @form.focus_on_answer()
-    :key(:tab, _) | :key(:char('d' | 'x' | 'r'), :ctrl) => fail Refusal.open_reference
-    else => @form.edit_reference((edit field) => is_handled = press_in_spelling(edit field, event))
+    :key(:char(key), :plain) => field.type_text("{key}")
+    :paste(text) => field.type_text(text)
+    :key(:left, _) => field.move_left()
+    :key(:right, _) => field.move_right()
+    :key(:home, _) => field.move_to_start()
+    :key(:end, _) => field.move_to_end()
+    :key(:backspace, _) | :key(:char('h'), :ctrl) => field.erase_before()
+    :key(:delete, _) => field.erase_after()
+    else => return false
   }
 
-  is_handled
+  true
+}
+
+// Digits answer a dialog, since they aren't phonetic keys. So a word that's typed without looking
+// at the screen can't answer one.
+fn App.press_in_dialog(edit self, dialog: Dialog, event: Event) -> Bool {
+  // It's closed first, since her answer may open another. A key that's no answer brings it back.
+  @dialog = none
+  match (dialog, event) {
+    (_, :key(:escape, _)) => {}
+    (:ruling, :key(:char('1'), :plain)) => @record_as(:same_word)
+    (:ruling, :key(:char('2'), :plain)) => @record_as(:different_word)
+    (:correction(spelling, rulings), :key(:char(key), :plain)) if key is '1' | '2' => {
+      kinship: book.Kinship = if key == '1' { :same_word } else { :different_word }
+      @save_reference(rulings + [Ruling { spelling, kinship }]) catch _ {
+        panic("the reference lacked only rulings")
+      }
+    }
+    (:withdrawal, :key(:char('1'), :plain)) => @withdraw()
+    (:quitting, :key(:char('1'), :plain) | :key(:char('q' | 'c'), :ctrl)) => @has_quit = true
+    (_, :key(:char('q' | 'c'), :ctrl)) => @quit()
+    else => {
+      @dialog = dialog
+      return false
+    }
+  }
+
+  true
+}
+
+fn App.save_remark(edit self) {
+  @form.save_remark()
+  @saving = :due
 }
 
 fn App.save_reference(edit self, take rulings: List<Ruling>) {
@@ -374,68 +432,6 @@ fn App.save_reference(edit self, take rulings: List<Ruling>) {
   }
 
   @saving = :due
-}
-
-// Returns false for the keys that leave the variant, which guard a remark as they do any draft.
-fn App.press_in_remark(edit self, event: Event) -> Bool {
-  match event {
-    :key(:enter, :plain) => {
-      @form.save_remark()
-      @saving = :due
-    }
-    :key(:escape, _) => @form.focus_on_answer()
-    :key(:tab, _) | :key(:char('d' | 'x'), :ctrl) => fail Refusal.open_remark
-    else => return @press_in_remark_field(event)
-  }
-
-  true
-}
-
-fn App.press_in_remark_field(edit self, event: Event) -> Bool {
-  var is_handled = true
-  @form.edit_remark((edit field) => match event {
-    :key(:char(key), :plain) => field.type_text("{key}")
-    :paste(text) => field.type_text(text)
-    :key(:left, _) => field.move_left()
-    :key(:right, _) => field.move_right()
-    :key(:home, _) => field.move_to_start()
-    :key(:end, _) => field.move_to_end()
-    :key(:backspace, _) | :key(:char('h'), :ctrl) => field.erase_before()
-    :key(:delete, _) => field.erase_after()
-    else => is_handled = false
-  })
-
-  is_handled
-}
-
-// Digits answer a dialog, since they aren't phonetic keys. So a word that's typed without looking
-// at the screen can't answer one.
-fn App.press_in_dialog(edit self, dialog: Dialog, event: Event) -> Bool {
-  match (dialog, event) {
-    (_, :key(:escape, _)) => {}
-    (:ruling, :key(:char('1'), :plain)) => @record_as(:same_word)
-    (:ruling, :key(:char('2'), :plain)) => @record_as(:different_word)
-    (:correction(spelling, rulings), :key(:char(key), :plain)) if key is '1' | '2' => {
-      kinship: book.Kinship = if key == '1' { :same_word } else { :different_word }
-      @dialog = none
-      @save_reference(rulings + [Ruling { spelling, kinship }]) catch _ {
-        panic("the reference lacked only rulings")
-      }
-
-      return true
-    }
-    (:withdrawal, :key(:char('1'), :plain)) => @withdraw()
-    (:quitting, :key(:char('1'), :plain) | :key(:char('q' | 'c'), :ctrl)) => @has_quit = true
-    (_, :key(:char('q' | 'c'), :ctrl)) => {
-      @dialog = none
-      @quit()
-      return true
-    }
-    else => return false
-  }
-
-  @dialog = none
-  true
 }
 
 // She may only want to retype the word, so it takes a second Esc to discard her notes on it.
