@@ -1,7 +1,8 @@
 // The transcriptions and the correspondences, as CSV for a spreadsheet.
 import csv
 import ./book { Answer, Book, Question, Variant }
-import ./form { Findings, Form }
+import ./findings { Findings }
+import ./form { Form }
 import ./patterns { Correspondences, Departure, Row, Verdict }
 import ./symbols { Symbol, spelled }
 import ./table_page

@@ -6,7 +6,8 @@ import ./book {
   follows_rulings, is_without, keeps_others, keeps_words, max_variants,
 }
 import ./field { Field }
-import ./patterns { Correspondences, Row, Verdict }
+import ./findings { Findings }
+import ./patterns { Verdict }
 import ./remark { Remark, RemarkField }
 import ./symbols { Symbol, without_outer_spaces }
 
@@ -21,13 +22,6 @@ pub data Draft {
   // Whether it will replace the variant's latest answer, instead of following it.
   amends: Bool = false,
   focus: Focus = :answer,
-}
-
-pub data Findings {
-  correspondences: Correspondences,
-  rows: List<Row>,
-  // For each question, the verdict on each of its variants.
-  verdicts: List<List<Verdict>>,
 }
 
 // The form is copied at each key, so its large parts are shared.
@@ -46,7 +40,7 @@ pub type Form {
     and variant <= book.questions[selected].variants.size
     and variant < max_variants
   // The findings are never out of date, so an answer stops counting as soon as it's amended.
-  claim @findings.value == findings_of(@book.value)
+  claim @findings.value == Findings.of(@book.value)
   // Nothing changes the book but recording an answer, withdrawing one, or saving a remark or a
   // reference.
   claim every method except [record, withdraw, save_remark, save_reference, apply] {
@@ -109,18 +103,12 @@ pub fn Form.new(take book: Book) -> Form {
   selected = book.questions.find_where(question => question.variants.is_empty()) else 0
   variant = last_variant(book.questions[selected])
   draft = draft_of(book.questions[selected].answers_of(variant))
-  findings = Frozen.of(findings_of(book))
+  findings = Frozen.of(Findings.of(book))
   Form { book: Frozen.of(book), findings, selected, variant, draft }
 }
 
 // At a question with no answer, this is its new first variant.
 fn last_variant(question: Question) -> Size { max(question.variants.size - 1, 0) }
-
-fn findings_of(book: Book) -> Findings {
-  correspondences = patterns.collect(book.questions)
-  verdicts = book.questions.map(question => correspondences.verdicts(question))
-  Findings { rows: correspondences.rows(), correspondences, verdicts }
-}
 
 fn draft_of(answers: [Answer]) -> Draft {
   answer = answers.last() else return Draft {}
@@ -569,7 +557,7 @@ pub fn Form.save_reference(edit self, rulings: [Ruling]) {
 
   var changed = copy @book.value
   changed.questions[@selected] = @question().corrected(correction)
-  @findings = Frozen.of(findings_of(changed))
+  @findings = Frozen.of(Findings.of(changed))
   @book = Frozen.of(changed)
   @draft.focus = :answer
 
@@ -586,6 +574,6 @@ pub spec fn differs_only_at(now: [Question], before: [Question], changed: Int) -
 fn Form.apply(edit self, change: Change) {
   var changed = copy @book.value
   changed.questions[@selected].apply(@variant, change)
-  @findings = Frozen.of(findings_of(changed))
+  @findings = Frozen.of(Findings.of(changed))
   @book = Frozen.of(changed)
 }

@@ -3,7 +3,7 @@ import io
 import json
 import ./book { Book, OldBook }
 import ./export
-import ./form { Findings }
+import ./findings { Findings }
 
 fn book_file(folder: Path) -> Path { "{folder}/book.json" }
 
