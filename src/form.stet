@@ -33,7 +33,7 @@ pub type Form {
   pub readonly variant: Size,
   pub readonly draft: Draft,
   // The questions from which a different word has been withdrawn, or amended into another spelling,
-  // since the book was opened.
+  // since the book was opened. Only `has_had_different_word` reads it, and only `apply` adds to it.
   pub readonly lost_different_word: Set<Size> = Set(),
 }
   where selected < book.questions.size
@@ -43,9 +43,14 @@ pub type Form {
   claim @findings.value == Findings.of(@book.value)
   // Nothing changes the book but recording an answer, withdrawing one, or saving a remark or a
   // reference.
-  claim every method except [record, withdraw, save_remark, save_reference, apply] {
-    @book == old @book
-  }
+  claim every method except [
+    record,
+    withdraw,
+    save_remark,
+    save_reference,
+    apply,
+    replace_question,
+  ] { @book == old @book }
   // A different word that has left the book is never forgotten.
   claim every method {
     every question in old @lost_different_word { @lost_different_word.has(question) }
@@ -172,6 +177,12 @@ pub fn Form.is_at_new_variant(self) -> Bool { @variant == @question().variants.s
 // judgment of a spelling outranks another variant's.
 fn Form.judged_answers(self) -> List<Answer> { @question().all_answers() + @answers() }
 
+// Returns whether this question has a different word, or has lost one since the book was opened.
+fn Form.has_had_different_word(self) -> Bool {
+  @lost_different_word.has(@selected)
+    or @question().all_answers().any(answer => answer.kinship is :different_word)
+}
+
 // Returns what the draft would be recorded as, or none if the fieldworker has to say. Once she has
 // heard a different word here, she always has to, since it may be one that sounds like the
 // reference.
@@ -205,8 +216,7 @@ pub fn Form.kinship(self) -> Kinship? {
     return judged.kinship
   }
 
-  if @lost_different_word.has(@selected) { return none }
-  if answers.any(answer => answer.kinship is :different_word) { return none }
+  if @has_had_different_word() { return none }
   if is_plainly_same_word(align(@question().reference, @draft.field.symbols)) {
     :same_word
   } else {
@@ -427,13 +437,6 @@ pub fn Form.record(edit self) {
   spelling = Spelling.of(@draft.field.symbols) else fail Refusal.no_spelling
   kinship = @kinship() else fail Refusal.needs_ruling
   answer = Answer { spelling, elicitation: @draft.elicitation, kinship }
-  if @draft.amends
-      and @answers().last() is some(replaced)
-      and replaced.kinship is :different_word
-      and replaced.spelling != spelling {
-    @lost_different_word.add(@selected)
-  }
-
   @apply(if @draft.amends { :amend(answer) } else { :add(answer) })
   @discard_draft()
 }
@@ -473,10 +476,6 @@ pub fn Form.withdraw(edit self) {
 
   keeps_draft = not @draft.amends and @has_unrecorded_draft()
   was_prompted = @draft.elicitation is :prompted or @answers().last()?.elicitation == :prompted
-  was_different = @answers().last()?.kinship == :different_word
-    or @draft.amends and @draft.ruling == :different_word
-  if was_different { @lost_different_word.add(@selected) }
-
   removes_variant = @answers().size == 1
   @apply(:withdraw)
   if removes_variant { @variant = @question().variants.size }
@@ -555,10 +554,7 @@ pub fn Form.save_reference(edit self, rulings: [Ruling]) {
   correction = Correction { reference, rulings }
   if @question().needs_ruling(correction) is some(spelling) { fail InDoubt { spelling } }
 
-  var changed = copy @book.value
-  changed.questions[@selected] = @question().corrected(correction)
-  @findings = Frozen.of(Findings.of(changed))
-  @book = Frozen.of(changed)
+  @replace_question(@question().corrected(correction))
   @draft.focus = :answer
 
   // If she has just ruled the latest answer out, the draft mustn't go on calling it the same word.
@@ -571,9 +567,30 @@ pub spec fn differs_only_at(now: [Question], before: [Question], changed: Int) -
   now.size == before.size and every at in 0..now.size { at == changed or now[at] == before[at] }
 }
 
+// Makes a change to the variant that she's at.
 fn Form.apply(edit self, change: Change) {
+  if @loses_different_word(change) { @lost_different_word.add(@selected) }
+  var question = copy @question()
+  question.apply(@variant, change)
+  @replace_question(question)
+}
+
+// Returns whether the change takes a different word out of the book. One that she has marked with
+// Ctrl-D counts even if she withdraws it before she has recorded the mark.
+fn Form.loses_different_word(self, change: Change) -> Bool {
+  latest = @answers().last() else return false
+  is_different = latest.kinship is :different_word
+  match change {
+    :amend(answer) => is_different and answer.spelling != latest.spelling
+    :withdraw => is_different or @draft.amends and @draft.ruling == :different_word
+    :add(_) | :remark(_) => false
+  }
+}
+
+// Every change to the book comes through here, so the findings are never left behind.
+fn Form.replace_question(edit self, take question: Question) {
   var changed = copy @book.value
-  changed.questions[@selected].apply(@variant, change)
+  changed.questions[@selected] = question
   @findings = Frozen.of(Findings.of(changed))
   @book = Frozen.of(changed)
 }
