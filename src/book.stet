@@ -160,7 +160,7 @@ spec fn Question.is_unsettled(self, correction: Correction, answer: Answer) -> B
 
 // Returns the next spelling that she has to rule on. That includes prompted and superseded answers,
 // since Tab or a withdrawal can make them evidence.
-pub fn Question.needs_ruling(self, correction: Correction) -> Spelling? {
+pub fn Question.next_spelling_in_doubt(self, correction: Correction) -> Spelling? {
   // She's asked about every spelling that's in doubt and has no ruling yet, and about no other.
   claim (result is none) == every variant in @variants {
     every answer in variant.answers { not @is_unsettled(correction, answer) }

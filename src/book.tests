@@ -85,25 +85,26 @@ test "mending a slip in the reference keeps every answer and ruling, and asks no
 
   question.apply(0, :remark("old"))
   correction = Correction { reference: read(each("lus", "luːs", "lúːz", "laus")) }
-  expect question.needs_ruling(correction) is none
+  expect question.next_spelling_in_doubt(correction) is none
   expect question.corrected(correction) == Question { ..question, reference: correction.reference }
 }
 
 test "a reference that stays as it is never needs a ruling" (question: Question) {
   set_time_limit(120s)
   correction = Correction { reference: question.reference }
-  expect question.needs_ruling(correction) is none and question.corrected(correction) == question
+  expect question.next_spelling_in_doubt(correction) is none
+    and question.corrected(correction) == question
 }
 
 test "another reference word takes one ruling on each spelling that doesn't plainly match it" {
   (old_word, new_word, unclear) = (answer("xopf"), answer("houbt"), answer("hœiptli", :prompted))
   question = with_variants("kopf", [[old_word, new_word], [unclear], [old_word]])
   var correction = Correction { reference: read("houbət") }
-  expect question.needs_ruling(correction) == old_word.spelling
+  expect question.next_spelling_in_doubt(correction) == old_word.spelling
   correction.rulings.push(Ruling { spelling: old_word.spelling, kinship: :different_word })
-  expect question.needs_ruling(correction) == unclear.spelling
+  expect question.next_spelling_in_doubt(correction) == unclear.spelling
   correction.rulings.push(Ruling { spelling: unclear.spelling, kinship: :same_word })
-  expect question.needs_ruling(correction) is none
+  expect question.next_spelling_in_doubt(correction) is none
 
   other = answer("xopf", kinship: :different_word)
   expect question.corrected(correction).variants
@@ -112,7 +113,7 @@ test "another reference word takes one ruling on each spelling that doesn't plai
 
 test "a reference that's a form of the old one, but not the reverse, may be another word" {
   question = asked("hals", [answer("hæːlsli")])
-  expect question.needs_ruling(Correction { reference: read("haus") }) == read("hæːlsli")
+  expect question.next_spelling_in_doubt(Correction { reference: read("haus") }) == read("hæːlsli")
 }
 
 test "a different word stays one, even if the corrected reference matches it" {

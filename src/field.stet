@@ -31,7 +31,7 @@ pub fn Field.new(take symbols: List<Symbol> = []) -> Field {
 pub fn read(text: Str) -> List<Symbol> {
   var field = Field.new()
   for key in unicode.nfd(text).chars {
-    if field.last_sound() is some(symbol) and symbol.marks.any(mark => mark.key == key) {
+    if field.symbol_to_modify() is some(symbol) and symbol.marks.any(mark => mark.key == key) {
       fail BadKey.repeated(key)
     }
 
@@ -200,14 +200,16 @@ fn letter_for(key: Char) -> Letter? {
 }
 
 // Returns the symbol that a mark or the rest of a key sequence would go to.
-pub fn Field.last_sound(self) -> Symbol? {
+pub fn Field.symbol_to_modify(self) -> Symbol? {
   claim if result is not none { @cursor > 0 }
 
   if @cursor == 0 or @symbols[@cursor - 1].is_boundary() { return none }
   @symbols[@cursor - 1]
 }
 
-fn Field.symbol_for(self, key: Char) -> Symbol { @last_sound() else fail BadKey.no_symbol(key) }
+fn Field.symbol_for(self, key: Char) -> Symbol {
+  @symbol_to_modify() else fail BadKey.no_symbol(key)
+}
 
 fn Field.insert(edit self, letter: Letter) {
   // The new letter has no marks, and the symbols on both sides keep theirs.

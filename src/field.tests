@@ -57,7 +57,7 @@ test "a key that means nothing is refused, and so is the text around it" {
   expect read("ş") fails BadKey.unknown(_)
 }
 
-type Step = letter(Letter) | mark(Mark) | variant | move(i8) | erase_before | erase_after
+type Step = letter(Letter) | mark(Mark) | suffix | move(i8) | erase_before | erase_after
 
 test "after any editing, the written spelling reads back as the same symbols" (steps: List<Step>) {
   var field = Field.new()
@@ -65,7 +65,7 @@ test "after any editing, the written spelling reads back as the same symbols" (s
     match step {
       :letter(letter) => field.type_text(letter.keys)
       :mark(mark) => field.type_text("{mark.key}") catch :no_symbol(_) {}
-      :variant => field.type_text("=") catch :no_symbol(_) | :no_sequence(_) {}
+      :suffix => field.type_text("=") catch :no_symbol(_) | :no_sequence(_) {}
       :move(by) => field.move_to(field.cursor + by)
       :erase_before => field.erase_before()
       :erase_after => field.erase_after()
@@ -82,7 +82,7 @@ data Model { left: List<Symbol> = [], right: List<Symbol> = [] }
 type Edit =
   | letter(Letter)
   | mark(Mark)
-  | variant(Suffix)
+  | suffix(Suffix)
   | paste(Symbol, Symbol)
   | left
   | right
@@ -109,7 +109,7 @@ fn Model.apply(edit self, change: Edit) -> Bool {
         symbol.marks.add(mark)
       }
     }
-    :variant(suffix) => {
+    :suffix(suffix) => {
       symbol = @left.last() else return false
       keys = "{symbol.letter.keys}{suffix.key}"
       @left[@left.size - 1].letter =
@@ -130,7 +130,7 @@ fn Field.apply(edit self, change: Edit) -> Bool {
     match change {
       :letter(letter) => @type_text(letter.keys)
       :mark(mark) => @type_text("{mark.key}")
-      :variant(suffix) => @type_text(suffix.key)
+      :suffix(suffix) => @type_text(suffix.key)
       :paste(first, second) => @type_text(spelled([first, second]))
       :left => @move_to(@cursor - 1)
       :right => @move_to(@cursor + 1)

@@ -542,7 +542,7 @@ pub fn Form.save_reference(edit self, rulings: [Ruling]) {
   claim if old @draft.focus is :reference(typed) {
     succeeds
       == (Spelling.of(without_outer_spaces(typed.symbols)) is some(reference)
-        and was.needs_ruling(Correction { reference, rulings }) is none)
+        and was.next_spelling_in_doubt(Correction { reference, rulings }) is none)
   }
 
   claim differs_only_at(@book.questions, old @book.questions, old @selected)
@@ -552,7 +552,7 @@ pub fn Form.save_reference(edit self, rulings: [Ruling]) {
   :reference(typed) = @draft.focus else panic("she's editing the reference")
   reference = Spelling.of(without_outer_spaces(typed.symbols)) else fail Refusal.no_reference
   correction = Correction { reference, rulings }
-  if @question().needs_ruling(correction) is some(spelling) { fail InDoubt { spelling } }
+  if @question().next_spelling_in_doubt(correction) is some(spelling) { fail InDoubt { spelling } }
 
   @replace_question(@question().corrected(correction))
   @draft.focus = :answer

@@ -52,7 +52,7 @@ fn section(title: Str, keys: [(Text, Text)], cell_width: Size, width: Size) {
 
 // Shows what the symbol before the cursor can be made into with one more key.
 pub fn hint(field: Field) {
-  symbol = field.last_sound() else return ui.label("")
+  symbol = field.symbol_to_modify() else return ui.label("")
   ui.row(gap: 2, () => {
     for key in "=<>".chars {
       if symbol.letter.followed_by(key) is some(letter) {

@@ -319,7 +319,7 @@ fn add_word(edit outcomes: List<Outcome>, heard: Str, word: VariantId) {
   if outcomes[at].words.last()?.question != word.question { outcomes[at].words.push(word) }
 }
 
-// The numbers are those in NOTES.md, so that a slip in the code's constants breaks a proof.
+// The numbers are those in README.md, so that a slip in the code's constants breaks a proof.
 spec fn prevails(outcome: Outcome, all: [Outcome]) -> Bool {
   outcome.words.size >= 3 and 3 * outcome.words.size >= 2 * all.sum(other => other.words.size)
 }

@@ -108,7 +108,7 @@ table Vowel | heard: Str {
 
 data Reply { vowel: Vowel, elicitation: Elicitation = :volunteered, kinship: Kinship = :same_word }
 
-// Checks the verdicts on answers that differ in one vowel against the rule as NOTES.md words it.
+// Checks the verdicts on answers that differ in one vowel against the rule as README.md words it.
 fn check_against_model(replies: [Reply]) {
   fair =
     replies.filter(reply => reply.elicitation != :prompted and reply.kinship != :different_word)
