@@ -441,6 +441,15 @@ pub fn Form.record(edit self) {
   @discard_draft()
 }
 
+// Returns whether the latest answer is a different word whose very spelling would count as evidence
+// once it's withdrawn, because the answer before it is that spelling as the same word.
+pub fn Form.withdrawal_uncovers_evidence(self) -> Bool {
+  [earlier, latest] = @answers().last_items(2) else return false
+  latest.kinship is :different_word
+    and earlier.spelling == latest.spelling
+    and patterns.is_evidence(earlier)
+}
+
 // A speaker who was prompted has still heard the word, so that note passes to a new answer.
 pub fn Form.withdraw(edit self) {
   require not @answers().is_empty() and @draft.focus is :answer

@@ -1,12 +1,9 @@
 // The screen: a heading, the page, a line for notices and the keys.
 import extra/term_ui as ui
-import extra/tui { Run, Style }
 import ./app { App, Dialog }
-import ./book { Answer }
 import ./form { Form }
 import ./form_page
 import ./keys_page
-import ./patterns
 import ./styles { key_line }
 import ./symbols { Symbol, spelled, without_outer_spaces }
 import ./table_page
@@ -81,15 +78,12 @@ fn dialog(open: Dialog, form: Form) {
     }
     :withdrawal => {
       latest = form.answers().last() else panic("there's an answer to withdraw")
-      earlier: read Answer? = form.answers().get(form.answers().size - 2)
-      warning = match earlier {
-        none if not form.remark().is_empty() => " Its remark goes too."
-        some(answer)
-          if latest.kinship is :different_word
-            and answer.spelling == latest.spelling
-            and patterns.is_evidence(answer) =>
-              " The same spelling before it then counts as evidence."
-        else => ""
+      warning = if form.answers().size == 1 and not form.remark().is_empty() {
+        " Its remark goes too."
+      } else if form.withdrawal_uncovers_evidence() {
+        " The same spelling before it then counts as evidence."
+      } else {
+        ""
       }
 
       ask("Take {spelled(latest.spelling)} out of the book?{warning}", [("1", "take it out")])

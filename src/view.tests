@@ -1,6 +1,7 @@
 // A Session runs the view with no terminal.
 import csv
 import unicode
+import extra/tui
 import ./book { Book, Question, Spelling }
 import ./export
 import ./field
