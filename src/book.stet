@@ -1,6 +1,7 @@
 // One speaker's interview: the questions, and every answer as the fieldworker recorded it.
 import json { Json }
-import ./alignment { align, is_plainly_same_word }
+import ./alignment { align }
+import ./plain_match { is_plainly_same_word }
 import ./remark { Remark }
 import ./symbols { Symbol, without_outer_spaces, without_stress }
 

@@ -1,6 +1,6 @@
 // The form that the fieldworker fills in: the question that she's at, and the answer that she's
 // typing. What she types reaches the book only when she records it.
-import ./alignment { align, is_plainly_same_word }
+import ./alignment { align }
 import ./book {
   Answer, Book, Change, Correction, Elicitation, Kinship, Question, Ruling, Spelling, VariantId,
   follows_rulings, is_without, keeps_others, keeps_words, max_variants,
@@ -8,6 +8,7 @@ import ./book {
 import ./field { Field }
 import ./findings { Findings }
 import ./patterns { Verdict }
+import ./plain_match { is_plainly_same_word }
 import ./remark { Remark, RemarkField }
 import ./symbols { Symbol, without_outer_spaces }
 

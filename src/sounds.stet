@@ -16,6 +16,9 @@ pub table Position         | label: Str {
 // A diphthong, an affricate or a doubled consonant is one sound of several symbols.
 pub data Sound { symbols: List<Symbol>, position: Position }
 
+// Returns whether this consonant is at the end of a syllable, where no vowel comes next.
+pub fn Sound.ends_syllable(self) -> Bool { @position is :before_consonant | :final }
+
 table is_affricate(first: Letter, second: Letter) -> Bool {
   :p | :f         => true
   :t | :s or :esh => true
