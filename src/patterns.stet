@@ -1,7 +1,8 @@
 // Collects how each reference sound comes out for one speaker, and finds the answers that depart
 // from that. Nothing here can change an answer.
-import ./alignment { Column, align }
+import ./alignment { align }
 import ./book { Answer, Question, Variant, VariantId }
+import ./pairing { Column }
 import ./sounds { Position }
 import ./symbols { Symbol, spelled }
 

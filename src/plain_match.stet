@@ -1,5 +1,5 @@
 // Guesses from an alignment whether an answer is a form of its reference word.
-import ./alignment { Column }
+import ./pairing { Column }
 import ./symbols { Letter, Symbol }
 
 // Returns whether the answer is plainly a form of the reference word: nothing is added, each

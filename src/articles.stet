@@ -1,0 +1,62 @@
+// Finds the article that an answer starts with, so that it isn't paired in place of its noun.
+import ./sounds
+import ./symbols { Symbol }
+
+const articles: List<Text> =
+  "d t s ts ds də de di dər dr ə e a əs es as ən en".words().map(word => "{word}")
+
+pub fn is_article(word: [Symbol]) -> Bool { articles.has(sounds.name(word)) }
+
+pub spec fn is_one_word(symbols: [Symbol]) -> Bool {
+  (every symbol in symbols { symbol.letter is not :word_break })
+    and any symbol in symbols { not symbol.is_boundary() }
+}
+
+// Returns how many of the answer's first symbols are an article and the breaks around it, which is
+// 0 if it has no article.
+pub fn article_size(reference: [Symbol], answer: [Symbol]) -> Size {
+  if word_count(answer) <= word_count(reference) { return 0 }
+  var start = 0
+  while start < answer.size and answer[start].is_boundary() { start += 1 }
+  var end = start
+  while end < answer.size and answer[end].letter is not :word_break { end += 1 }
+  if not is_article(answer[start..end]) { return 0 }
+  while end < answer.size and answer[end].letter is :word_break { end += 1 }
+  end
+}
+
+spec fn has_second_word(symbols: [Symbol]) -> Bool {
+  any space in 1..symbols.size {
+    symbols[space].letter is :word_break
+      and not symbols[0].is_boundary()
+      and any later in space..symbols.size { not symbols[later].is_boundary() }
+  }
+}
+
+// A word has a letter, so stray breaks make none.
+fn word_count(symbols: [Symbol]) -> Int {
+  claim if is_one_word(symbols) { result == 1 }
+  claim if has_second_word(symbols) { result >= 2 }
+
+  var count = 0, is_in_word = false
+  for at, symbol in symbols {
+    invariant count >= 0
+      and (count >= 1) == any earlier in 0..at { not symbols[earlier].is_boundary() }
+    invariant if is_in_word { count >= 1 }
+
+    invariant every space in 1..at {
+      if symbols[space].letter is :word_break and not symbols[0].is_boundary() {
+        count >= 2 or not is_in_word and every later in space..at { symbols[later].is_boundary() }
+      }
+    }
+
+    if symbol.letter is :word_break {
+      is_in_word = false
+    } else if not symbol.is_boundary() and not is_in_word {
+      count += 1
+      is_in_word = true
+    }
+  }
+
+  count
+}
