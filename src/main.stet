@@ -176,7 +176,36 @@ fn run_on_screen(edit window: Window) -> unix.SignalKind? {
   received
 }
 
-// However the screen closed, whatever isn't on the disk is printed instead of being lost.
+// However the screen closed, whatever isn't on the disk is saved or printed instead of being lost.
+fn close_window(edit window: Window) {
+  print_draft(window.app.form)
+  close_book(edit window.shelf, edit window.app)
+}
+
+// Prints the remark, the reference or the answer that she was still typing, if there is one.
+fn print_draft(form: Form) {
+  number = form.selected + 1
+  which: LogLine = if form.variant > 0 {
+    "{number}, variant {form.variant + 1}"
+  } else {
+    "{number}"
+  }
+
+  if form.has_unsaved_remark() and form.draft.focus is :remark(remark) {
+    Log.line("remark not saved for question {which}: {system.unquoted_line(remark.text)}")
+  } else if form.has_unsaved_reference() and form.draft.focus is :reference(typed) {
+    Log.line("reference not saved for question {number}: {spelled(typed.symbols)}")
+  } else if form.has_unrecorded_draft() {
+    draft = form.draft
+    given: LogLine = if draft.elicitation is :prompted { "prompted" } else { "volunteered" }
+    other: LogLine = if draft.ruling == :different_word { ", different word" } else { "" }
+    typed = spelled(draft.field.symbols)
+    Log.line("not recorded for question {which}: {typed} ({given}{other})")
+  }
+}
+
+// Saves the book once more if its last save failed, or its file has gone or changed since. If that
+// fails too, as it does for a file that something else has replaced, the book is printed.
 fn close_book(edit shelf: Shelf, edit app: App) {
   // An earlier save counts only if the file is still as that left it.
   claim if succeeds {
@@ -184,25 +213,6 @@ fn close_book(edit shelf: Shelf, edit app: App) {
       or old app.saving is :saved and Shelf.is_intact returned true
   } else {
     any Console.print(printed) returned _ { printed == storage.encode(app.form.book.value) }
-  }
-
-  number = app.form.selected + 1
-  which: LogLine = if app.form.variant > 0 {
-    "{number}, variant {app.form.variant + 1}"
-  } else {
-    "{number}"
-  }
-
-  if app.form.has_unsaved_remark() and app.form.draft.focus is :remark(remark) {
-    Log.line("remark not saved for question {which}: {system.unquoted_line(remark.text)}")
-  } else if app.form.has_unsaved_reference() and app.form.draft.focus is :reference(typed) {
-    Log.line("reference not saved for question {number}: {spelled(typed.symbols)}")
-  } else if app.form.has_unrecorded_draft() {
-    draft = app.form.draft
-    given: LogLine = if draft.elicitation is :prompted { "prompted" } else { "volunteered" }
-    other: LogLine = if draft.ruling == :different_word { ", different word" } else { "" }
-    typed = spelled(draft.field.symbols)
-    Log.line("not recorded for question {which}: {typed} ({given}{other})")
   }
 
   if not shelf.is_intact() { app.saving = :due }
@@ -230,11 +240,11 @@ fn run(options: Options) {
   book = open_book(edit shelf, options, questions)
   var window = Window { app: App.new(book), shelf }
   received = run_on_screen(edit window) catch e {
-    close_book(edit window.shelf, edit window.app)
+    close_window(edit window)
     fail Failure { message: "can't use the terminal: {e}" }
   }
 
-  close_book(edit window.shelf, edit window.app)
+  close_window(edit window)
 
   // This replaces main's exit code, so it waits until the book is known to be saved.
   if received is some(signal) { Signals.exit_with_signal(signal) }
