@@ -10,15 +10,56 @@ import ./table_page
 // Without this, Excel doesn't read the file as UTF-8, and garbles every phonetic symbol.
 const byte_order_mark = "\u{feff}"
 
-const transcription_header: List<Text> = headings(
-  "speaker,village,question,prompt,reference,answer,elicitation,word,evidence,status,departures,"
-    + "variant,remark"
-)
+// The columns of each file, in order. Their names are the headings.
+type TranscriptionColumn =
+  | speaker
+  | village
+  | question
+  | prompt
+  | reference
+  | answer
+  | elicitation
+  | word
+  | evidence
+  | status
+  | departures
+  | variant
+  | remark
 
-const correspondence_header: List<Text> =
-  headings("speaker,village,sound,position,heard,words,standing,examples")
+type CorrespondenceColumn =
+  | speaker
+  | village
+  | sound
+  | position
+  | heard
+  | words
+  | standing
+  | examples
 
-fn headings(line: Str) -> List<Text> { line.split(',').map(name => "{name}") }
+const transcription_header: List<Text> = TranscriptionColumn.all.map(column => "{column.name}")
+const correspondence_header: List<Text> = CorrespondenceColumn.all.map(column => "{column.name}")
+
+spec fn cell(row: [Text], column: TranscriptionColumn) -> Text {
+  require row.size == transcription_header.size
+
+  row[Int(column)]
+}
+
+// The cells of a row of the transcriptions that come after its question's.
+data AnswerCells {
+  answer: Text = "",
+  elicitation: Text = "",
+  word: Text = "",
+  evidence: Text = "no",
+  status: Text,
+  departures: Text = "",
+  variant: Text = "",
+  remark: Text = "",
+}
+
+fn AnswerCells.in_order(take self) -> List<Text> {
+  [@answer, @elicitation, @word, @evidence, @status, @departures, @variant, @remark]
+}
 
 // Whether the text is CSV that reads back as these rows, apart from a ' that keeps a cell from
 // running as a formula.
@@ -87,9 +128,9 @@ fn question_rows(book: Book, at: Size, table: Correspondences) -> List<List<Text
   claim result.size == max(answer_count(variants), 1)
   claim every row in result {
     row.size == transcription_header.size
-      and row[2] == "{at + 1}"
-      and row[3] == book.questions[at].prompt
-      and row[4] == spelled(book.questions[at].reference)
+      and cell(row, :question) == "{at + 1}"
+      and cell(row, :prompt) == book.questions[at].prompt
+      and cell(row, :reference) == spelled(book.questions[at].reference)
   }
 
   // Each variant's rows follow those of the variants before it.
@@ -101,7 +142,7 @@ fn question_rows(book: Book, at: Size, table: Correspondences) -> List<List<Text
 
   question = book.questions[at]
   if question.variants.is_empty() {
-    return [question_cells(book, at) + ["", "", "", "no", "unanswered", "", "", ""]]
+    return [question_cells(book, at) + AnswerCells { status: "unanswered" }.in_order()]
   }
 
   var rows = List<List<Text>>()
@@ -126,22 +167,22 @@ fn variant_rows(book: Book, at: Size, index: Size, table: Correspondences) -> Li
   claim result.size == given.answers.size
   claim every row in result {
     row.size == transcription_header.size
-      and row[2] == "{at + 1}"
-      and row[3] == book.questions[at].prompt
-      and row[4] == spelled(book.questions[at].reference)
-      and row[11] == "{index + 1}"
+      and cell(row, :question) == "{at + 1}"
+      and cell(row, :prompt) == book.questions[at].prompt
+      and cell(row, :reference) == spelled(book.questions[at].reference)
+      and cell(row, :variant) == "{index + 1}"
   }
 
   // Every answer is there as it was recorded, even one that's superseded.
   claim every nth, answer in given.answers {
-    result[nth][5] == spelled(answer.spelling)
-      and result[nth][6] == answer.elicitation.name
-      and result[nth][7] == answer.kinship.label
+    cell(result[nth], :answer) == spelled(answer.spelling)
+      and cell(result[nth], :elicitation) == answer.elicitation.name
+      and cell(result[nth], :word) == answer.kinship.label
   }
 
   // No prompted answer, different word or superseded answer is passed off as evidence.
   claim every nth, answer in given.answers {
-    (result[nth][8] == "yes")
+    (cell(result[nth], :evidence) == "yes")
       == (nth == given.answers.size - 1
         and answer.elicitation is not :prompted
         and answer.kinship is not :different_word)
@@ -149,11 +190,12 @@ fn variant_rows(book: Book, at: Size, index: Size, table: Correspondences) -> Li
 
   // The remark is there as she typed it, on the latest row alone.
   claim every nth, row in result {
-    row[12] == if nth == result.size - 1 { given.remark } else { "" }
+    cell(row, :remark) == if nth == result.size - 1 { given.remark } else { "" }
   }
 
   // The latest has the status that the form gives it.
-  claim result[result.size - 1][9] == status(table.verdict(book.questions[at].reference, given))
+  claim cell(result[result.size - 1], :status)
+    == status(table.verdict(book.questions[at].reference, given))
 
   question = book.questions[at]
   asked = question_cells(book, at)
@@ -170,21 +212,26 @@ fn answer_cells(
 ) -> List<List<Text>> {
   latest = variant.latest()
   earlier = variant.answers[..variant.answers.size - 1]
-  var rows = earlier.map(answer => as_recorded(answer) + ["no", "superseded", "", "{number}", ""])
-  judged: List<Text> = [
-    if patterns.is_evidence(latest) { "yes" } else { "no" },
-    status(table.verdict(reference, variant)),
-    table.departures(reference, latest).map(described).join("; "),
-    "{number}",
-    variant.remark,
-  ]
+  var rows = earlier.map(answer => as_recorded(answer, number, "superseded").in_order())
+  judged = AnswerCells {
+    ..as_recorded(latest, number, status(table.verdict(reference, variant))),
+    evidence: if patterns.is_evidence(latest) { "yes" } else { "no" },
+    departures: table.departures(reference, latest).map(described).join("; "),
+    remark: variant.remark,
+  }
 
-  rows.push(as_recorded(latest) + judged)
+  rows.push(judged.in_order())
   rows
 }
 
-fn as_recorded(answer: Answer) -> List<Text> {
-  [spelled(answer.spelling), answer.elicitation.name, answer.kinship.label]
+fn as_recorded(answer: Answer, variant: Int, state: Str) -> AnswerCells {
+  AnswerCells {
+    answer: spelled(answer.spelling),
+    elicitation: answer.elicitation.name,
+    word: answer.kinship.label,
+    status: state,
+    variant: "{variant}",
+  }
 }
 
 table status(verdict: Verdict) -> Str {
@@ -227,7 +274,10 @@ fn correspondence_row(book: Book, row: Row) -> List<Text> {
 // The export has the screen's rows, in order, and after the speaker and the village it has the same
 // cells. That leaves out the examples, which the screen cuts short.
 pub proof fn table_is_as_shown(form: Form) {
+  spec first = Int(CorrespondenceColumn.sound)
   claim every at, row in correspondence_rows(form.book.value, form.findings.value) {
-    every column in 0..5 { row[column + 2] == table_page.cell(form, at, column) }
+    every column in first..Int(CorrespondenceColumn.examples) {
+      row[column] == table_page.cell(form, at, column - first)
+    }
   }
 }
