@@ -1,10 +1,10 @@
 // The state of the interface, and what each key does to it. There are no ports here.
 import extra/tui { Event }
-import ./book { Book, Ruling, Spelling, follows_rulings, is_without, keeps_others, keeps_words }
+import ./book { Book, Ruling, Spelling }
 import ./field { BadKey, Field }
 import ./form { Form, InDoubt, Refusal }
+import ./key_rules { Press }
 import ./remark { BadRemark, RemarkField }
-import ./symbols { without_outer_spaces }
 
 pub type Page = form | correspondences | keys
 
@@ -35,233 +35,56 @@ pub fn App.new(take book: Book) -> App { App { form: Form.new(book) } }
 
 // Returns false to leave the event to the library.
 pub fn App.press(edit self, event: Event) -> Bool {
-  // Only Enter or the answer to a dialog can change the book, and then a save is due.
-  claim if @form.book != old @form.book {
-    @saving is :due
-      and if old @dialog is none {
-        event is :key(:enter, _)
-      } else {
-        event is :key(:char('1' | '2'), _)
-      }
-  }
+  // src/key_rules.stet spells out the rules on `key`, under the same headings.
+  spec key = Press { event, was: old @form, page: old @page, dialog: old @dialog }
 
-  // No key changes whose answers these are.
-  claim @form.book.speaker == old @form.book.speaker
-    and @form.book.village == old @form.book.village
+  // What a key can change in the book
+  claim key.changes_book_only_on_request(self)
+  claim key.keeps_names(self)
+  claim key.keeps_other_questions(self)
+  claim key.keeps_other_variants(self)
+
+  // Recording and withdrawing
+  claim key.enter_records_or_asks(self)
+  claim key.records_draft_as_shown(self)
+  claim key.withdraws_only_latest(self)
+  claim key.keeps_draft_from_next_variant(self)
+
+  // The note of prompted
+  claim key.tab_changes_note(self)
+  claim key.changes_note_only_on_request(self)
+  claim key.note_outlasts_spelling(self)
+  claim key.note_outlasts_withdrawal(self)
+  claim key.note_starts_as_latest(self)
+
+  // An unrecorded draft
+  claim key.keeps_new_answer(self)
+  claim key.leaves_question_only_if_recorded(self)
+  claim key.leaves_variant_only_on_request(self)
+
+  // Remarks
+  claim key.enter_saves_remark(self)
+  claim key.keeps_remark_and_answers_apart(self)
+  claim key.keeps_unsaved_remark(self)
+
+  // The reference
+  claim key.enter_saves_reference_or_asks(self)
+  claim key.changes_reference_only_as_typed(self)
+  claim key.corrects_by_her_rulings(self)
+  claim key.keeps_unsaved_reference(self)
 
   // No key hides a failed save.
   claim @saving == old @saving or @saving is :due
 
+  // A key that quits is never left to the library, which would quit without asking.
+  claim if event is :key(:char('q' | 'c'), :ctrl) { result }
+  claim if @has_quit and not old @has_quit and key.was.has_unrecorded_draft() {
+    key.dialog == :quitting
+  }
+
   // Alt with a character, Enter, Tab or Backspace does nothing, and isn't left to the library.
   claim if event is :key(:char(_) | :enter | :tab | :backspace, held) and held.has_alt {
     result and identical(self, old self)
-  }
-
-  spec was = old @form
-  spec withdraws = old @dialog == :withdrawal and event is :key(:char('1'), _)
-
-  // While she stays at a variant, only Tab or Esc on the form changes whether the draft is
-  // prompted. A withdrawal may add that note, but never takes it back.
-  claim if @form.selected == was.selected
-      and (@form.variant == was.variant or withdraws)
-      and @form.draft.elicitation != was.draft.elicitation {
-    withdraws and @form.draft.elicitation is :prompted
-      or old @dialog is none and old @page is :form and event is :key(:tab | :escape, _)
-  }
-
-  // The speaker has still heard a prompted word that's withdrawn, so the next answer is prompted
-  // too, unless she has begun it and taken that note back. It won't replace an earlier one.
-  claim if @form.book != was.book and withdraws and was.answers().last()?.elicitation == :prompted {
-    not @form.draft.amends
-      and (@form.draft.elicitation is :prompted
-        or not was.draft.amends and was.draft.elicitation is :volunteered)
-  }
-
-  // A withdrawal leaves the earlier answers alone, and a new one that she has begun.
-  claim if @form.book != was.book and withdraws {
-    (was.answers().size == 1 or @form.answers() == was.answers()[..was.answers().size - 1])
-      and (was.draft.amends or not was.has_unrecorded_draft() or identical(@form.draft, was.draft))
-  }
-
-  // A new answer doesn't pass to the variant that takes the place of one that's removed.
-  claim if @form.book != was.book and withdraws and was.answers().size == 1 {
-    @form.draft.amends or @form.is_at_new_variant()
-  }
-
-  // Tab on the form always changes whether the draft is prompted, unless she's editing a remark or
-  // the reference.
-  claim if event is :key(:tab, held)
-      and was.draft.focus is :answer
-      and not held.has_alt
-      and old @dialog is none
-      and old @page is :form {
-    @form.draft.elicitation != was.draft.elicitation
-  }
-
-  // Discarding a new answer's spelling doesn't discard the note that it was prompted.
-  claim if event is :key(:escape, _)
-      and was.draft.elicitation is :prompted
-      and not was.draft.amends
-      and not was.draft.field.symbols.is_empty() {
-    @form.draft.elicitation is :prompted
-  }
-
-  // A new answer stays in the field until she records it, edits it or presses Esc on the form.
-  claim if not was.draft.amends
-      and not was.draft.field.symbols.is_empty()
-      and @form.draft.field.symbols != was.draft.field.symbols {
-    if @form.book != was.book {
-      not withdraws
-    } else {
-      old @dialog is none and old @page is :form and is_for_the_field(event)
-    }
-  }
-
-  // A key that quits is never left to the library, which would quit without asking.
-  claim if event is :key(:char('q' | 'c'), :ctrl) { result }
-  claim if @has_quit and not old @has_quit and was.has_unrecorded_draft() {
-    old @dialog == :quitting
-  }
-
-  // She leaves a question only with its draft in the book.
-  claim if @form.selected != was.selected and was.has_unrecorded_draft() {
-    @form.book.questions.get(was.selected)?.answers_of(was.variant).last() is some(answer)
-      and answer.spelling == was.draft.field.symbols
-      and answer.elicitation == was.draft.elicitation
-  }
-
-  // Only Esc or a withdrawal takes her to another of its variants while a draft is unrecorded.
-  claim if @form.selected == was.selected
-      and @form.variant != was.variant
-      and was.has_unrecorded_draft() {
-    withdraws or event is :key(:escape, _)
-  }
-
-  // At another question or variant, it starts as that one's latest answer was, even if she's asking
-  // again.
-  claim if (@form.selected != was.selected or @form.variant != was.variant)
-      and @form.answers().last() is some(latest) {
-    @form.draft.elicitation == latest.elicitation
-  }
-
-  // No key reaches the answers to any question but the one that she's at.
-  claim form.differs_only_at(@form.book.questions, was.book.questions, was.selected)
-
-  // Nor does any key reach another variant of that question. A corrected reference is theirs too,
-  // but leaves every spelling, note of prompted and remark alone.
-  claim if @form.book != was.book and @form.book.questions.get(was.selected) is some(now) {
-    if was.draft.focus is :reference(_) {
-      keeps_words(now.variants, was.question().variants)
-    } else if withdraws and was.answers().size == 1 {
-      is_without(now.variants, was.question().variants, was.variant)
-    } else {
-      keeps_others(now.variants, was.question().variants, was.variant)
-    }
-  }
-
-  // Enter never ignores a draft that has a letter. It records it, or asks for a ruling.
-  claim if event is :key(:enter, :plain)
-      and was.draft.focus is :answer
-      and old @dialog is none
-      and old @page is :form
-      and was.has_unrecorded_draft()
-      and any symbol in was.draft.field.symbols { not symbol.is_boundary() } {
-    if was.kinship() is none {
-      @dialog == :ruling
-    } else {
-      @form.book.questions.get(was.selected)?.answers_of(was.variant).last()?.spelling
-        == was.draft.field.symbols
-    }
-  }
-
-  // With or without the dialog, what's recorded is the draft as she saw it. It's the same word only
-  // if the form said so, or she answered 1.
-  claim if @form.book != was.book and not withdraws and was.draft.focus is :answer {
-    @form.book.questions.get(was.selected)?.answers_of(was.variant).last() is some(answer)
-      and answer.spelling == was.draft.field.symbols
-      and answer.elicitation == was.draft.elicitation
-      and (answer.kinship is :same_word)
-        == if old @dialog is none {
-          was.kinship() == :same_word
-        } else {
-          event is :key(:char('1'), _)
-        }
-  }
-
-  // Enter saves a remark just as she typed it, and she stays where she is.
-  claim if was.draft.focus is :remark(typed)
-      and event is :key(:enter, :plain)
-      and old @dialog is none
-      and old @page is :form {
-    @form.selected == was.selected and @form.variant == was.variant and @form.remark() == typed.text
-  }
-
-  // Editing a remark changes no answer, and recording or withdrawing an answer changes no remark,
-  // unless the variant goes.
-  claim if @form.book != was.book
-      and was.draft.focus is not :reference(_)
-      and not (withdraws and was.answers().size == 1) {
-    @form.book.questions.get(was.selected)?.variants.get(was.variant) is some(now)
-      and if was.draft.focus is :answer {
-        now.remark == was.remark()
-      } else {
-        now.answers == was.answers()
-      }
-  }
-
-  // An unsaved remark stays open at its variant until she presses Enter or Esc.
-  claim if was.has_unsaved_remark() and event is not :key(:enter | :escape, _) {
-    @form.draft.focus is :remark(_)
-      and @form.selected == was.selected
-      and @form.variant == was.variant
-  }
-
-  // No key changes a prompt. A reference changes only to what's in its field, without the spaces
-  // at its ends, and she stays where she is.
-  claim if @form.book != was.book and @form.book.questions.get(was.selected) is some(now) {
-    now.prompt == was.question().prompt
-      and if was.draft.focus is :reference(typed) {
-        now.reference == without_outer_spaces(typed.symbols)
-          and @form.selected == was.selected
-          and @form.variant == was.variant
-      } else {
-        now.reference == was.question().reference
-      }
-  }
-
-  // Saving it leaves no answer in doubt that she hasn't ruled on, and judges no other afresh.
-  claim if @form.book != was.book and was.draft.focus is :reference(_) {
-    match old @dialog {
-      some(:correction(spelling, rulings)) => follows_rulings(
-        @form.question(),
-        was.question(),
-        rulings + [
-          Ruling {
-            spelling,
-            kinship: if event is :key(:char('1'), _) { :same_word } else { :different_word },
-          },
-        ],
-      )
-      else => follows_rulings(@form.question(), was.question(), [])
-    }
-  }
-
-  // Enter never ignores a reference that has a letter. It saves it, or asks for a ruling.
-  claim if was.draft.focus is :reference(typed)
-      and event is :key(:enter, :plain)
-      and old @dialog is none
-      and old @page is :form
-      and Spelling.of(without_outer_spaces(typed.symbols)) is some(reference) {
-    @form.question().reference == reference or @dialog is some(:correction(_, _))
-  }
-
-  // An unsaved reference stays open at its question until it's saved, or she presses Esc on the
-  // form.
-  claim if was.has_unsaved_reference() and @form.draft.focus is not :reference(_) {
-    @saving is :due
-        and was.draft.focus is :reference(typed)
-        and @form.question().reference == without_outer_spaces(typed.symbols)
-      or event is :key(:escape, _) and old @dialog is none and old @page is :form
   }
 
   if event is :key(:char(_) | :enter | :tab | :backspace, mods) and mods.has_alt { return true }
@@ -269,7 +92,7 @@ pub fn App.press(edit self, event: Event) -> Bool {
   if @dialog is some(dialog) { return @press_in_dialog(dialog, event) }
   @press_on_page(event) catch e {
     @notice = :warning(match e {
-      BadKey(key) => key.message()
+      BadKey(problem) => problem.message()
       BadRemark(problem) => problem.message
       Refusal(_) if @form.has_only_a_note() =>
         "That note is for a new answer. Type one, or press Esc to discard the note."
@@ -278,11 +101,6 @@ pub fn App.press(edit self, event: Event) -> Bool {
 
     true
   }
-}
-
-spec fn is_for_the_field(event: Event) -> Bool {
-  event is :key(:char(_), :plain) | :key(:char('h'), :ctrl) | :paste(_)
-    or event is :key(:backspace | :delete | :escape, _)
 }
 
 fn App.press_on_page(edit self, event: Event) -> Bool {
