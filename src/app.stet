@@ -104,7 +104,8 @@ pub fn App.press(edit self, event: Event) -> Bool {
 }
 
 fn App.press_on_page(edit self, event: Event) -> Bool {
-  // This part of the claims on `press` is much quicker to prove here.
+  // These parts of the claims on `press` are much quicker to prove here.
+  claim identical(@form.book, old @form.book) or @saving is :due and event is :key(:enter, _)
   claim if (old @form).has_unsaved_remark() and event is not :key(:enter | :escape, _) {
     @form.draft.focus is :remark(_)
   }
@@ -214,6 +215,10 @@ fn press_in_remark(edit field: RemarkField, event: Event) -> Bool {
 // Digits answer a dialog, since they aren't phonetic keys. So a word that's typed without looking
 // at the screen can't answer one.
 fn App.press_in_dialog(edit self, dialog: Dialog, event: Event) -> Bool {
+  // This part of the claims on `press` is much quicker to prove here.
+  claim identical(@form.book, old @form.book)
+    or @saving is :due and event is :key(:char('1' | '2'), _)
+
   // It's closed first, since her answer may open another. A key that's no answer brings it back.
   @dialog = none
   match (dialog, event) {

@@ -12,14 +12,36 @@ pub spec fn is_one_word(symbols: [Symbol]) -> Bool {
     and any symbol in symbols { not symbol.is_boundary() }
 }
 
+// Whether the answer is an article, a space at this index, and one word.
+spec fn has_article_before_one_word(answer: [Symbol], space: Size) -> Bool {
+  0 < space < answer.size
+    and answer[space].letter is :word_break
+    and (every at in 0..space { not answer[at].is_boundary() })
+    and is_article(answer[..space])
+    and is_one_word(answer[space + 1..])
+}
+
 // Returns how many of the answer's first symbols are an article and the breaks around it, which is
 // 0 if it has no article.
 pub fn article_size(reference: [Symbol], answer: [Symbol]) -> Size {
+  claim if is_one_word(reference) and is_one_word(answer) { result == 0 }
+  claim every space in 1..answer.size {
+    if is_one_word(reference) and has_article_before_one_word(answer, space) { result == space + 1 }
+  }
+
   if word_count(answer) <= word_count(reference) { return 0 }
   var start = 0
   while start < answer.size and answer[start].is_boundary() { start += 1 }
   var end = start
   while end < answer.size and answer[end].letter is not :word_break { end += 1 }
+
+  // If the answer is an article and one word, this first word is that article.
+  prove if any space in 1..answer.size { has_article_before_one_word(answer, space) } {
+    start == 0
+      and has_article_before_one_word(answer, end)
+      and identical(answer[start..end], answer[..end])
+  }
+
   if not is_article(answer[start..end]) { return 0 }
   while end < answer.size and answer[end].letter is :word_break { end += 1 }
   end

@@ -133,6 +133,8 @@ pub data Correction { reference: Spelling, rulings: List<Ruling> = [] }
 // Returns what an answer is to the corrected reference, or none if she has to say. A form of the
 // old reference needn't be one of the new, which may be another word altogether.
 fn Question.kinship_after(self, correction: Correction, answer: Answer) -> Kinship? {
+  claim (result is none) == @is_unsettled(correction, answer)
+
   if answer.kinship is :different_word
       or are_plainly_one_word(@reference, correction.reference)
       or is_plainly_same_word(align(correction.reference, answer.spelling)) {

@@ -52,6 +52,10 @@ pub type Form {
     apply,
     replace_question,
   ] { @book == old @book }
+  // Nothing changes whose answers these are.
+  claim every method {
+    @book.speaker == old @book.speaker and @book.village == old @book.village
+  }
   // A different word that has left the book is never forgotten.
   claim every method {
     every question in old @lost_different_word { @lost_different_word.has(question) }
@@ -147,6 +151,13 @@ spec fn Form.is_blank_and_new(self) -> Bool {
   @draft.field.symbols.is_empty() and @draft.ruling is none and not @draft.amends
 }
 
+// She's still at the same question, and it has the prompt and the reference that it had.
+spec fn Form.keeps_question_of(self, was: Form) -> Bool {
+  @selected == was.selected
+    and @question().prompt == was.question().prompt
+    and @question().reference == was.question().reference
+}
+
 pub fn Form.question(self) -> read Question { @book.questions[@selected] }
 
 // Returns the answers of the variant that she's at.
@@ -209,6 +220,16 @@ pub fn Form.kinship(self) -> Kinship? {
         == (is_plainly_same_word(align(@question().reference, typed))
           and not @lost_different_word.has(@selected)
           and every answer in recorded { answer.kinship is :same_word })
+  }
+
+  // So nothing else makes it the same word.
+  claim if result == :same_word {
+    @draft.ruling == :same_word
+      or (any judged in @question().all_answers() {
+        judged.spelling == typed and judged.kinship is :same_word
+      })
+      or is_plainly_same_word(align(@question().reference, typed))
+        and not @lost_different_word.has(@selected)
   }
 
   if @draft.ruling is not none { return @draft.ruling }
@@ -433,6 +454,7 @@ pub fn Form.record(edit self) {
       and keeps_others(@question().variants, (old self).question().variants, @variant)
   }
 
+  claim @keeps_question_of(old self) and @remark() == (old self).remark()
   claim if fails { identical(self, old self) } else { @shows_latest() }
 
   spelling = Spelling.of(@draft.field.symbols) else fail Refusal.no_spelling
@@ -440,6 +462,10 @@ pub fn Form.record(edit self) {
   answer = Answer { spelling, elicitation: @draft.elicitation, kinship }
   @apply(if @draft.amends { :amend(answer) } else { :add(answer) })
   @discard_draft()
+
+  // These are the very words that `kinship` aligned. Saying so keeps the proof quick.
+  prove identical(@question().reference, (old self).question().reference)
+  prove @answers().last() is some(latest) and identical(latest.spelling, old @draft.field.symbols)
 }
 
 // Returns whether the latest answer is a different word whose very spelling would count as evidence
@@ -467,8 +493,10 @@ pub fn Form.withdraw(edit self) {
     keeps_others(@question().variants, variants, old @variant)
       and @variant == old @variant
       and @answers() == had[..had.size - 1]
+      and @remark() == (old self).remark()
   }
 
+  claim @keeps_question_of(old self)
   claim differs_only_at(@book.questions, old @book.questions, old @selected)
 
   // The question goes on counting as one that has had a different word.
@@ -513,6 +541,13 @@ pub fn Form.edit_remark<E>(edit self, change: fn(edit RemarkField) fails E) {
 pub fn Form.focus_on_answer(edit self) { @draft.focus = :answer }
 
 pub fn Form.save_remark(edit self) {
+  // It's saved just as she typed it, and changes nothing else in the book.
+  claim old @draft.focus is :remark(typed) and @remark() == typed.text
+  claim @variant == old @variant and not @is_at_new_variant() and @answers() == (old self).answers()
+  claim keeps_others(@question().variants, (old self).question().variants, @variant)
+  claim @keeps_question_of(old self)
+  claim differs_only_at(@book.questions, old @book.questions, old @selected)
+
   :remark(typed) = @draft.focus else panic("she's editing a remark")
   @apply(:remark(typed.text))
   @draft.focus = :answer
