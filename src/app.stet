@@ -3,7 +3,7 @@ import extra/tui { Event }
 import ./book { Book, Ruling, Spelling }
 import ./field { BadKey, Field }
 import ./form { Form, InDoubt, Refusal }
-import ./key_rules { Press }
+import ./key_rules { Press, is_for_the_field }
 import ./remark { BadRemark, RemarkField }
 
 pub type Page = form | correspondences | keys
@@ -168,6 +168,10 @@ fn App.press_in_panel(edit self, event: Event) -> Bool {
 
 // Passes the key to the field that has the cursor.
 fn App.press_in_field(edit self, event: Event) -> Bool {
+  // These parts of the claims on `press` are much quicker to prove here.
+  claim identical(@form.book, old @form.book)
+  claim @form.draft.field.symbols == old @form.draft.field.symbols or is_for_the_field(event)
+
   var is_handled = false
   match @form.draft.focus {
     :answer =>

@@ -181,7 +181,7 @@ pub spec fn Press.keeps_new_answer(self, now: App) -> Bool {
   }
 }
 
-spec fn is_for_the_field(event: Event) -> Bool {
+pub spec fn is_for_the_field(event: Event) -> Bool {
   event is :key(:char(_), :plain) | :key(:char('h'), :ctrl) | :paste(_)
     or event is :key(:backspace | :delete | :escape, _)
 }
