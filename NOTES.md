@@ -30,7 +30,7 @@ These are the ones that neither SPEC.md nor README.md gives.
 
 ### Variants and remarks
 - Variants are numbered in the order first recorded. Each has its own verdict, and exists only once it's recorded. When one is removed, later ones move up and the last is selected, but a note of prompted, or a new answer that she had begun, passes to a new variant.
-- Another variant can be started only at a question that has an answer. While it's blank and has only the note that it started with, she can leave it without Esc. Discarding it selects the question's last variant.
+- Another variant can be started only at a question that has an answer. While it's blank and has only the note that it started with, she can leave it without Esc. Esc on it selects the question's last variant, but if she has typed a word that's prompted or marked as different, the first Esc clears only the spelling.
 - Ctrl-N goes on from the selected variant, in order of question and variant.
 - A remark belongs to a recorded variant, and has no tab or other control character. It's kept with all of its spaces, stays through amending and asking again, and affects no pattern. A letter with its accents is one character.
 - While a remark or a reference is being edited, Tab, Ctrl-D and Ctrl-X are refused. Ctrl-R is refused in a reference, but Ctrl-G closes a remark that she hasn't changed.
