@@ -1,6 +1,6 @@
 // Lines an answer up with its reference word. The cheapest pairing decides, apart from an article,
 // which is set aside first, and an l that has become u.
-import ./articles { article_size, is_article, is_one_word }
+import ./articles { article_names, article_size, is_one_word }
 import ./pairing { Column, best_columns }
 import ./sounds { Sound }
 import ./symbols { Symbol }
@@ -20,7 +20,7 @@ pub fn align(reference_word: [Symbol], answer: [Symbol]) -> List<Column> {
 pub proof fn article_changes_no_pairing(reference: [Symbol], answer: [Symbol], space: Size) {
   require 0 < space < answer.size and answer[space].letter is :word_break
   require every at in 0..space { not answer[at].is_boundary() }
-  require is_article(answer[..space])
+  require article_names.has(sounds.name(answer[..space]))
   require is_one_word(reference) and is_one_word(answer[space + 1..])
 
   claim if align(reference, answer) returns whole

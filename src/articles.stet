@@ -2,10 +2,8 @@
 import ./sounds
 import ./symbols { Symbol }
 
-const articles: List<Text> =
+pub const article_names: List<Text> =
   "d t s ts ds də de di dər dr ə e a əs es as ən en".words().map(word => "{word}")
-
-pub fn is_article(word: [Symbol]) -> Bool { articles.has(sounds.name(word)) }
 
 pub spec fn is_one_word(symbols: [Symbol]) -> Bool {
   (every symbol in symbols { symbol.letter is not :word_break })
@@ -17,7 +15,7 @@ spec fn has_article_before_one_word(answer: [Symbol], space: Size) -> Bool {
   0 < space < answer.size
     and answer[space].letter is :word_break
     and (every at in 0..space { not answer[at].is_boundary() })
-    and is_article(answer[..space])
+    and article_names.has(sounds.name(answer[..space]))
     and is_one_word(answer[space + 1..])
 }
 
@@ -42,7 +40,7 @@ pub fn article_size(reference: [Symbol], answer: [Symbol]) -> Size {
       and identical(answer[start..end], answer[..end])
   }
 
-  if not is_article(answer[start..end]) { return 0 }
+  if not article_names.has(sounds.name(answer[start..end])) { return 0 }
   while end < answer.size and answer[end].letter is :word_break { end += 1 }
   end
 }
