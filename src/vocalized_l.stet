@@ -10,16 +10,12 @@ pub fn find_u_for_l(columns: [Column], at: Size) -> Size? {
 
   start = start_of_vowels(columns[..at])
   end = end_of_vowels(columns, start, at)
-  own_vowels = columns[start..at].filter_map(column => column.reference?.symbols)
-  heard = columns[start..end].flat_map(column => column.heard)
-
-  follows_vowel = not own_vowels.is_empty()
   is_paired_already = end == at + 1 and columns[at].heard.size == 1
-  if follows_vowel and not is_paired_already and ends_in_u_for_l(heard, own_vowels) {
-    columns[..end].sum(column => column.heard.size) - 1
-  } else {
-    none
+  if is_paired_already or not ends_in_u_for_l(columns[start..end], columns[start..at]) {
+    return none
   }
+
+  columns[..end].sum(column => column.heard.size) - 1
 }
 
 // The l doesn't come before a vowel, and the answer has no consonant for it.
@@ -56,9 +52,12 @@ fn is_added_vowel(column: Column) -> Bool {
   column.reference is none and column.heard[0].is_vowel()
 }
 
-// What was heard ends in two or more vowels in a row, the last of which is a short u, and they
-// aren't just the reference's own.
-fn ends_in_u_for_l(heard: [Symbol], own_vowels: [List<Symbol>]) -> Bool {
+// The l follows a vowel of the reference, and what was heard ends in two or more vowels in a row.
+// The last of those is a short u, and they aren't just the reference's own.
+fn ends_in_u_for_l(heard_in: [Column], before_l: [Column]) -> Bool {
+  own_vowels = before_l.filter_map(column => column.reference?.symbols)
+  if own_vowels.is_empty() { return false }
+  heard = heard_in.flat_map(column => column.heard)
   row = heard[(heard.find_last_where(symbol => not symbol.is_vowel()) else -1) + 1..]
   row.size >= 2 and is_short_u(row[row.size - 1]) and not are_own(row, own_vowels)
 }
